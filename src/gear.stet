@@ -1,0 +1,95 @@
+// What the brigade owns, as its gear file lists it, and what each item does to the water's
+// pressure.
+
+import json { Json }
+import ./units { Flow, Kpa, Name, Pressure, one_kpa, one_lpm }
+
+pub type Count = Int where 0 <= it <= 1000
+pub type HoseLength = Int where 1 <= it <= 1000
+pub type Diameter = Int where 12 <= it <= 300
+pub type FrictionFactor = Decimal(4) where 0.001 <= it <= 0.02
+pub type Lift = Decimal(3) where 0 <= it <= 10
+pub type PumpLpm = Int where 0 <= it <= 20_000
+
+// One kind of hose, of which the brigade has `count` lengths.
+pub data Hose {
+  name: Name,
+  count: Count,
+  length_m: HoseLength,
+  diameter_mm: Diameter,
+  rating_kpa: Kpa,
+  friction_factor: FrictionFactor = 0.005,
+}
+
+// Returns the pressure that one metre of this hose loses. This is the fire service's formula, in
+// which the loss in bar is 9000 f L Q² / d⁵, for L in metres, Q in L/min and d in millimetres.
+pub fn Hose.friction_per_metre(self, flow: Flow) -> Pressure {
+  claim result >= 0
+
+  d = @diameter_mm
+  9000 * @friction_factor.units * flow * flow / (d * d * d * d * d)
+}
+
+pub data CurvePoint { lpm: PumpLpm, kpa: Kpa }
+
+pub type Curve = List<CurvePoint>
+  where is_curve(it), "needs two or more points, from 0 L/min, with rising flows and no rise in kPa"
+
+// The search depends on this: more flow never gives more pressure.
+fn is_curve(points: [CurvePoint]) -> Bool {
+  points.size >= 2 and points[0].lpm == 0 and every i in 1..points.size {
+    points[i - 1].lpm < points[i].lpm and points[i - 1].kpa >= points[i].kpa
+  }
+}
+
+// One model of pump, of which the brigade has `count`.
+pub data Pump {
+  name: Name,
+  count: Count,
+  curve: Curve,
+  min_intake_kpa: Kpa,  // when a hose feeds it
+  max_lift_m: Lift,     // when it draws from the source
+}
+
+// Returns the flow at which the pump's curve ends.
+pub fn Pump.top_flow(self) -> Flow { @curve[@curve.size - 1].lpm * one_lpm }
+
+// Returns the pressure that the pump adds, by a straight line between the points of its curve. Past
+// the end of the curve it stays level, so that the solver can look there, but no plan may run
+// there.
+pub fn Pump.boost(self, flow: Flow) -> Pressure {
+  claim result >= 0
+
+  next = @curve.find_where(point => point.lpm * one_lpm > flow)
+    else return @curve[@curve.size - 1].kpa * one_kpa
+  (from, to) = (@curve[next - 1], @curve[next])
+  drop = (from.kpa - to.kpa) * one_kpa
+  from.kpa * one_kpa - drop * (flow - from.lpm * one_lpm) / ((to.lpm - from.lpm) * one_lpm)
+}
+
+pub data Gear {
+  min_hose_kpa: Kpa,  // Below this a hose goes flat, as it may at a crest.
+  hoses: List<Hose>,
+  pumps: List<Pump>,
+}
+  where are_distinct(hoses.map(hose => hose.name)), "two hoses have the same name",
+    are_distinct(pumps.map(pump => pump.name)), "two pumps have the same name"
+
+pub Gear is Json
+
+fn are_distinct(names: [Name]) -> Bool { Set.of(names).size == names.size }
+
+pub type NozzleLpm = Int where 1 <= it <= 2000
+pub type NozzleKpa = Kpa where 100 <= it
+
+// A nozzle with a fixed opening, which is rated to pass `lpm` at `kpa`.
+pub data Nozzle { lpm: NozzleLpm, kpa: NozzleKpa }
+
+// Returns the pressure that it takes to push this flow through the nozzle.
+pub fn Nozzle.pressure(self, flow: Flow) -> Pressure {
+  claim result >= 0
+  claim if flow == @lpm * one_lpm { result == @kpa * one_kpa }
+  claim if flow >= units.max_flow - 1 { result > units.max_kpa * one_kpa }
+
+  @kpa * (one_kpa / (one_lpm * one_lpm)) * flow * flow / (@lpm * @lpm)
+}

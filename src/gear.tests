@@ -1,0 +1,57 @@
+import json
+
+const hose_json =
+  `{"name": "38 mm", "count": 9, "length_m": 30, "diameter_mm": 38, "rating_kpa": 1400}`
+
+const pump_json = `{"name": "Twin", "count": 1, "min_intake_kpa": 100, "max_lift_m": 4.5,`
+  + ` "curve": [{"lpm": 0, "kpa": 900}, {"lpm": 200, "kpa": 700}, {"lpm": 400, "kpa": 100}]}`
+
+fn read(hoses: Str = hose_json, pumps: Str = pump_json) -> Gear {
+  json.decode_strict<Gear>("\{\"min_hose_kpa\": 50, \"hoses\": [{hoses}], \"pumps\": [{pumps}]}")
+}
+
+fn complaint(hoses: Str = hose_json, pumps: Str = pump_json) -> Text {
+  _ = read(hoses, pumps) catch e { return "{e}" }
+  "none"
+}
+
+test "friction follows the fire service's formula" {
+  // 9000 × 0.005 × 100 m × 250² / 38⁵ is 3.5496 bar.
+  hose = read().hoses[0]
+  expect hose.friction_per_metre(250 * one_lpm) * 100 / 1000 == 354_956
+  expect hose.friction_per_metre(0) == 0
+  expect Hose { ..hose, friction_factor: 0.01 }.friction_per_metre(250 * one_lpm) * 100 / one_kpa
+    == 709
+}
+
+test "a pump follows its curve" {
+  pump = read().pumps[0]
+  expect [0, 50, 200, 300, 400].map(flow => pump.boost(flow * one_lpm))
+    == [900, 850, 700, 400, 100].map(boost => boost * one_kpa)
+  expect pump.top_flow() == 400 * one_lpm
+}
+
+test "twice the flow through a nozzle takes four times the pressure" {
+  nozzle = Nozzle { lpm: 150, kpa: 700 }
+  expect nozzle.pressure(75 * one_lpm) == 175 * one_kpa
+  expect nozzle.pressure(300 * one_lpm) == 2800 * one_kpa
+}
+
+test "a curve has to start at no flow, and fall" {
+  (from, to) = each(
+    (`"lpm": 0`, `"lpm": 10`),
+    (`"lpm": 400`, `"lpm": 200`),
+    (`"kpa": 700`, `"kpa": 901`),
+    (`, {"lpm": 200, "kpa": 700}, {"lpm": 400, "kpa": 100}`, ""),
+  )
+  expect complaint(pumps: pump_json.replace(from, to)).contains("needs two or more points")
+}
+
+test "mistakes in the gear are refused" {
+  expect complaint() == "none"
+  expect complaint(hoses: "{hose_json}, {hose_json}").contains("two hoses have the same name")
+  expect complaint(pumps: "{pump_json}, {pump_json}").contains("two pumps have the same name")
+  expect complaint(hoses: hose_json.replace("38 mm", `\u001b[2J`)).contains("control characters")
+  expect complaint(hoses: hose_json.replace("30", "0")).contains("must be 1 to 1000")
+  expect complaint(hoses: hose_json.replace("}", `, "friction": 0.01}`)).contains("friction")
+}
