@@ -61,6 +61,12 @@ pub fn Route.spot_at(self, at: Int) -> read Spot? {
 // Returns the height of the hose in millimetres, by a straight line between the survey's points.
 // Hose that's left over lies at the nozzle's height.
 pub fn Route.height_mm(self, at: Size) -> Int {
+  claim every point in @profile {
+    if point.at_m == at { result == point.height_m.units }
+  }
+
+  claim if at >= @length() { result == @profile[@profile.size - 1].height_m.units }
+
   next = @profile.partition_point(point => point.at_m <= at)
   from = @profile[next - 1]
   to = @profile.get(next) else return from.height_m.units

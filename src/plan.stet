@@ -1,0 +1,171 @@
+// Decides whether a line may be laid. The search only proposes lines, and a card can only be
+// printed for a Plan, so every rule about safety is here.
+
+import ./gear { Gear }
+import ./line { Leg, balance, is_balanced, net_boost }
+import ./route { Distance, Route }
+import ./stage { Margin, Stage }
+import ./units { Flow, one_kpa }
+
+spec fn hose_length(legs: [Leg]) -> Int { legs.sum(leg => leg.hose.length_m) }
+
+spec fn is_owned(gear: Gear, legs: [Leg]) -> Bool {
+  every leg in legs {
+    gear.hoses.has(leg.hose)
+      and legs.count(other => other.hose == leg.hose) <= leg.hose.count
+      and if leg.pump is some(pump) {
+        gear.pumps.has(pump) and legs.count(other => other.pump == leg.pump) <= pump.count
+      }
+  }
+}
+
+// The stages are these legs laid end to end from the source, with their pressures at this flow.
+spec fn are_laid(route: Route, legs: [Leg], flow: Flow, stages: [Stage]) -> Bool {
+  stages.size <= legs.size and every i, stage in stages {
+    stage.leg == legs[i]
+      and stage.start_m == hose_length(legs[..i])
+      and stage.start_m < route.length()
+      and stage.intake == net_boost(legs[..i], flow) - route.climb(stage.start_m)
+      and stage.is_true(route, flow)
+  }
+}
+
+spec fn is_allowed(gear: Gear, route: Route, flow: Flow, stage: Stage) -> Bool {
+  stage.is_within_limits(gear)
+    and if stage.leg.pump is some(pump) {
+      flow <= pump.top_flow()
+        and any spot in route.pump_spots { spot.from_m <= stage.start_m <= spot.to_m }
+    }
+}
+
+pub type Plan {
+  pub readonly gear: Gear,
+  pub readonly route: Route,
+  pub readonly legs: List<Leg>,
+  pub readonly flow: Flow,
+  pub readonly stages: List<Stage>,
+}
+  claim is_owned(@gear, @legs)
+  claim hose_length(@legs) >= @route.length()
+  claim is_balanced(@route, @legs, @flow)
+  claim @stages.size == @legs.size and are_laid(@route, @legs, @flow, @stages)
+  claim every stage in @stages { is_allowed(@gear, @route, @flow, stage) }
+
+// Why a line can't be laid.
+pub type Fault =
+  | not_owned
+  | too_short
+  | too_long  // A hose starts at the nozzle or beyond it.
+  | no_balance
+  | off_spot(Stage)
+  | off_curve(Stage)
+  | past_limit(Stage, Margin)
+
+fn owns(gear: Gear, legs: [Leg]) -> Bool {
+  claim result == is_owned(gear, legs)
+
+  legs.all(leg => {
+    if leg.pump is some(pump) {
+      used = legs.count(other => other.pump == leg.pump)
+      if used > pump.count or not gear.pumps.has(pump) { return false }
+    }
+
+    gear.hoses.has(leg.hose) and legs.count(other => other.hose == leg.hose) <= leg.hose.count
+  })
+}
+
+fn check_stage(gear: Gear, route: Route, flow: Flow, stage: Stage) {
+  claim succeeds == is_allowed(gear, route, flow, stage)
+
+  if stage.leg.pump is some(pump) {
+    if route.spot_at(stage.start_m) is none { fail Fault.off_spot(stage) }
+    if flow > pump.top_flow() { fail Fault.off_curve(stage) }
+  }
+
+  if stage.broken_limit(gear) is some(margin) { fail Fault.past_limit(stage, margin) }
+}
+
+// Returns the stages of a line at any flow, and fails unless its last hose is the one that reaches
+// the nozzle.
+pub fn lay_out(route: Route, legs: [Leg], flow: Flow) -> List<Stage> {
+  claim if succeeds {
+    result.size == legs.size and are_laid(route, legs, flow, result)
+  }
+
+  claim if succeeds { hose_length(legs) >= route.length() }
+
+  var stages = List<Stage>(), at_m = 0, intake = -route.climb(0)
+  for i, leg in legs {
+    invariant stages.size == i and are_laid(route, legs, flow, stages)
+    invariant at_m >= 0 and at_m == hose_length(legs[..i])
+    invariant intake == net_boost(legs[..i], flow) - route.climb(at_m)
+
+    if at_m >= route.length() { fail Fault.too_long }
+    stage = Stage(route, leg, at_m, intake, flow)
+    at_m += leg.hose.length_m
+    intake = stage.end
+    stages.push(stage)
+  }
+
+  if at_m < route.length() { fail Fault.too_short }
+  stages
+}
+
+// Fails with the first rule that the line breaks.
+pub fn Plan.new(gear: Gear, route: Route, legs: [Leg]) -> Plan {
+  claim if succeeds {
+    result.gear == gear and result.route == route and result.legs == legs
+  }
+
+  if not owns(gear, legs) { fail Fault.not_owned }
+  flow = balance(route, legs) else fail Fault.no_balance
+  stages = lay_out(route, legs, flow)
+  for stage in stages { check_stage(gear, route, flow, stage) }
+  Plan { gear, route, legs, flow, stages }
+}
+
+// Wherever you stand between the source and the nozzle, there is hose at your feet, and it neither
+// bursts nor goes flat.
+pub proof fn is_sound_all_the_way(plan: Plan, at_m: Distance) {
+  require at_m <= plan.route.length()
+  claim any stage in plan.stages {
+    stage.start_m <= at_m <= stage.start_m + stage.leg.hose.length_m
+      and plan.gear.min_hose_kpa * one_kpa
+        <= stage.pressure_after(plan.route, plan.flow, at_m - stage.start_m)
+        <= stage.leg.hose.rating_kpa * one_kpa
+  }
+
+  spec i = leg_at(plan.legs, at_m)
+  spec here = plan.stages[i]
+  prove here.leg == plan.legs[i] and here.start_m == hose_length(plan.legs[..i])
+  prove here.is_true(plan.route, plan.flow) and here.is_within_limits(plan.gear)
+  prove here.lowest.pressure
+    <= here.pressure_after(plan.route, plan.flow, at_m - here.start_m)
+    <= here.highest.pressure
+}
+
+// Which leg covers this distance.
+spec fn leg_at(legs: [Leg], at_m: Int) -> Int {
+  claim if legs.size > 0 and 0 <= at_m <= hose_length(legs) {
+    0 <= result < legs.size
+      and hose_length(legs[..result]) <= at_m
+      and at_m <= hose_length(legs[..result]) + legs[result].hose.length_m
+  }
+
+  if legs.size <= 1 { return 0 }
+  before = legs[..legs.size - 1]
+  if hose_length(before) <= at_m { before.size } else { leg_at(before, at_m) }
+}
+
+// The pressure that reaches the nozzle is enough for the flow that the card promises.
+pub proof fn keeps_its_promise(plan: Plan) {
+  claim plan.stages.last() is some(last) and last.end >= plan.route.nozzle.pressure(plan.flow)
+
+  spec i = plan.legs.size - 1
+  spec final = plan.stages[i]
+  spec end_m = final.start_m + final.leg.hose.length_m
+  prove final.leg == plan.legs[i] and final.is_true(plan.route, plan.flow)
+  prove end_m == hose_length(plan.legs)
+  prove plan.route.climb(end_m) == plan.route.climb(plan.route.length())
+  prove final.end == net_boost(plan.legs, plan.flow) - plan.route.climb(end_m)
+}

@@ -1,0 +1,85 @@
+import ./gear { CurvePoint, Hose, Pump }
+import ./samples { ground, lay, metres, narrow, truck, twin }
+import ./stage { Reading }
+
+fn flat() -> Route { ground([(0, 0), (90, 0)], [(0, 60)]) }
+
+test "a sound line becomes a plan" {
+  plan = Plan(truck(), flat(), lay("Pnnn"))
+  expect plan.flow == 14_852
+  expect plan.stages.map(stage => (Int(stage.start_m), stage.outlet / one_kpa))
+    == [(0, 602), (30, 565), (60, 527)]
+  expect plan.stages[2].end / one_kpa == 490
+}
+
+test "a line can't use more than the brigade owns" {
+  expect Plan(truck(), flat(), lay(each("Pwww", "PnPnPn"))) fails :not_owned
+  expect Plan(Gear { ..truck(), hoses: [narrow()] }, flat(), lay("Pnnw")) fails :not_owned
+  expect Plan(Gear { ..truck(), pumps: [] }, flat(), lay("Pnnn")) fails :not_owned
+}
+
+test "the last hose is the one that reaches the nozzle" {
+  expect Plan(truck(), flat(), lay("Pnn")) fails :too_short
+  expect Plan(truck(), flat(), lay("Pnnnn")) fails :too_long
+  expect Plan(truck(), flat(), []) fails :no_balance
+}
+
+test "a pump has to stand on a spot" {
+  expect Plan(truck(), ground([(0, 0), (90, 0)], [(0, 59)]), lay("PnnPn")) fails :off_spot(Stage {
+    start_m: 60,
+    ..,
+  })
+
+  expect Plan(truck(), flat(), lay("PnnPn")).flow > 14_852
+}
+
+test "a pump can't run past the end of its curve" {
+  pump = Pump {
+    ..twin(),
+    curve: [CurvePoint { lpm: 0, kpa: 900 }, CurvePoint { lpm: 100, kpa: 700 }],
+  }
+
+  legs = [Leg { pump, hose: narrow() }]
+  expect Plan(
+    Gear { ..truck(), pumps: [pump] },
+    ground([(0, 0), (30, 0)], [(0, 0)]),
+    legs,
+  ) fails :off_curve(_)
+}
+
+test "two pumps close together burst the weaker hose" {
+  route = ground([(0, 0), (90, 0), (150, 50)], [(0, 30)])
+  expect Plan(truck(), route, lay("PwPwnnn")) fails :past_limit(_, Margin {
+    limit: :hose_rating,
+    reading: Reading { at_m: 30, .. },
+    ..,
+  })
+
+  expect Plan(truck(), route, lay("PwPnnnw")).flow > 0
+}
+
+test "a crest between two couplings goes flat, though the nozzle is low enough" {
+  route = ground([(0, 0), (75, 52), (150, 0)], [(0, 0)])
+  expect Plan(truck(), route, lay("Pnnnnn")) fails :past_limit(_, Margin {
+    limit: :hose_minimum,
+    reading: Reading { at_m: 75, .. },
+    ..,
+  })
+}
+
+test "a pump that's too far up the hill is starved" {
+  route = ground([(0, 0), (60, 42), (90, 42)], [(0, 60)])
+  expect Plan(truck(), route, lay("PnnPn")) fails :past_limit(_, Margin {
+    limit: :intake,
+    reading: Reading { at_m: 60, .. },
+    ..,
+  })
+}
+
+test "a pump can't draw from water that's too far below it" {
+  expect Plan(
+    truck(),
+    Route { ..flat(), water_level_m: metres(-5) },
+    lay("Pnnn"),
+  ) fails :past_limit(_, Margin { limit: :intake, reading: Reading { at_m: 0, .. }, .. })
+}
