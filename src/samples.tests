@@ -53,3 +53,14 @@ pub fn lay(letters: Str) -> List<Leg> {
 
   legs
 }
+
+// The reverse of `lay`.
+pub fn letters(legs: [Leg]) -> Text {
+  var text = ""
+  for leg in legs {
+    if leg.pump is not none { text.add("P") }
+    text.add(if leg.hose.name == wide().name { "w" } else { "n" })
+  }
+
+  text
+}

@@ -1,0 +1,54 @@
+// What is still on the truck as a search lays hoses and pumps, and takes them up again.
+
+import ./gear { Gear }
+
+// The gear has so many kinds that its combinations can't even be numbered.
+pub data TooManyKinds {}
+
+pub data Pile { left: Int, place_value: Int }
+
+// Hoses and pumps are known by their positions in the gear's lists.
+pub type Stock {
+  pub readonly hoses: List<Pile>,
+  pub readonly pumps: List<Pile>,
+  // A number for the gear that has been laid, whatever its order, with a digit for each pile.
+  pub readonly key: Int = 0,
+}
+
+pub fn Stock.new(gear: Gear) -> Stock {
+  var place_value = 1
+  pumps = gear.pumps.map(pump => new_pile(pump.count, edit place_value))
+  hoses = gear.hoses.map(hose => new_pile(hose.count, edit place_value))
+  Stock { hoses, pumps }
+}
+
+fn new_pile(count: Int, edit place_value: Int) -> Pile {
+  pile = Pile { left: count, place_value }
+  place_value = place_value.checked_mul(count + 1) else fail TooManyKinds {}
+  pile
+}
+
+// A count of -1 puts one back.
+pub fn Stock.lay_hose(edit self, hose: Size, count: Int = 1) {
+  @hoses[hose].left -= count
+  @key += @hoses[hose].place_value * count
+}
+
+pub fn Stock.lay_pump(edit self, pump: Size, count: Int = 1) {
+  @pumps[pump].left -= count
+  @key += @pumps[pump].place_value * count
+}
+
+// A set of keys, with one bit for each, since a search may meet millions that are close together.
+pub type KeySet { words: Map<Int, u64> = Map() }
+
+pub fn KeySet.new() -> KeySet { KeySet {} }
+
+// Returns false if the key was there already.
+pub fn KeySet.add(edit self, key: Int) -> Bool {
+  edit word = @words.get_or_insert(key >> 6, 0)
+  bit = u64(1) << (key & 63)
+  is_new = (word & bit) == 0
+  word |= bit
+  is_new
+}
