@@ -1,4 +1,5 @@
 import ./gear { Hose, Pump }
+import ./model { all_lines, judge, small_job }
 import ./samples { ground, letters, narrow, truck, twin, wide }
 import ./stock { TooManyKinds }
 
@@ -44,4 +45,47 @@ test "there's no plan without enough hose, or without a pump at a low dam" {
 test "too many kinds of gear are refused" {
   pumps = List.filled_by(64, i => Pump { ..twin(), name: "pump {i}", count: 1 })
   expect best_plan(Gear { ..truck(), pumps }, ground([(0, 0), (30, 0)], [])) fails TooManyKinds {}
+}
+
+// The planner rounds the flow down to 0.01 L/min, which moves a pressure by less than this.
+const kpa_tolerance = 0.5
+
+// Checks the plan against every line there is, and returns what decided it.
+fn compare_with_model(seed: Int) -> Text {
+  (gear, route) = small_job(seed)
+  lines = all_lines(gear, route)
+  var best_flow = 0, best_unchecked_lpm = 0.0
+  for legs in lines {
+    verdict = judge(gear, route, legs)
+    best_unchecked_lpm = max(best_unchecked_lpm, verdict.lpm)
+    checked = Plan(gear, route, legs) catch _ {
+      expect verdict.room < kpa_tolerance
+      continue
+    }
+
+    expect verdict.room > -kpa_tolerance
+    expect -0.001 < verdict.lpm - F64(checked.flow) / 100.0 < 0.011
+    for i, stage in checked.stages {
+      expect (F64(stage.outlet) / 1e6 - verdict.outlets[i]).abs() < kpa_tolerance
+    }
+
+    best_flow = max(best_flow, checked.flow)
+  }
+
+  found = best_plan(gear, route)
+  expect (found?.flow else 0) == best_flow
+  plan = found else return "no plan"
+  expect lines.has(plan.legs)
+  if best_unchecked_lpm - F64(plan.flow) / 100.0 > 0.02 { "a limit" } else { "the gear" }
+}
+
+test "the plan is the best of all lines, in any small job" (seed: u32) {
+  _ = compare_with_model(seed)
+}
+
+test "small jobs often have no plan, and often a limit rules out the fastest line" {
+  outcomes = List.filled_by(400, seed => compare_with_model(seed))
+  for outcome in ["no plan", "a limit", "the gear"] {
+    expect outcomes.count(other => other == outcome) >= 60
+  }
 }

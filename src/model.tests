@@ -1,0 +1,156 @@
+// A slow model of the whole planner, which shares only its data types. It lists every line that
+// the gear can make, and judges each one in floats, with kPa, metres and litres a minute.
+
+import random
+import ./gear { CurvePoint, Gear, Hose, Nozzle, Pump }
+import ./line { Leg }
+import ./route { Height, Route, Spot, SurveyPoint }
+
+pub data Verdict {
+  lpm: F64,
+  room: F64,           // the least room to any limit, which is negative if one is broken
+  outlets: List<F64>,  // at the start of each hose
+}
+
+// Returns every line that reaches the nozzle, with no more gear than is owned and its pumps on
+// spots.
+pub fn all_lines(gear: Gear, route: Route, start: [Leg] = []) -> List<List<Leg>> {
+  at_m = start.sum(leg => Int(leg.hose.length_m))
+  if at_m >= route.profile[route.profile.size - 1].at_m { return [copy start] }
+
+  var pumps: List<Pump?> = [none]
+  if route.pump_spots.any(spot => spot.from_m <= at_m <= spot.to_m) {
+    for pump in gear.pumps {
+      if start.count(leg => leg.pump == pump) < pump.count { pumps.push(pump) }
+    }
+  }
+
+  var lines = List<List<Leg>>()
+  for hose in gear.hoses.filter(hose => start.count(leg => leg.hose == hose) < hose.count) {
+    for pump in pumps {
+      lines.append(all_lines(gear, route, start + [Leg { pump, hose }]))
+    }
+  }
+
+  lines
+}
+
+fn interpolate(points: [(F64, F64)], x: F64) -> F64 {
+  for i in 1..points.size {
+    ((x0, y0), (x1, y1)) = (points[i - 1], points[i])
+    if x <= x1 { return y0 + (y1 - y0) * (x - x0) / (x1 - x0) }
+  }
+
+  points[points.size - 1].1
+}
+
+fn climb(route: Route, at_m: Int) -> F64 {
+  points = route.profile.map(point => (F64(point.at_m), F64(point.height_m.units) / 1000.0))
+  9.807 * (interpolate(points, F64(at_m)) - F64(route.water_level_m.units) / 1000.0)
+}
+
+fn boost(leg: Leg, lpm: F64) -> F64 {
+  pump = leg.pump else return 0.0
+  interpolate(pump.curve.map(point => (F64(point.lpm), F64(point.kpa))), lpm)
+}
+
+fn friction(hose: Hose, metres: Int, lpm: F64) -> F64 {
+  factor = F64(hose.friction_factor.units) / 10_000.0
+  100.0 * 9000.0 * factor * F64(metres) * lpm * lpm / F64(hose.diameter_mm).powi(5)
+}
+
+fn solve(route: Route, legs: [Leg]) -> F64 {
+  rise = climb(route, route.profile[route.profile.size - 1].at_m)
+  var low = 0.0, high = 20_000.0
+  for _ in 0..32 {
+    lpm = (low + high) / 2.0
+    var left = -rise - F64(route.nozzle.kpa) * (lpm / F64(route.nozzle.lpm)).powi(2)
+    for leg in legs {
+      left += boost(leg, lpm) - friction(leg.hose, leg.hose.length_m, lpm)
+    }
+
+    if left > 0.0 { low = lpm } else { high = lpm }
+  }
+
+  low
+}
+
+pub fn judge(gear: Gear, route: Route, legs: [Leg]) -> Verdict {
+  lpm = solve(route, legs)
+  var rooms: List<F64> = [], outlets: List<F64> = [], start = 0, head = 0.0
+  for leg in legs {
+    if leg.pump is some(pump) {
+      lift = F64(pump.max_lift_m.units) / 1000.0
+      least = if start == 0 { -9.807 * lift } else { F64(pump.min_intake_kpa) }
+      rooms.push(head - climb(route, start) - least)
+      rooms.push(F64(pump.curve[pump.curve.size - 1].lpm) - lpm)
+    }
+
+    head += boost(leg, lpm)
+    outlets.push(head - climb(route, start))
+    end = start + leg.hose.length_m
+    bends = route.profile.map(point => Int(point.at_m)).filter(at => start < at < end)
+    for at in bends + [start, end] {
+      pressure = head - friction(leg.hose, at - start, lpm) - climb(route, at)
+      rooms.push(pressure - F64(gear.min_hose_kpa))
+      rooms.push(F64(leg.hose.rating_kpa) - pressure)
+    }
+
+    head -= friction(leg.hose, leg.hose.length_m, lpm)
+    start = end
+  }
+
+  Verdict { lpm, room: rooms.min_by(room => room) else panic("a line has a leg"), outlets }
+}
+
+fn between(edit rng: random.Rng, low: Int, high: Int) -> Int { low + rng.below(high - low + 1) }
+
+// Makes a job that's small enough to list, on ground steep enough that the limits often matter.
+pub fn small_job(seed: Int) -> (Gear, Route) {
+  var rng = random.new(seed)
+  hoses = List.filled_by(between(edit rng, 2, 3), i => Hose {
+    name: "hose {i}",
+    count: between(edit rng, 1, 4),
+    length_m: 5 * between(edit rng, 5, 8),
+    diameter_mm: between(edit rng, 22, 50),
+    rating_kpa: between(edit rng, 500, 1400),
+  })
+
+  pumps = List.filled_by(between(edit rng, 1, 2), i => {
+    (lpm, kpa) = (between(edit rng, 60, 250), between(edit rng, 300, 1100))
+    Pump {
+      name: "pump {i}",
+      count: between(edit rng, 1, 2),
+      curve: [
+        CurvePoint { lpm: 0, kpa },
+        CurvePoint { lpm, kpa: kpa * between(edit rng, 6, 10) / 10 },
+        CurvePoint { lpm: 2 * lpm, kpa: kpa * between(edit rng, 0, 5) / 10 },
+      ],
+      min_intake_kpa: between(edit rng, 0, 200),
+      max_lift_m: 4,
+    }
+  })
+
+  var profile: List<SurveyPoint> = [SurveyPoint { at_m: 0, height_m: 0 }], at_m = 0, height_mm = 0
+  for _ in 0..between(edit rng, 2, 4) {
+    step = between(edit rng, 15, 36)
+    at_m += step
+    height_mm += step * between(edit rng, -900, 1000)
+    profile.push(SurveyPoint { at_m, height_m: Height.units(height_mm) })
+  }
+
+  pump_spots = List.filled_by(between(edit rng, 1, 3), i => {
+    from_m = if i == 0 and rng.below(8) > 0 { 0 } else { between(edit rng, 0, at_m) }
+    Spot { name: "spot", from_m, to_m: between(edit rng, from_m, at_m) }
+  })
+
+  route = Route {
+    name: "seed {seed}",
+    water_level_m: Height.units(between(edit rng, -4500, 6000)),
+    profile,
+    pump_spots,
+    nozzle: Nozzle { lpm: between(edit rng, 80, 400), kpa: between(edit rng, 300, 700) },
+  }
+
+  (Gear { min_hose_kpa: between(edit rng, 10, 80), hoses, pumps }, route)
+}
