@@ -28,6 +28,10 @@ fn new_pile(count: Int, edit place_value: Int) -> Pile {
   pile
 }
 
+pub fn Stock.is_empty(self) -> Bool {
+  @hoses.all(pile => pile.left == 0) and @pumps.all(pile => pile.left == 0)
+}
+
 // A count of -1 puts one back.
 pub fn Stock.lay_hose(edit self, hose: Size, count: Int = 1) {
   @hoses[hose].left -= count
