@@ -23,3 +23,22 @@ pub const max_flow = 20_000 * one_lpm
 fn is_name(text: Str) -> Bool {
   not text.is_blank() and not text.chars.any(c => c.is_unsafe_to_print())
 }
+
+// Rounds to the nearest kilopascal, and leaves out the unit.
+pub fn kpa_text(pressure: Pressure) -> Text {
+  (pressure + one_kpa / 2).floor_div(one_kpa).with_commas()
+}
+
+// Rounds down to a tenth, so that it never promises more than there is.
+pub fn flow_text(flow: Flow) -> Text {
+  "{(flow / one_lpm).with_commas()}.{flow % one_lpm / 10} L/min"
+}
+
+pub fn distance_text(metres: Int) -> Text { "{metres.with_commas()} m" }
+
+// Rounds to the nearest tenth of a metre, and leaves out the unit.
+pub fn height_text(millimetres: Int) -> Text {
+  tenths = (millimetres.abs() + 50) / 100
+  sign = if millimetres < 0 and tenths > 0 { "-" } else { "" }
+  "{sign}{(tenths / 10).with_commas()}.{tenths % 10}"
+}
