@@ -1,0 +1,46 @@
+import server/scenarios { CommandResult, run_command, write_file }
+
+const gear_file: [u8] = embed "../examples/gear.json"
+const ridge_file: [u8] = embed "../examples/ridge.json"
+
+fn with_tool(scene: fn()) {
+  files: [(Str, [u8])] = [("gear", gear_file), ("ridge", ridge_file)]
+  scenarios.run(main, autostart: false, files: files, scene)
+}
+
+fn refusal(message: Str) -> CommandResult {
+  CommandResult { exit_code: 2, stderr: "hose-relay: {message}\n" }
+}
+
+test "it prints a card for each route" with scenarios {
+  with_tool(() => {
+    one = run_command("gear ridge")
+    expect one.exit_code == 0 and one.stderr == ""
+    expect one.stdout.starts_with("LAYING CARD: Top dam to Kelly's shed\nDelivers 167.2 L/min")
+    expect run_command("gear ridge ridge")
+      == CommandResult { stdout: "{one.stdout}\n\n{one.stdout}" }
+  })
+}
+
+test "a route with no plan exits with 1, and the others still get cards" with scenarios {
+  with_tool(() => {
+    write_file("far", ridge_file.replace("1120", "2000"))
+    both = run_command("gear far ridge")
+    expect both.exit_code == 1
+    expect both.stdout.starts_with("NO PLAN: ") and both.stdout.contains("LAYING CARD: ")
+  })
+}
+
+test "a bad file is named, and nothing is printed" with scenarios {
+  with_tool(() => {
+    expect run_command("gear ridge none") == refusal("none: no such file or folder")
+    write_file("bad", gear_file.replace("1000", "9000"))
+    expect run_command("bad ridge") == refusal(`bad: "hoses[0].rating_kpa": must be 0 to 5000`)
+    expect run_command("ridge gear")
+      == refusal("ridge: line 2: the name at column 3 isn't allowed here")
+    write_file("bad", "\{\n\n  oops")
+    expect run_command("gear bad")
+      == refusal("bad: must be JSON, but has a syntax error at line 3, column 3")
+    expect run_command("gear").exit_code == 2
+  })
+}
