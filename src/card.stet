@@ -1,12 +1,16 @@
 // The laying card: what to take, where it goes and what the gauges should read.
 
 import unicode
+import ./findings
 import ./plan { Plan }
 import ./stage { Stage }
 import ./units { distance_text, flow_text, height_text, kpa_text }
 
 pub fn laying_card(plan: Plan) -> Text {
-  [heading(plan), gear_table(plan), laying_table(plan)].join("\n")
+  foot = findings.bottleneck(plan) + findings.closest_limit(plan) + findings.warnings(plan)
+  [heading(plan), gear_table(plan), laying_table(plan), findings.pressure_table(plan), foot].join(
+    "\n"
+  )
 }
 
 fn heading(plan: Plan) -> Text {
@@ -15,13 +19,11 @@ fn heading(plan: Plan) -> Text {
   side = if rise < 0 { "below" } else { "above" }
   """
     LAYING CARD: {route.name}
-    Delivers {flow_text(plan.flow)} at {kpa_text(last_stage(plan).end)} kPa.
+    Delivers {flow_text(plan.flow)} at {kpa_text(plan.last_stage().end)} kPa.
     The nozzle is {distance_text(route.length())} away, and {height_text(rise.abs())} m {side} the water.
 
     """
 }
-
-fn last_stage(plan: Plan) -> read Stage { plan.stages[plan.stages.size - 1] }
 
 fn gear_table(plan: Plan) -> Text {
   var rows: List<List<Text>> = [["Gear", "Use", "Spare"]]
@@ -80,7 +82,7 @@ fn laying_table(plan: Plan) -> Text {
   var rows: List<List<Text>> = [["At m", "Height", "What", "In kPa", "Out kPa", "Then lay"]]
   for run in runs(plan.stages) { rows.push(run_row(plan, run)) }
 
-  (length, last) = (plan.route.length(), last_stage(plan))
+  (length, last) = (plan.route.length(), plan.last_stage())
   rows.push([
     length.with_commas(),
     height_text(plan.route.height_mm(length)),

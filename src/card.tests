@@ -20,6 +20,17 @@ test "a card has a row for each pump, each change of hose and the nozzle" {
      170    52.0  Nozzle           516
     The last hose has 10 m of slack.
 
+    The pumps add        1,190  kPa, which goes to:
+      the climb            510
+      friction in 38 mm    158
+      friction in 65 mm      5
+      the nozzle           516
+
+    Bottleneck: the nozzle, which takes 516 kPa.
+    Closest limit: the intake at 90 m has 276 kPa, and needs 100.
+    WARNING: Shutting the nozzle can burst the line. Stop the pumps first.
+      With it shut, 38 mm at 90 m has 1,525 kPa, and is rated for 1,400.
+
     """
 }
 

@@ -124,6 +124,8 @@ pub fn Plan.new(gear: Gear, route: Route, legs: [Leg]) -> Plan {
   Plan { gear, route, legs, flow, stages }
 }
 
+pub fn Plan.last_stage(self) -> read Stage { @stages[@stages.size - 1] }
+
 // Wherever you stand between the source and the nozzle, there is hose at your feet, and it neither
 // bursts nor goes flat.
 pub proof fn is_sound_all_the_way(plan: Plan, at_m: Distance) {

@@ -24,10 +24,11 @@ fn is_name(text: Str) -> Bool {
   not text.is_blank() and not text.chars.any(c => c.is_unsafe_to_print())
 }
 
-// Rounds to the nearest kilopascal, and leaves out the unit.
-pub fn kpa_text(pressure: Pressure) -> Text {
-  (pressure + one_kpa / 2).floor_div(one_kpa).with_commas()
-}
+// Rounds to the nearest kilopascal.
+pub fn whole_kpa(pressure: Pressure) -> Int { (pressure + one_kpa / 2).floor_div(one_kpa) }
+
+// Leaves out the unit.
+pub fn kpa_text(pressure: Pressure) -> Text { whole_kpa(pressure).with_commas() }
 
 // Rounds down to a tenth, so that it never promises more than there is.
 pub fn flow_text(flow: Flow) -> Text {

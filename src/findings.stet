@@ -1,0 +1,103 @@
+// The foot of the card: where the pressure goes, the bottleneck, and what to watch out for.
+
+import unicode
+import ./gear { Hose }
+import ./plan { Plan, lay_out }
+import ./stage { Margin, Stage }
+import ./units { Pressure, distance_text, kpa_text, one_kpa }
+
+// Something that uses up the pumps' pressure.
+type Drain = climb | friction(Hose) | nozzle
+
+data Loss { drain: Drain, pressure: Pressure }
+
+fn losses(plan: Plan) -> List<Loss> {
+  var found: List<Loss> = [Loss { drain: :climb, pressure: plan.route.climb(plan.route.length()) }]
+  for hose in plan.gear.hoses {
+    legs = plan.legs.filter(leg => leg.hose == hose)
+    if legs.is_empty() { continue }
+    found.push(Loss { drain: :friction(hose), pressure: legs.sum(leg => leg.friction(plan.flow)) })
+  }
+
+  found + [Loss { drain: :nozzle, pressure: plan.last_stage().end }]
+}
+
+fn Drain.label(self) -> Text {
+  match self {
+    :climb => "the climb"
+    :friction(hose) => "friction in {hose.name}"
+    :nozzle => "the nozzle"
+  }
+}
+
+pub fn pressure_table(plan: Plan) -> Text {
+  boost = plan.legs.sum(leg => leg.boost(plan.flow))
+  var rows: List<List<Text>> = [["The pumps add", kpa_text(boost), "kPa, which goes to:"]]
+  for loss in losses(plan) {
+    rows.push(["  {loss.drain.label()}", kpa_text(loss.pressure)])
+  }
+
+  unicode.format_table(rows, [:left, :right])
+}
+
+// Pressures are compared as the card shows them, so that it can't call 700 kPa less than 700 kPa.
+fn is_nozzle_starved(plan: Plan) -> Bool {
+  units.whole_kpa(plan.last_stage().end) < plan.route.nozzle.kpa
+}
+
+// The bottleneck is the largest loss. A nozzle that's short of pressure isn't what holds the water
+// back, so it only counts once it has its rated pressure.
+pub fn bottleneck(plan: Plan) -> Text {
+  largest = losses(plan)
+      .filter(loss => loss.drain is not :nozzle or not is_nozzle_starved(plan))
+      .max_by(loss => loss.pressure)
+    else panic("there's always a climb")
+  "Bottleneck: {largest.drain.label()}, which takes {kpa_text(largest.pressure)} kPa.\n"
+}
+
+// Says where a pressure is, and what its limit is.
+pub fn describe(stage: Stage, margin: Margin) -> Text {
+  (hose, at) = (stage.leg.hose.name, distance_text(margin.reading.at_m))
+  (pressure, bound) = (kpa_text(margin.reading.pressure), kpa_text(margin.bound))
+  match margin.limit {
+    :intake => "the intake at {at} has {pressure} kPa, and needs {bound}"
+    :hose_minimum => "{hose} at {at} has {pressure} kPa, and needs {bound}"
+    :hose_rating => "{hose} at {at} has {pressure} kPa, and is rated for {bound}"
+  }
+}
+
+// Describes the tightest of the margins that pass the test, and returns its room too.
+fn tightest(plan: Plan, stages: [Stage], counts: fn(Margin) -> Bool) -> (Pressure, Text) {
+  var found = List<(Pressure, Text)>()
+  for stage in stages {
+    for margin in stage.margins(plan.gear) {
+      if counts(margin) { found.push((margin.room(), describe(stage, margin))) }
+    }
+  }
+
+  found.min_by(((room, _)) => room) else panic("every stage has a rating")
+}
+
+// The lift at the source is left out. It never has much room, and it doesn't move with the flow.
+pub fn closest_limit(plan: Plan) -> Text {
+  (_, place) =
+    tightest(plan, plan.stages, margin => margin.limit != :intake or margin.reading.at_m > 0)
+  "Closest limit: {place}.\n"
+}
+
+pub fn warnings(plan: Plan) -> Text {
+  var text = ""
+  if is_nozzle_starved(plan) {
+    rated = kpa_text(plan.route.nozzle.kpa * one_kpa)
+    text.add("WARNING: The nozzle is below its rated {rated} kPa, so the jet will be weak.\n")
+  }
+
+  shut = lay_out(plan.route, plan.legs, 0) catch _ { panic("a plan's hoses reach the nozzle") }
+  (room, place) = tightest(plan, shut, margin => margin.limit == :hose_rating)
+  if room < 0 {
+    text.add("WARNING: Shutting the nozzle can burst the line. Stop the pumps first.\n")
+    text.add("  With it shut, {place}.\n")
+  }
+
+  text
+}
