@@ -67,6 +67,17 @@ pub fn Pump.boost(self, flow: Flow) -> Pressure {
   from.kpa * one_kpa - drop * (flow - from.lpm * one_lpm) / ((to.lpm - from.lpm) * one_lpm)
 }
 
+// Returns the most that one step of flow takes off the pump's boost, rounded down.
+pub fn Pump.steepest_drop(self) -> Pressure {
+  var steepest = 0
+  for i in 1..@curve.size {
+    (from, to) = (@curve[i - 1], @curve[i])
+    steepest = max(steepest, (from.kpa - to.kpa) * one_kpa / ((to.lpm - from.lpm) * one_lpm))
+  }
+
+  steepest
+}
+
 pub data Gear {
   min_hose_kpa: Kpa,  // Below this a hose goes flat, as it may at a crest.
   hoses: List<Hose>,

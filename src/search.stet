@@ -1,9 +1,10 @@
 // Finds the plan that delivers the most water.
 
+import ./band { Band }
 import ./gear { Gear }
 import ./plan { Plan }
 import ./route { Route }
-import ./sweep { Band, find_line }
+import ./sweep { find_line }
 import ./units { max_flow }
 
 // Starts with the band of all flows. A band with no line in it is dropped, and any other is split
