@@ -8,6 +8,7 @@ import json { Json }
 import system
 import ./arrange { arrange }
 import ./card { laying_card }
+import ./explain { no_plan_card }
 import ./gear { Gear }
 import ./route { Route }
 import ./search { best_plan }
@@ -42,7 +43,7 @@ fn print_cards(gear: Gear, routes: [Route]) -> Bool {
       io.write_stdout(laying_card(arrange(plan)))
     } else {
       has_every_plan = false
-      io.write_stdout("NO PLAN: {route.name}\n")
+      io.write_stdout(no_plan_card(gear, route))
     }
   }
 
