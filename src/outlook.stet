@@ -129,15 +129,24 @@ fn Outlook.intake_window(self, gear: Gear, band: Band, at_m: Distance, outlet: W
   widest
 }
 
-// Returns each distance short of the nozzle that some lengths of hose add up to.
+// Returns each distance short of the nozzle that some of the brigade's hoses add up to.
 fn coupling_distances(gear: Gear, route: Route) -> List<Distance> {
-  var found = List<Distance>(), is_reached = List.filled(route.length(), false)
-  for at_m in 0..route.length() {
-    is_reached[at_m] = at_m == 0
-      or gear.hoses.any(
-        hose => hose.count > 0 and hose.length_m <= at_m and is_reached[at_m - hose.length_m]
-      )
-    if is_reached[at_m] { found.push(at_m) }
+  // Each distance that's been reached has how many of the current kind of hose are still spare.
+  var spare: List<Int?> = List.filled(route.length(), none)
+  spare[0] = 0
+  for hose in gear.hoses {
+    for at_m in 0..spare.size {
+      if spare[at_m] is not none {
+        spare[at_m] = hose.count
+      } else if spare.get(at_m - hose.length_m) is some(some(left)) and left > 0 {
+        spare[at_m] = left - 1
+      }
+    }
+  }
+
+  var found = List<Distance>()
+  for at_m, left in spare {
+    if left is not none { found.push(at_m) }
   }
 
   found
