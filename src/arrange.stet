@@ -1,8 +1,10 @@
 // The same gear gives the same flow in any order, and the search stops at the first safe one. This
 // picks the order that a crew would want: the fewest changes of hose, and then the least strain.
 
+import ./band { Band }
 import ./gear { Gear, Hose, Pump }
 import ./line { Leg }
+import ./outlook { Outlook }
 import ./plan { Plan }
 import ./stage { Margin, Stage }
 import ./stock { Stock }
@@ -14,10 +16,10 @@ const comfortable_kpa = 200
 // It's squared, so that one near miss counts for more than several slight ones.
 fn strain(margin: Margin) -> Int { max(comfortable_kpa - margin.room() / one_kpa, 0).pow(2) }
 
-// The start of a line.
+// The start of a line. A search may hold millions, so they share their earlier steps.
 type Draft {
-  steps: List<Step> = [],
-  stock: Stock,
+  trail: Frozen<Trail>? = none,
+  stock_key: Int = 0,
   at_m: Size = 0,
   intake: Pressure,
   // How often it left a kind of hose that it has to come back to. Each means one more change.
@@ -25,13 +27,30 @@ type Draft {
   strain: Int = 0,
 }
 
+type Trail { step: Step, before: Frozen<Trail>? }
+
 data Step { pump: Size?, hose: Size }
 
 fn Step.leg(self, gear: Gear) -> Leg {
   Leg { pump: @pump.map(index => gear.pumps[index]), hose: gear.hoses[@hose] }
 }
 
-fn is_better(a: Draft, b: Draft) -> Bool { (a.splits, a.strain) < (b.splits, b.strain) }
+fn Draft.cost(self) -> (Int, Int) { (@splits, @strain) }
+
+fn is_better(a: Draft, b: Draft) -> Bool { a.cost() < b.cost() }
+
+// Drafts in the same state can go on in the same ways, at the same cost.
+fn Draft.state(self) -> (Int, Size?) { (@stock_key, @trail?.step.hose) }
+
+fn Draft.legs(self, gear: Gear) -> List<Leg> {
+  var legs = List<Leg>(), rest = @trail
+  while rest is some(trail) {
+    legs.push(trail.step.leg(gear))
+    rest = trail.before
+  }
+
+  legs.reversed()
+}
 
 // Returns the brigade's gear, with counts of just what the plan uses.
 fn gear_in(plan: Plan) -> Gear {
@@ -42,20 +61,17 @@ fn gear_in(plan: Plan) -> Gear {
   Gear { ..plan.gear, hoses, pumps }
 }
 
-// Returns the draft with one more leg, or none if that would break a rule.
-fn Draft.extended(self, plan: Plan, step: Step) -> Draft? {
+// Returns the draft with one more leg, or none if that would break a limit.
+fn Draft.extended(self, plan: Plan, stock: Stock, step: Step) -> Draft? {
   stage = Stage(plan.route, step.leg(plan.gear), @at_m, @intake, plan.flow)
   margins = stage.margins(plan.gear)
   if margins.any(margin => margin.room() < 0) { return none }
 
-  var stock = @stock
-  stock.lay_hose(step.hose)
-  if step.pump is some(index) { stock.lay_pump(index) }
-  is_split =
-    @steps.last() is some(last) and last.hose != step.hose and stock.hoses[last.hose].left > 0
+  pump_key = if step.pump is some(index) { stock.pumps[index].place_value } else { 0 }
+  is_split = @trail?.step.hose is some(last) and last != step.hose and stock.hoses[last].left > 0
   Draft {
-    steps: @steps + [step],
-    stock,
+    trail: Frozen.of(Trail { step, before: @trail }),
+    stock_key: @stock_key + stock.hoses[step.hose].place_value + pump_key,
     at_m: @at_m + stage.leg.hose.length_m,
     intake: stage.end,
     splits: @splits + Int(is_split),
@@ -63,13 +79,12 @@ fn Draft.extended(self, plan: Plan, step: Step) -> Draft? {
   }
 }
 
-fn Draft.next_steps(self, plan: Plan) -> List<Step> {
-  is_spot = plan.route.spot_at(@at_m) is not none
+fn next_steps(stock: Stock, is_spot: Bool) -> List<Step> {
   var steps = List<Step>()
-  for hose, hoses in @stock.hoses {
+  for hose, hoses in stock.hoses {
     if hoses.left == 0 { continue }
     steps.push(Step { pump: none, hose })
-    for pump, pumps in @stock.pumps {
+    for pump, pumps in stock.pumps {
       if is_spot and pumps.left > 0 { steps.push(Step { pump, hose }) }
     }
   }
@@ -79,17 +94,21 @@ fn Draft.next_steps(self, plan: Plan) -> List<Step> {
 
 // This is Dijkstra's search, so the first draft to use all of the gear is the best.
 fn best_order(plan: Plan) -> List<Leg> {
-  var drafts = Heap<Draft>(), seen = Set<(Int, Size?)>()
-  drafts.push(Draft { stock: Stock(gear_in(plan)), intake: -plan.route.climb(0) }, is_better)
+  gear = gear_in(plan)
+  outlook = Outlook(gear, plan.route, Band { low: plan.flow, high: plan.flow })
+  var stock = Stock(gear), drafts = Heap<Draft>(), costs = Map<(Int, Size?), (Int, Int)>()
+  drafts.push(Draft { intake: -plan.route.climb(0) }, is_better)
   while drafts.pop(is_better) is some(draft) {
-    if not seen.add((draft.stock.key, draft.steps.last()?.hose)) { continue }
-    if draft.at_m >= plan.route.length() {
-      if draft.stock.is_empty() { return draft.steps.map(step => step.leg(plan.gear)) }
-      continue
-    }
+    if costs.get(draft.state()) is some(cost) and cost < draft.cost() { continue }
+    stock.restore(draft.stock_key)
+    if draft.at_m >= plan.route.length() and stock.is_empty() { return draft.legs(plan.gear) }
 
-    for step in draft.next_steps(plan) {
-      drafts.push(draft.extended(plan, step) else continue, is_better)
+    coupling = outlook.coupling(draft.at_m, draft.intake, draft.intake, stock) else continue
+    for step in next_steps(stock, coupling.is_spot) {
+      next = draft.extended(plan, stock, step) else continue
+      if costs.get(next.state()) is some(cost) and cost <= next.cost() { continue }
+      costs[next.state()] = next.cost()
+      drafts.push(next, is_better)
     }
   }
 

@@ -209,13 +209,19 @@ fn Outlook.is_open(self, window: Window) -> Bool {
   least <= most
 }
 
-// Returns the coupling, or none if no safe line in the band can go on from it with these pressures
-// and this stock.
-pub fn Outlook.coupling(self, at_m: Size, pressures: Pressures, stock: Stock) -> read Coupling? {
+// Returns the coupling, or none if no safe line in the band can go on from it with this stock, and
+// these pressures at the band's two ends.
+pub fn Outlook.coupling(
+  self,
+  at_m: Size,
+  low: Pressure,
+  high: Pressure,
+  stock: Stock,
+) -> read Coupling? {
   from self
 
   coupling = try @couplings.get(at_m)
   (least, most) = @bounds(coupling.window, stock)
-  if least > most or pressures.low < least or pressures.high > most { return none }
+  if least > most or low < least or high > most { return none }
   coupling
 }

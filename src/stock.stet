@@ -5,7 +5,7 @@ import ./gear { Gear }
 // The gear has so many kinds that its combinations can't even be numbered.
 pub data TooManyKinds {}
 
-pub data Pile { left: Int, place_value: Int }
+pub data Pile { count: Int, left: Int, place_value: Int }
 
 // Hoses and pumps are known by their positions in the gear's lists.
 pub type Stock {
@@ -23,7 +23,7 @@ pub fn Stock.new(gear: Gear) -> Stock {
 }
 
 fn new_pile(count: Int, edit place_value: Int) -> Pile {
-  pile = Pile { left: count, place_value }
+  pile = Pile { count, left: count, place_value }
   place_value = place_value.checked_mul(count + 1) else fail TooManyKinds {}
   pile
 }
@@ -31,6 +31,15 @@ fn new_pile(count: Int, edit place_value: Int) -> Pile {
 pub fn Stock.is_empty(self) -> Bool {
   @hoses.all(pile => pile.left == 0) and @pumps.all(pile => pile.left == 0)
 }
+
+// Goes back to how it was when it had this key.
+pub fn Stock.restore(edit self, key: Int) {
+  @key = key
+  for edit pile in @hoses { pile.left = pile.left_at(key) }
+  for edit pile in @pumps { pile.left = pile.left_at(key) }
+}
+
+fn Pile.left_at(self, key: Int) -> Int { @count - key / @place_value % (@count + 1) }
 
 // A count of -1 puts one back.
 pub fn Stock.lay_hose(edit self, hose: Size, count: Int = 1) {

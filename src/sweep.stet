@@ -44,7 +44,7 @@ fn Sweep.arrive(edit self, outlook: Outlook, at_m: Size, pressures: Pressures) -
   }
 
   if not @arrived.add(@stock.key) { return none }
-  coupling = try outlook.coupling(at_m, pressures, @stock)
+  coupling = try outlook.coupling(at_m, pressures.low, pressures.high, @stock)
   if coupling.is_spot {
     for index in 0..@gear.pumps.size {
       if not @can_pump(index, at_m, pressures.low) { continue }
