@@ -59,6 +59,17 @@ pub fn Pump.top_flow(self) -> Flow { @curve[@curve.size - 1].lpm * one_lpm }
 // there.
 pub fn Pump.boost(self, flow: Flow) -> Pressure {
   claim result >= 0
+  claim every point in @curve {
+    if point.lpm * one_lpm == flow { result == point.kpa * one_kpa }
+  }
+
+  claim every point in @curve {
+    if point.lpm * one_lpm <= flow {
+      result <= point.kpa * one_kpa
+    } else {
+      result >= point.kpa * one_kpa
+    }
+  }
 
   next = @curve.find_where(point => point.lpm * one_lpm > flow)
     else return @curve[@curve.size - 1].kpa * one_kpa
@@ -103,4 +114,19 @@ pub fn Nozzle.pressure(self, flow: Flow) -> Pressure {
   claim if flow >= units.max_flow - 1 { result > units.max_kpa * one_kpa }
 
   @kpa * (one_kpa / (one_lpm * one_lpm)) * flow * flow / (@lpm * @lpm)
+}
+
+// More flow never raises the pressure anywhere. So a line balances at one flow only, and the search
+// can rule out a band of flows by looking at its ends.
+pub proof fn more_flow_costs_pressure(
+  hose: Hose,
+  pump: Pump,
+  nozzle: Nozzle,
+  less: Flow,
+  more: Flow,
+) {
+  require less <= more
+  claim hose.friction_per_metre(less) <= hose.friction_per_metre(more)
+  claim nozzle.pressure(less) <= nozzle.pressure(more)
+  claim pump.boost(less) >= pump.boost(more)
 }
