@@ -28,7 +28,7 @@ test "a card has a row for each pump, each change of hose and the nozzle" {
 
     Bottleneck: the nozzle, which takes 516 kPa.
     Closest limit: the intake at 90 m has 276 kPa, and needs 100.
-    WARNING: Shutting the nozzle can burst the line. Stop the pumps first.
+    WARNING: Shutting the nozzle can burst the line.
       With it shut, 38 mm at 90 m has 1,525 kPa, and is rated for 1,400.
 
     """

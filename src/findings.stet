@@ -95,7 +95,7 @@ pub fn warnings(plan: Plan) -> Text {
   shut = lay_out(plan.route, plan.legs, 0) catch _ { panic("a plan's hoses reach the nozzle") }
   (room, place) = tightest(plan, shut, margin => margin.limit == :hose_rating)
   if room < 0 {
-    text.add("WARNING: Shutting the nozzle can burst the line. Stop the pumps first.\n")
+    text.add("WARNING: Shutting the nozzle can burst the line.\n")
     text.add("  With it shut, {place}.\n")
   }
 

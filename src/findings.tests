@@ -29,3 +29,12 @@ test "each warning comes only when it applies" {
   expect warnings(one_pump([(0, 0), (40, -11), (60, 0)], "Pww"))
     .ends_with("With it shut, 65 mm at 40 m has 1,008 kPa, and is rated for 1,000.\n")
 }
+
+test "a gravity line can burst when it's shut, too" {
+  plan = Plan(truck(), ground([(0, -6), (150, -150)], []), lay("nnnnn"))
+  expect warnings(plan) == """
+    WARNING: Shutting the nozzle can burst the line.
+      With it shut, 38 mm at 150 m has 1,471 kPa, and is rated for 1,400.
+
+    """
+}
