@@ -19,3 +19,28 @@
    nozzle, and the gauge readings are the pressures at that flow.
 6. No placement that keeps these rules delivers more water, and we're only told that there's no plan
    when there is none.
+
+## Other rules
+- The start of the first hose counts as a coupling. A coupling takes one pump at most, and none
+  stands at the nozzle.
+- The line ends with the first hose that reaches the nozzle. Its slack lies at the nozzle's height,
+  and its friction counts.
+- Any hose joins any other hose or pump. Adaptors aren't counted.
+- The ground and a pump's curve run straight between their points. A placement that would run a
+  pump past the last point of its curve is rejected.
+- A line needs no pump at the source if the water is high enough above the ground there to give the
+  hose its minimum pressure.
+- A pressure that's exactly at a limit is allowed.
+- A nozzle below its rated pressure gets a warning, and doesn't reject the plan.
+- Any gain in flow wins, even if it takes another pump. Between sets of gear that tie to 0.01 L/min,
+  the choice is arbitrary, but the same on every run.
+- The chosen gear is laid in the safe order with the fewest changes of hose. Among those, it's the
+  one that comes least within 200 kPa of its limits.
+- The bottleneck is whichever takes the most pressure: the climb, the friction in one kind of hose,
+  or the nozzle. The nozzle counts only if it has its rated pressure.
+- The card's closest limit leaves out the lift at the source.
+- The card rounds the flow down to 0.1 L/min, and pressures to the nearest kPa.
+- Numbers outside these ranges are refused: routes to 100 km, heights within 10 km of 0, up to 1,000
+  of each item, hoses of 1 to 1,000 m and 12 to 300 mm, friction factors of 0.001 to 0.02, lifts to
+  10 m, curves to 20,000 L/min, and nozzles of 1 to 2,000 L/min at 100 kPa or more.
+- Gear with 2⁶³ or more combinations of counts is refused as "too many kinds of gear".
