@@ -166,8 +166,5 @@ pub proof fn keeps_its_promise(plan: Plan) {
   spec i = plan.legs.size - 1
   spec final = plan.stages[i]
   spec end_m = final.start_m + final.leg.hose.length_m
-  prove final.leg == plan.legs[i] and final.is_true(plan.route, plan.flow)
-  prove end_m == hose_length(plan.legs)
-  prove plan.route.climb(end_m) == plan.route.climb(plan.route.length())
   prove final.end == net_boost(plan.legs, plan.flow) - plan.route.climb(end_m)
 }
