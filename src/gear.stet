@@ -71,9 +71,30 @@ pub fn Pump.boost(self, flow: Flow) -> Pressure {
     }
   }
 
+  claim every i in 1..@curve.size {
+    if @curve[i - 1].lpm * one_lpm <= flow < @curve[i].lpm * one_lpm {
+      is_on_curve(@curve[i - 1], @curve[i], flow, result)
+    }
+  }
+
   next = @curve.find_where(point => point.lpm * one_lpm > flow)
     else return @curve[@curve.size - 1].kpa * one_kpa
-  (from, to) = (@curve[next - 1], @curve[next])
+  boost_between(@curve[next - 1], @curve[next], flow)
+}
+
+// The boost is less than a millipascal above the straight line through two points of a curve.
+spec fn is_on_curve(from: CurvePoint, to: CurvePoint, flow: Int, boost: Int) -> Bool {
+  (start, end) = (from.lpm * one_lpm, to.lpm * one_lpm)
+  weighted = (from.kpa * (end - flow) + to.kpa * (flow - start)) * one_kpa
+  (boost - 1) * (end - start) < weighted <= boost * (end - start)
+}
+
+fn boost_between(from: CurvePoint, to: CurvePoint, flow: Flow) -> Pressure {
+  require from.lpm * one_lpm <= flow < to.lpm * one_lpm and from.kpa >= to.kpa
+  claim is_on_curve(from, to, flow, result)
+  claim to.kpa * one_kpa <= result <= from.kpa * one_kpa
+  claim if flow == from.lpm * one_lpm { result == from.kpa * one_kpa }
+
   drop = (from.kpa - to.kpa) * one_kpa
   from.kpa * one_kpa - drop * (flow - from.lpm * one_lpm) / ((to.lpm - from.lpm) * one_lpm)
 }

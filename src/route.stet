@@ -58,6 +58,18 @@ pub fn Route.spot_at(self, at: Int) -> read Spot? {
   @pump_spots.first_where(spot => spot.from_m <= at <= spot.to_m)
 }
 
+// The height is less than a millimetre from the straight line through two survey points, and is no
+// higher or lower than both of them.
+spec fn is_on_slope(from: SurveyPoint, to: SurveyPoint, at: Int, height_mm: Int) -> Bool {
+  opaque
+
+  (start, end) = (from.height_m.units, to.height_m.units)
+  span = to.at_m - from.at_m
+  weighted = start * (to.at_m - at) + end * (at - from.at_m)
+  (height_mm - 1) * span < weighted < (height_mm + 1) * span
+    and min(start, end) <= height_mm <= max(start, end)
+}
+
 // Returns the height of the hose in millimetres, by a straight line between the survey's points.
 // Hose that's left over lies at the nozzle's height.
 pub fn Route.height_mm(self, at: Size) -> Int {
@@ -66,10 +78,27 @@ pub fn Route.height_mm(self, at: Size) -> Int {
   }
 
   claim if at >= @length() { result == @profile[@profile.size - 1].height_m.units }
+  claim every i in 1..@profile.size {
+    if @profile[i - 1].at_m <= at < @profile[i].at_m {
+      is_on_slope(@profile[i - 1], @profile[i], at, result)
+    }
+  }
 
   next = @profile.partition_point(point => point.at_m <= at)
   from = @profile[next - 1]
   to = @profile.get(next) else return from.height_m.units
+  prove every i in 1..@profile.size {
+    if @profile[i - 1].at_m <= at < @profile[i].at_m { i == next }
+  }
+
+  height_between(from, to, at)
+}
+
+fn height_between(from: SurveyPoint, to: SurveyPoint, at: Size) -> Int {
+  require from.at_m <= at < to.at_m
+  claim is_on_slope(from, to, at, result)
+  claim if at == from.at_m { result == from.height_m.units }
+
   rise = to.height_m.units - from.height_m.units
   from.height_m.units + rise * (at - from.at_m) / (to.at_m - from.at_m)
 }
@@ -77,6 +106,8 @@ pub fn Route.height_mm(self, at: Size) -> Int {
 // Returns the pressure that it takes to lift water from the source's surface to this distance. It's
 // negative where the ground is below that surface.
 pub fn Route.climb(self, at: Size) -> Pressure {
+  claim result == 9807 * (@height_mm(at) - @water_level_m.units)
+
   water_column(@height_mm(at) - @water_level_m.units)
 }
 
