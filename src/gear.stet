@@ -139,15 +139,17 @@ pub fn Nozzle.pressure(self, flow: Flow) -> Pressure {
 
 // More flow never raises the pressure anywhere. So a line balances at one flow only, and the search
 // can rule out a band of flows by looking at its ends.
-pub proof fn more_flow_costs_pressure(
-  hose: Hose,
-  pump: Pump,
-  nozzle: Nozzle,
-  less: Flow,
-  more: Flow,
-) {
+pub proof fn friction_rises(hose: Hose, less: Flow, more: Flow) {
   require less <= more
   claim hose.friction_per_metre(less) <= hose.friction_per_metre(more)
+}
+
+pub proof fn nozzle_pressure_rises(nozzle: Nozzle, less: Flow, more: Flow) {
+  require less <= more
   claim nozzle.pressure(less) <= nozzle.pressure(more)
+}
+
+pub proof fn boost_falls(pump: Pump, less: Flow, more: Flow) {
+  require less <= more
   claim pump.boost(less) >= pump.boost(more)
 }

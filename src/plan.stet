@@ -1,15 +1,15 @@
 // Decides whether a line may be laid. The search only proposes lines, and a card can only be
 // printed for a Plan, so every rule about safety is here.
 
-import ./gear { Gear }
+import ./gear { Gear, Hose, Pump }
 import ./line { Leg, balance, is_balanced, net_boost }
 import ./route { Distance, Route }
-import ./stage { Margin, Stage }
+import ./stage { Margin, Stage, min_intake }
 import ./units { Flow, one_kpa }
 
-spec fn hose_length(legs: [Leg]) -> Int { legs.sum(leg => leg.hose.length_m) }
+pub spec fn hose_length(legs: [Leg]) -> Int { legs.sum(leg => leg.hose.length_m) }
 
-spec fn is_owned(gear: Gear, legs: [Leg]) -> Bool {
+pub spec fn is_owned(gear: Gear, legs: [Leg]) -> Bool {
   every leg in legs {
     gear.hoses.has(leg.hose)
       and legs.count(other => other.hose == leg.hose) <= leg.hose.count
@@ -17,6 +17,53 @@ spec fn is_owned(gear: Gear, legs: [Leg]) -> Bool {
         gear.pumps.has(pump) and legs.count(other => other.pump == leg.pump) <= pump.count
       }
   }
+}
+
+// A pump may stand here at this flow. `head` is what the gear before it adds, less its friction.
+pub spec fn can_stand(route: Route, flow: Flow, pump: Pump, at_m: Distance, head: Int) -> Bool {
+  flow <= pump.top_flow()
+    and head - route.climb(at_m) >= min_intake(pump, at_m)
+    and any spot in route.pump_spots { spot.from_m <= at_m <= spot.to_m }
+}
+
+// Every metre of a hose that starts here is between the minimum pressure and its rating.
+pub spec fn can_lie(
+  gear: Gear,
+  route: Route,
+  flow: Flow,
+  hose: Hose,
+  at_m: Distance,
+  head: Int,
+) -> Bool {
+  every metres in 0..=hose.length_m {
+    gear.min_hose_kpa * one_kpa
+      <= head - hose.friction_per_metre(flow) * metres - route.climb(at_m + metres)
+      <= hose.rating_kpa * one_kpa
+  }
+}
+
+pub spec fn is_safe_leg(
+  gear: Gear,
+  route: Route,
+  flow: Flow,
+  leg: Leg,
+  at_m: Int,
+  head: Int,
+) -> Bool {
+  0 <= at_m < route.length()
+    and (if leg.pump is some(pump) { can_stand(route, flow, pump, at_m, head) })
+    and can_lie(gear, route, flow, leg.hose, at_m, head + leg.boost(flow))
+}
+
+// The line keeps rules 1 to 5 of NOTES.md at this flow. This is said of the legs alone, so that a
+// claim can speak of lines that the program never looks at.
+pub spec fn is_safe(gear: Gear, route: Route, legs: [Leg], flow: Flow) -> Bool {
+  is_owned(gear, legs)
+    and hose_length(legs) >= route.length()
+    and is_balanced(route, legs, flow)
+    and every i, leg in legs {
+      is_safe_leg(gear, route, flow, leg, hose_length(legs[..i]), net_boost(legs[..i], flow))
+    }
 }
 
 // The stages are these legs laid end to end from the source, with their pressures at this flow.
@@ -50,6 +97,7 @@ pub type Plan {
   claim is_balanced(@route, @legs, @flow)
   claim @stages.size == @legs.size and are_laid(@route, @legs, @flow, @stages)
   claim every stage in @stages { is_allowed(@gear, @route, @flow, stage) }
+  claim is_safe(@gear, @route, @legs, @flow)
 
 // Why a line can't be laid.
 pub type Fault =
@@ -92,7 +140,9 @@ pub fn lay_out(route: Route, legs: [Leg], flow: Flow) -> List<Stage> {
     result.size == legs.size and are_laid(route, legs, flow, result)
   }
 
-  claim if succeeds { hose_length(legs) >= route.length() }
+  claim succeeds
+    == (hose_length(legs) >= route.length()
+      and every i in 0..legs.size { hose_length(legs[..i]) < route.length() })
 
   var stages = List<Stage>(), at_m = 0, intake = -route.climb(0)
   for i, leg in legs {
@@ -117,11 +167,42 @@ pub fn Plan.new(gear: Gear, route: Route, legs: [Leg]) -> Plan {
     result.gear == gear and result.route == route and result.legs == legs
   }
 
+  // No safe line is refused.
+  claim every flow: Flow {
+    if is_safe(gear, route, legs, flow) { succeeds and result.flow == flow }
+  }
+
   if not owns(gear, legs) { fail Fault.not_owned }
   flow = balance(route, legs) else fail Fault.no_balance
   stages = lay_out(route, legs, flow)
+  prove every i, stage in stages {
+    is_allowed(gear, route, flow, stage)
+      == is_safe_leg(gear, route, flow, legs[i], hose_length(legs[..i]), net_boost(legs[..i], flow))
+  } by {
+    allowed_is_safe(gear, route, flow, stage, net_boost(legs[..i], flow))
+  }
+
   for stage in stages { check_stage(gear, route, flow, stage) }
   Plan { gear, route, legs, flow, stages }
+}
+
+proof fn allowed_is_safe(gear: Gear, route: Route, flow: Flow, stage: Stage, head: Int) {
+  require stage.is_true(route, flow) and stage.start_m < route.length()
+  require stage.intake == head - route.climb(stage.start_m)
+  claim is_allowed(gear, route, flow, stage)
+    == is_safe_leg(gear, route, flow, stage.leg, stage.start_m, head)
+
+  spec outlet = head + stage.leg.boost(flow)
+  prove every metres in 0..=stage.leg.hose.length_m {
+    stage.pressure_after(route, flow, metres)
+      == outlet
+        - stage.leg.hose.friction_per_metre(flow) * metres
+        - route.climb(stage.start_m + metres)
+  }
+
+  prove can_lie(gear, route, flow, stage.leg.hose, stage.start_m, outlet)
+    == (stage.lowest.pressure >= gear.min_hose_kpa * one_kpa
+      and stage.highest.pressure <= stage.leg.hose.rating_kpa * one_kpa)
 }
 
 pub fn Plan.last_stage(self) -> read Stage { @stages[@stages.size - 1] }
