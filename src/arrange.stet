@@ -115,10 +115,24 @@ fn best_order(plan: Plan) -> List<Leg> {
   panic("the plan's own order is one that works")
 }
 
+fn has_same_gear(gear: Gear, a: [Leg], b: [Leg]) -> Bool {
+  gear.hoses.all(hose => a.count(leg => leg.hose == hose) == b.count(leg => leg.hose == hose))
+    and gear.pumps.all(pump => a.count(leg => leg.pump == pump) == b.count(leg => leg.pump == pump))
+}
+
+// The order that's found is only a proposal. It's checked, so that a slip in the search above can't
+// put other gear or less water on the card.
 pub fn arrange(plan: Plan) -> Plan {
   claim result.gear == plan.gear and result.route == plan.route
+  claim result.flow == plan.flow and has_same_gear(plan.gear, result.legs, plan.legs)
 
-  Plan(plan.gear, plan.route, best_order(plan)) catch _ {
+  arranged = Plan(plan.gear, plan.route, best_order(plan)) catch _ {
     panic("a safe order of the same gear is a plan")
   }
+
+  if arranged.flow != plan.flow or not has_same_gear(plan.gear, arranged.legs, plan.legs) {
+    panic("a new order has the same gear, and so the same flow")
+  }
+
+  arranged
 }

@@ -49,3 +49,8 @@ test "any plan keeps its gear and its flow, with the fewest changes of any safe 
     }
   }
 }
+
+test "the last check sees a hose or a pump that was swapped, added or left out" {
+  expect has_same_gear(truck(), lay("PnnPw"), lay("PwPnn"))
+  expect not has_same_gear(truck(), lay("PnnPw"), lay(each("PnwPw", "PnnPwn", "Pnnw", "PnPnPw")))
+}
