@@ -1,4 +1,5 @@
-import ./model { all_lines, small_job }
+import ./jobs { Kind, job }
+import ./model { all_lines }
 import ./route { Route }
 import ./samples { ground, lay, letters, truck }
 
@@ -34,8 +35,9 @@ fn gear_names(legs: [Leg]) -> List<Text> {
 }
 
 test "any plan keeps its gear and its flow, with the fewest changes of any safe order" {
+  kind = each(Kind.all)
   for seed in 0..150 {
-    (gear, route) = small_job(seed)
+    (gear, route) = job(kind, seed)
     var plans = List<Plan>()
     for legs in all_lines(gear, route) {
       plans.push(Plan(gear, route, legs) catch _ { continue })

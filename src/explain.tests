@@ -1,4 +1,4 @@
-import ./model { small_job }
+import ./jobs { Kind, job }
 import ./samples { ground, metres, narrow, truck, twin }
 
 fn reason(gear: Gear, route: Route) -> List<Text> {
@@ -50,8 +50,8 @@ test "the curve stops short" {
     .starts_with("A pump would run past the end of its curve.")
 }
 
-test "a plain reason is never given for a route that has a plan" (seed: u32) {
-  (gear, route) = small_job(seed)
+test "a plain reason is never given for a route that has a plan" (kind: Kind, seed: u32) {
+  (gear, route) = job(kind, seed)
   if best_plan(gear, route) is none {
     expect no_plan_card(gear, route).lines().size >= 2
   } else {

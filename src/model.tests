@@ -1,13 +1,11 @@
 // A slow model of the whole planner, which shares only its data types. It lists every line that
 // the gear can make, and judges each one in floats, with kPa, metres and litres a minute.
 
-import random
-import ./gear { CurvePoint, Gear, Hose, Nozzle, Pump }
+import ./gear { Gear, Hose, Pump }
 import ./line { Leg }
-import ./route { Height, Route, Spot, SurveyPoint }
+import ./route { Route }
 
 pub data Verdict {
-  lpm: F64,
   room: F64,           // the least room to any limit, which is negative if one is broken
   outlets: List<F64>,  // at the start of each hose
 }
@@ -59,12 +57,14 @@ fn friction(hose: Hose, metres: Int, lpm: F64) -> F64 {
   100.0 * 9000.0 * factor * F64(metres) * lpm * lpm / F64(hose.diameter_mm).powi(5)
 }
 
-fn solve(route: Route, legs: [Leg]) -> F64 {
+// Returns the flow at which the line balances, if it's given this much more pressure, or 0 if no
+// water reaches the nozzle.
+pub fn solve(route: Route, legs: [Leg], extra_kpa: F64 = 0.0) -> F64 {
   rise = climb(route, route.profile[route.profile.size - 1].at_m)
   var low = 0.0, high = 20_000.0
   for _ in 0..32 {
     lpm = (low + high) / 2.0
-    var left = -rise - F64(route.nozzle.kpa) * (lpm / F64(route.nozzle.lpm)).powi(2)
+    var left = extra_kpa - rise - F64(route.nozzle.kpa) * (lpm / F64(route.nozzle.lpm)).powi(2)
     for leg in legs {
       left += boost(leg, lpm) - friction(leg.hose, leg.hose.length_m, lpm)
     }
@@ -75,8 +75,7 @@ fn solve(route: Route, legs: [Leg]) -> F64 {
   low
 }
 
-pub fn judge(gear: Gear, route: Route, legs: [Leg]) -> Verdict {
-  lpm = solve(route, legs)
+pub fn judge(gear: Gear, route: Route, legs: [Leg], lpm: F64) -> Verdict {
   var rooms: List<F64> = [], outlets: List<F64> = [], start = 0, head = 0.0
   for leg in legs {
     if leg.pump is some(pump) {
@@ -100,57 +99,5 @@ pub fn judge(gear: Gear, route: Route, legs: [Leg]) -> Verdict {
     start = end
   }
 
-  Verdict { lpm, room: rooms.min_by(room => room) else panic("a line has a leg"), outlets }
-}
-
-fn between(edit rng: random.Rng, low: Int, high: Int) -> Int { low + rng.below(high - low + 1) }
-
-// Makes a job that's small enough to list, on ground steep enough that the limits often matter.
-pub fn small_job(seed: Int) -> (Gear, Route) {
-  var rng = random.new(seed)
-  hoses = List.filled_by(between(edit rng, 2, 3), i => Hose {
-    name: "hose {i}",
-    count: between(edit rng, 1, 4),
-    length_m: 5 * between(edit rng, 5, 8),
-    diameter_mm: between(edit rng, 22, 50),
-    rating_kpa: between(edit rng, 500, 1400),
-  })
-
-  pumps = List.filled_by(between(edit rng, 1, 2), i => {
-    (lpm, kpa) = (between(edit rng, 60, 250), between(edit rng, 300, 1100))
-    Pump {
-      name: "pump {i}",
-      count: between(edit rng, 1, 2),
-      curve: [
-        CurvePoint { lpm: 0, kpa },
-        CurvePoint { lpm, kpa: kpa * between(edit rng, 6, 10) / 10 },
-        CurvePoint { lpm: 2 * lpm, kpa: kpa * between(edit rng, 0, 5) / 10 },
-      ],
-      min_intake_kpa: between(edit rng, 0, 200),
-      max_lift_m: 4,
-    }
-  })
-
-  var profile: List<SurveyPoint> = [SurveyPoint { at_m: 0, height_m: 0 }], at_m = 0, height_mm = 0
-  for _ in 0..between(edit rng, 2, 4) {
-    step = between(edit rng, 15, 36)
-    at_m += step
-    height_mm += step * between(edit rng, -900, 1000)
-    profile.push(SurveyPoint { at_m, height_m: Height.units(height_mm) })
-  }
-
-  pump_spots = List.filled_by(between(edit rng, 1, 3), i => {
-    from_m = if i == 0 and rng.below(8) > 0 { 0 } else { between(edit rng, 0, at_m) }
-    Spot { name: "spot", from_m, to_m: between(edit rng, from_m, at_m) }
-  })
-
-  route = Route {
-    name: "seed {seed}",
-    water_level_m: Height.units(between(edit rng, -4500, 6000)),
-    profile,
-    pump_spots,
-    nozzle: Nozzle { lpm: between(edit rng, 80, 400), kpa: between(edit rng, 300, 700) },
-  }
-
-  (Gear { min_hose_kpa: between(edit rng, 10, 80), hoses, pumps }, route)
+  Verdict { room: rooms.min_by(room => room) else panic("a line has a leg"), outlets }
 }

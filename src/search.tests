@@ -1,5 +1,7 @@
 import ./gear { Hose, Pump }
-import ./model { all_lines, judge, small_job }
+import ./jobs { Kind, job }
+import ./line { balance }
+import ./model { all_lines, judge, solve }
 import ./samples { ground, letters, narrow, truck, twin, wide }
 import ./stock { TooManyKinds }
 
@@ -47,24 +49,31 @@ test "too many kinds of gear are refused" {
   expect best_plan(Gear { ..truck(), pumps }, ground([(0, 0), (30, 0)], [])) fails TooManyKinds {}
 }
 
-// The planner rounds the flow down to 0.01 L/min, which moves a pressure by less than this.
-const kpa_tolerance = 0.5
+// The planner rounds the ground's height to a millimetre, which is just under this much water.
+const kpa_tolerance = 0.02
 
 // Checks the plan against every line there is, and returns what decided it.
-fn compare_with_model(seed: Int) -> Text {
-  (gear, route) = small_job(seed)
+fn compare_with_model(kind: Kind, seed: Int) -> Text {
+  (gear, route) = job(kind, seed)
   lines = all_lines(gear, route)
-  var best_flow = 0, best_unchecked_lpm = 0.0
+  var best_flow = 0, best_unchecked_flow = 0
   for legs in lines {
-    verdict = judge(gear, route, legs)
-    best_unchecked_lpm = max(best_unchecked_lpm, verdict.lpm)
+    flow = balance(route, legs) else 0
+    lpm = F64(flow) / 100.0
+
+    // The planner rounds each metre's friction down to a millipascal. Over kilometres of very wide
+    // hose, that can be worth a hundredth of a litre a minute.
+    lost_kpa = F64(legs.sum(leg => Int(leg.hose.length_m))) / 1e6
+    expect solve(route, legs) - 0.011 < lpm < solve(route, legs, lost_kpa) + 0.001
+    best_unchecked_flow = max(best_unchecked_flow, flow)
+
+    verdict = judge(gear, route, legs, lpm)
     checked = Plan(gear, route, legs) catch _ {
-      expect verdict.room < kpa_tolerance
+      expect flow == 0 or verdict.room < kpa_tolerance
       continue
     }
 
-    expect verdict.room > -kpa_tolerance
-    expect -0.001 < verdict.lpm - F64(checked.flow) / 100.0 < 0.011
+    expect checked.flow == flow and verdict.room > -kpa_tolerance
     for i, stage in checked.stages {
       expect (F64(stage.outlet) / 1e6 - verdict.outlets[i]).abs() < kpa_tolerance
     }
@@ -76,15 +85,16 @@ fn compare_with_model(seed: Int) -> Text {
   expect (found?.flow else 0) == best_flow
   plan = found else return "no plan"
   expect lines.has(plan.legs)
-  if best_unchecked_lpm - F64(plan.flow) / 100.0 > 0.02 { "a limit" } else { "the gear" }
+  if best_unchecked_flow > plan.flow + 2 { "a limit" } else { "the gear" }
 }
 
-test "the plan is the best of all lines, in any small job" (seed: u32) {
-  _ = compare_with_model(seed)
+test "the plan is the best of all lines, in any drawn job" (kind: Kind, seed: u32) {
+  _ = compare_with_model(kind, seed)
 }
 
-test "small jobs often have no plan, and often a limit rules out the fastest line" {
-  outcomes = List.filled_by(400, seed => compare_with_model(seed))
+test "drawn jobs often have no plan, and often a limit rules out the fastest line" {
+  (kind, jobs) = each((Kind.small, 400), (Kind.odd, 800))
+  outcomes = List.filled_by(jobs, seed => compare_with_model(kind, seed))
   for outcome in ["no plan", "a limit", "the gear"] {
     expect outcomes.count(other => other == outcome) >= 60
   }

@@ -1,10 +1,11 @@
-import ./model { all_lines, small_job }
+import ./jobs { Kind, job }
+import ./model { all_lines }
 import ./plan { Plan }
 import ./units { max_flow }
 
 // The search's own tests only see the best line, so this one looks for every other safe line too.
-fn expect_no_line_missed(seed: Int) {
-  (gear, route) = small_job(seed)
+fn expect_no_line_missed(kind: Kind, seed: Int) {
+  (gear, route) = job(kind, seed)
   var flows = Set<Int>()
   for legs in all_lines(gear, route) {
     flows.add((Plan(gear, route, legs) catch _ { continue }).flow)
@@ -21,5 +22,6 @@ fn expect_no_line_missed(seed: Int) {
 }
 
 test "no band with a safe line in it comes up empty" {
-  for seed in 0..500 { expect_no_line_missed(seed) }
+  kind = each(Kind.all)
+  for seed in 0..500 { expect_no_line_missed(kind, seed) }
 }

@@ -1,0 +1,152 @@
+// Jobs that are drawn from a seed, for the tests that compare the planner with a model.
+
+import random
+import ./gear { CurvePoint, FrictionFactor, Gear, Hose, Lift, Nozzle, Pump }
+import ./route { Height, Route, Spot, SurveyPoint }
+
+// Both are small enough that every line can be listed.
+pub type Kind = small | odd
+
+pub fn job(kind: Kind, seed: Int) -> (Gear, Route) {
+  var rng = random.new(seed)
+  match kind {
+    :small => small_job(edit rng)
+    :odd => odd_job(edit rng)
+  }
+}
+
+// Makes a job of ordinary gear, on ground steep enough that the limits often matter.
+fn small_job(edit rng: random.Rng) -> (Gear, Route) {
+  hoses = List.filled_by(rng.between(2, 3), i => Hose {
+    name: "hose {i}",
+    count: rng.between(1, 4),
+    length_m: 5 * rng.between(5, 8),
+    diameter_mm: rng.between(22, 50),
+    rating_kpa: rng.between(500, 1400),
+  })
+
+  pumps = List.filled_by(rng.between(1, 2), i => {
+    (lpm, kpa) = (rng.between(60, 250), rng.between(300, 1100))
+    Pump {
+      name: "pump {i}",
+      count: rng.between(1, 2),
+      curve: [
+        CurvePoint { lpm: 0, kpa },
+        CurvePoint { lpm, kpa: kpa * rng.between(6, 10) / 10 },
+        CurvePoint { lpm: 2 * lpm, kpa: kpa * rng.between(0, 5) / 10 },
+      ],
+      min_intake_kpa: rng.between(0, 200),
+      max_lift_m: 4,
+    }
+  })
+
+  var profile: List<SurveyPoint> = [SurveyPoint { at_m: 0, height_m: 0 }], at_m = 0, height_mm = 0
+  for _ in 0..rng.between(2, 4) {
+    step = rng.between(15, 36)
+    at_m += step
+    height_mm += step * rng.between(-900, 1000)
+    profile.push(SurveyPoint { at_m, height_m: Height.units(height_mm) })
+  }
+
+  pump_spots = List.filled_by(rng.between(1, 3), i => {
+    from_m = if i == 0 and rng.below(8) > 0 { 0 } else { rng.between(0, at_m) }
+    Spot { name: "spot", from_m, to_m: rng.between(from_m, at_m) }
+  })
+
+  route = Route {
+    name: "Small",
+    water_level_m: Height.units(rng.between(-4500, 6000)),
+    profile,
+    pump_spots,
+    nozzle: Nozzle { lpm: rng.between(80, 400), kpa: rng.between(300, 700) },
+  }
+
+  (Gear { min_hose_kpa: rng.between(10, 80), hoses, pumps }, route)
+}
+
+// Returns a number in the range, which is often one of its ends.
+fn leaning(edit rng: random.Rng, low: Int, high: Int) -> Int {
+  match rng.below(8) {
+    0 => low
+    1 => high
+    else => rng.between(low, high)
+  }
+}
+
+// Makes a curve of two to six points, which may have level stretches and cliffs.
+fn odd_curve(edit rng: random.Rng, usual_lpm: Int, top_kpa: Int) -> List<CurvePoint> {
+  var curve: List<CurvePoint> = [CurvePoint { lpm: 0, kpa: top_kpa }], lpm = 0, kpa = top_kpa
+  steps = rng.between(1, 5)
+  for _ in 0..steps {
+    lpm += leaning(edit rng, 1, 5 * usual_lpm / steps)
+    kpa -= leaning(edit rng, 0, kpa / 2)
+    curve.push(CurvePoint { lpm, kpa })
+  }
+
+  curve
+}
+
+// Makes ground of this length, whose slopes are at most `steepest` millimetres in a metre.
+fn rough_ground(edit rng: random.Rng, length: Int, bends: Int, steepest: Int) -> List<SurveyPoint> {
+  var distances = (List.filled_by(bends, _ => rng.between(1, length)) + [length]).sorted()
+  distances.dedup()
+  var profile: List<SurveyPoint> = [SurveyPoint { at_m: 0, height_m: 0 }], at_m = 0, height_mm = 0
+  for next in distances {
+    height_mm += leaning(edit rng, -steepest * (next - at_m), steepest * (next - at_m))
+    at_m = next
+    profile.push(SurveyPoint { at_m, height_m: Height.units(height_mm) })
+  }
+
+  profile
+}
+
+// Makes a job with what the small ones lack: counts of 0, any friction factor, any shape of curve,
+// kinds of gear that are alike, limits of 0, and hoses from 1 m to 1 km and from 12 to 300 mm.
+fn odd_job(edit rng: random.Rng) -> (Gear, Route) {
+  longest = [4, 30, 30, 1000][rng.below(4)]
+  (bore, lpm) = [(12, 15), (30, 150), (30, 150), (150, 2000)][rng.below(4)]
+  kpa = [600, 1500, 5000][rng.below(3)]
+
+  var hoses = List.filled_by(rng.between(1, 3), i => Hose {
+    name: "hose {i}",
+    count: rng.between(0, 3),
+    length_m: leaning(edit rng, longest / 3, longest),
+    diameter_mm: leaning(edit rng, bore, 2 * bore),
+    rating_kpa: leaning(edit rng, kpa / 3, kpa),
+    friction_factor: FrictionFactor.units(leaning(edit rng, 10, 200)),
+  })
+
+  var pumps = List.filled_by(rng.between(1, 2), i => Pump {
+    name: "pump {i}",
+    count: rng.between(0, 2),
+    curve: odd_curve(edit rng, lpm, rng.between(kpa / 4, kpa)),
+    min_intake_kpa: leaning(edit rng, 0, kpa / 6),
+    max_lift_m: Lift.units(leaning(edit rng, 0, 10_000)),
+  })
+
+  if rng.below(5) == 0 {
+    hoses.push(Hose { ..hoses[0], name: "hose alike", count: 1 })
+  }
+
+  if rng.below(5) == 0 {
+    pumps.push(Pump { ..pumps[0], name: "pump alike", count: 1 })
+  }
+
+  owned = hoses.sum(hose => hose.count * hose.length_m)
+  length = leaning(edit rng, 1, min(owned + 1, 3 * longest))
+  profile = rough_ground(edit rng, length, rng.between(0, 4), min(60 * kpa / length, 1000))
+  pump_spots = List.filled_by(rng.between(1, 3), i => {
+    from_m = if i == 0 and rng.below(8) > 0 { 0 } else { leaning(edit rng, 0, length) }
+    Spot { name: "spot {i}", from_m, to_m: leaning(edit rng, from_m, length) }
+  })
+
+  route = Route {
+    name: "Odd",
+    water_level_m: Height.units([0, rng.between(-6000, 0), rng.between(0, 30_000)][rng.below(3)]),
+    profile,
+    pump_spots,
+    nozzle: Nozzle { lpm: leaning(edit rng, lpm / 15, lpm), kpa: leaning(edit rng, 100, kpa) },
+  }
+
+  (Gear { min_hose_kpa: leaning(edit rng, 0, 100), hoses, pumps }, route)
+}
