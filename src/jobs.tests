@@ -150,3 +150,41 @@ fn odd_job(edit rng: random.Rng) -> (Gear, Route) {
 
   (Gear { min_hose_kpa: leaning(edit rng, 0, 100), hoses, pumps }, route)
 }
+
+// Makes a job like the one in examples/: 30 to 60 hoses of three kinds and three to six pumps of
+// two models, on hills that take most of the hose.
+pub fn brigade_job(seed: Int) -> (Gear, Route) {
+  var rng = random.new(seed)
+  hoses = [(65, 30, 14), (38, 30, 42), (38, 15, 4)].map(((diameter_mm, length_m, most)) => Hose {
+    name: "{length_m} m of {diameter_mm} mm",
+    count: rng.between(most / 2, most),
+    length_m,
+    diameter_mm,
+    rating_kpa: 100 * rng.between(9, 16),
+    friction_factor: FrictionFactor.units(rng.between(35, 70)),
+  })
+
+  pumps = List.filled_by(2, i => Pump {
+    name: "pump {i}",
+    count: rng.between(1 + i, 3),
+    curve: odd_curve(edit rng, 200, rng.between(600, 1200)),
+    min_intake_kpa: rng.between(50, 150),
+    max_lift_m: 6,
+  })
+
+  length = hoses.sum(hose => hose.count * hose.length_m) * rng.between(60, 95) / 100
+  pump_spots = List.filled_by(rng.between(3, 6), i => {
+    from_m = if i == 0 { 0 } else { rng.between(0, length) }
+    Spot { name: "spot {i}", from_m, to_m: min(from_m + rng.between(0, 120), length) }
+  })
+
+  route = Route {
+    name: "Brigade",
+    water_level_m: Height.units(rng.between(-4000, 0)),
+    profile: rough_ground(edit rng, length, rng.between(4, 10), 300),
+    pump_spots,
+    nozzle: Nozzle { lpm: rng.between(100, 300), kpa: rng.between(500, 700) },
+  }
+
+  (Gear { min_hose_kpa: 50, hoses, pumps }, route)
+}

@@ -1,7 +1,8 @@
 import ./gear { Hose, Pump }
-import ./jobs { Kind, job }
+import ./jobs { Kind, brigade_job, job }
 import ./line { balance }
 import ./model { all_lines, judge, solve }
+import ./plain { all_loads, safe_line }
 import ./samples { ground, letters, narrow, truck, twin, wide }
 import ./stock { TooManyKinds }
 
@@ -97,5 +98,26 @@ test "drawn jobs often have no plan, and often a limit rules out the fastest lin
   outcomes = List.filled_by(jobs, seed => compare_with_model(kind, seed))
   for outcome in ["no plan", "a limit", "the gear"] {
     expect outcomes.count(other => other == outcome) >= 60
+  }
+}
+
+// Checks the plan against the plain search, and returns what decided it.
+fn compare_with_plain(seed: Int) -> Text {
+  (gear, route) = brigade_job(seed)
+  loads = all_loads(gear, route)
+  best = loads.find_where(load => safe_line(gear, route, load) is not none)
+  expect best_plan(gear, route)?.flow == best.map(index => loads[index].flow)
+  match best {
+    none => "no plan"
+    some(0) => "the gear"
+    some(_) => "a limit"
+  }
+}
+
+test "at a brigade's size, the plan is as good as a search with no pruning finds" {
+  set_time_limit(180s)
+  outcomes = List.filled_by(40, compare_with_plain)
+  for outcome in ["no plan", "a limit", "the gear"] {
+    expect outcomes.count(other => other == outcome) >= 5
   }
 }

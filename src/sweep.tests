@@ -1,5 +1,7 @@
-import ./jobs { Kind, job }
+import random
+import ./jobs { Kind, brigade_job, job }
 import ./model { all_lines }
+import ./plain { all_loads, safe_line }
 import ./plan { Plan }
 import ./units { max_flow }
 
@@ -11,6 +13,10 @@ fn expect_no_line_missed(kind: Kind, seed: Int) {
     flows.add((Plan(gear, route, legs) catch _ { continue }).flow)
   }
 
+  expect_flows_found(gear, route, flows.keys())
+}
+
+fn expect_flows_found(gear: Gear, route: Route, flows: [Int]) {
   for flow in flows {
     exact = find_line(gear, route, Band { low: flow, high: flow })
     expect exact is some(legs) and Plan(gear, route, legs).flow == flow
@@ -24,4 +30,20 @@ fn expect_no_line_missed(kind: Kind, seed: Int) {
 test "no band with a safe line in it comes up empty" {
   kind = each(Kind.all)
   for seed in 0..500 { expect_no_line_missed(kind, seed) }
+}
+
+test "nor does one at a brigade's size" {
+  set_time_limit(180s)
+  var safe_count = 0
+  for seed in 100..120 {
+    (gear, route) = brigade_job(seed)
+    var rng = random.new(seed)
+    loads = rng.sample(all_loads(gear, route), 30)
+    flows =
+      loads.filter(load => safe_line(gear, route, load) is not none).map(load => Int(load.flow))
+    expect_flows_found(gear, route, flows)
+    safe_count += flows.size
+  }
+
+  expect safe_count >= 100
 }
