@@ -1,3 +1,7 @@
+import ./crew { Row, between, cells, decimal, laid_line, paragraph, promised_lpm, rows, whole }
+import ./drawn { many_plans }
+import ./line { Leg }
+import ./model { boost, gauge, height, is_nearest }
 import ./samples { ground, lay, truck }
 
 // The figures here were worked out apart from the program.
@@ -39,4 +43,96 @@ test "a line with no pump starts with a gravity feed" {
   expect card.contains("40.0 m below the water")
   expect card.contains("   0    -6.0  Gravity feed               59  2 × 65 mm\n")
   expect not card.contains("slack")
+}
+
+fn expect_heading(plan: Plan, card: Str) {
+  expect card.starts_with("LAYING CARD: {plan.route.name}\n")
+  expect (promised_lpm(card) * 10.0).round() == F64(plan.flow / 10)
+
+  at_nozzle = gauge(plan.route, plan.legs, F64(plan.flow) / 100.0)
+  expect is_nearest(whole(between(card, " L/min at ", " kPa.")), at_nozzle)
+
+  length = plan.route.profile[plan.route.profile.size - 1].at_m
+  expect whole(between(card, "The nozzle is ", " m away")) == length
+
+  [rise, "m", side] =
+    between(card, " away, and ", " the water.").words().list() else panic("{card}")
+  expect side is "above" | "below"
+  water = F64(plan.route.water_level_m.units) / 1000.0
+  shown = water + if side == "above" { decimal(rise) } else { -decimal(rise) }
+  expect (shown - height(plan.route, length)).abs() < 0.0501
+}
+
+fn expect_gear_counted(plan: Plan, card: Str) {
+  var used = Map<Text, Int>()
+  for leg in laid_line(plan.gear, card) {
+    used.increment(leg.hose.name)
+    if leg.pump is some(pump) { used.increment(pump.name) }
+  }
+
+  owned = plan.gear.pumps.map(pump => ("{pump.name}", Int(pump.count)))
+    + plan.gear.hoses.map(hose => ("{hose.name}", Int(hose.count)))
+  listed = paragraph(card, "Spare")[1..].map(cells)
+  expect listed.size == owned.size
+  for i, (name, count) in owned {
+    use = used.get(name) else 0
+    expect listed[i] == [name, "{use}", "{count - use}"]
+  }
+}
+
+// Checks one row, given the legs that the rows above it have laid.
+fn expect_row(plan: Plan, row: Row, before: [Leg]) {
+  lpm = F64(plan.flow) / 100.0
+  intake = gauge(plan.route, before, lpm)
+  first = row.legs(plan.gear)[0]
+  expect row.at_m == before.sum(leg => Int(leg.hose.length_m))
+  expect is_nearest(row.out_kpa, intake + boost(first, lpm))
+
+  if first.pump is some(pump) {
+    expect is_nearest(row.in_kpa, intake)
+    expect plan.route.pump_spots.any(spot => {
+      row.what == "{pump.name} at {spot.name}" and spot.from_m <= row.at_m <= spot.to_m
+    })
+  } else if before.last() is some(last) {
+    expect row.what == "Change hose" and row.in_kpa is none and last.hose != first.hose
+  } else {
+    expect row.what == "Gravity feed" and row.in_kpa is none
+  }
+}
+
+fn expect_table(plan: Plan, card: Str) {
+  table_rows = rows(card)
+  for row in table_rows {
+    expect (row.height_m - height(plan.route, row.at_m)).abs() < 0.0511
+  }
+
+  var laid = List<Leg>()
+  for row in table_rows[..table_rows.size - 1] {
+    expect_row(plan, row, laid)
+    laid.append(row.legs(plan.gear))
+  }
+
+  last = table_rows[table_rows.size - 1]
+  expect last.what == "Nozzle" and last.out_kpa is none and last.then_lay == ""
+  expect last.at_m == plan.route.profile[plan.route.profile.size - 1].at_m
+  expect is_nearest(last.in_kpa, gauge(plan.route, laid, F64(plan.flow) / 100.0))
+
+  slack = laid.sum(leg => Int(leg.hose.length_m)) - last.at_m
+  expect card.contains("slack") == (slack > 0)
+  if slack > 0 {
+    expect whole(between(card, "The last hose has ", " m of slack.")) == slack
+  }
+}
+
+test "a crew that follows a card lays the line that was checked, and sees its readings" {
+  set_time_limit(120s)
+  plans = many_plans()
+  expect plans.size >= 800
+  for plan in plans {
+    card = laying_card(plan)
+    expect laid_line(plan.gear, card) == plan.legs
+    expect_heading(plan, card)
+    expect_gear_counted(plan, card)
+    expect_table(plan, card)
+  }
 }

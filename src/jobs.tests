@@ -50,7 +50,7 @@ fn small_job(edit rng: random.Rng) -> (Gear, Route) {
 
   pump_spots = List.filled_by(rng.between(1, 3), i => {
     from_m = if i == 0 and rng.below(8) > 0 { 0 } else { rng.between(0, at_m) }
-    Spot { name: "spot", from_m, to_m: rng.between(from_m, at_m) }
+    Spot { name: "spot {i}", from_m, to_m: rng.between(from_m, at_m) }
   })
 
   route = Route {

@@ -1,4 +1,9 @@
 import server/scenarios { CommandResult, run_command, write_file }
+import ./crew { laid_line, promised_lpm }
+import ./drawn { safe_plans }
+import ./gear { Pump }
+import ./jobs { Kind, job }
+import ./plan { Plan }
 
 const gear_file: [u8] = embed "../examples/gear.json"
 const ridge_file: [u8] = embed "../examples/ridge.json"
@@ -42,5 +47,33 @@ test "a bad file is named, and nothing is printed" with scenarios {
     expect run_command("gear bad")
       == refusal("bad: must be JSON, but has a syntax error at line 3, column 3")
     expect run_command("gear").exit_code == 2
+  })
+}
+
+test "from any drawn files, the printed line is safe and no line is better" (kind: Kind, seed: u32)
+    with scenarios {
+  (gear, route) = job(kind, seed)
+  best = safe_plans(gear, route).map(plan => plan.flow).max()
+  with_tool(() => {
+    write_file("truck", json.encode(gear))
+    write_file("route", json.encode(route))
+    printed = run_command("truck route")
+    expect printed.stderr == ""
+    if best is some(flow) {
+      expect printed.exit_code == 0
+      expect Plan(gear, route, laid_line(gear, printed.stdout)).flow == flow
+      expect (promised_lpm(printed.stdout) * 10.0).round() == F64(flow / 10)
+    } else {
+      expect printed.exit_code == 1 and printed.stdout.starts_with("NO PLAN: {route.name}\n")
+    }
+  })
+}
+
+test "gear with too many kinds is refused" with scenarios {
+  (gear, _) = job(:small, 0)
+  pumps = List.filled_by(64, i => Pump { ..gear.pumps[0], name: "pump {i}", count: 1 })
+  with_tool(() => {
+    write_file("many", json.encode(Gear { ..gear, pumps }))
+    expect run_command("many ridge") == refusal("too many kinds of gear")
   })
 }

@@ -42,19 +42,38 @@ fn interpolate(points: [(F64, F64)], x: F64) -> F64 {
   points[points.size - 1].1
 }
 
-fn climb(route: Route, at_m: Int) -> F64 {
+pub fn height(route: Route, at_m: Int) -> F64 {
   points = route.profile.map(point => (F64(point.at_m), F64(point.height_m.units) / 1000.0))
-  9.807 * (interpolate(points, F64(at_m)) - F64(route.water_level_m.units) / 1000.0)
+  interpolate(points, F64(at_m))
 }
 
-fn boost(leg: Leg, lpm: F64) -> F64 {
+pub fn climb(route: Route, at_m: Int) -> F64 {
+  9.807 * (height(route, at_m) - F64(route.water_level_m.units) / 1000.0)
+}
+
+pub fn boost(leg: Leg, lpm: F64) -> F64 {
   pump = leg.pump else return 0.0
   interpolate(pump.curve.map(point => (F64(point.lpm), F64(point.kpa))), lpm)
 }
 
-fn friction(hose: Hose, metres: Int, lpm: F64) -> F64 {
+pub fn friction(hose: Hose, metres: Int, lpm: F64) -> F64 {
   factor = F64(hose.friction_factor.units) / 10_000.0
   100.0 * 9000.0 * factor * F64(metres) * lpm * lpm / F64(hose.diameter_mm).powi(5)
+}
+
+// Returns the pressure at the end of these legs, which start at the source.
+pub fn gauge(route: Route, legs: [Leg], lpm: F64) -> F64 {
+  var kpa = -climb(route, legs.sum(leg => Int(leg.hose.length_m)))
+  for leg in legs {
+    kpa += boost(leg, lpm) - friction(leg.hose, leg.hose.length_m, lpm)
+  }
+
+  kpa
+}
+
+// A printed pressure is the nearest kPa to the planner's, whose ground is rounded to a millimetre.
+pub fn is_nearest(printed: Int?, kpa: F64) -> Bool {
+  printed is some(whole) and (F64(whole) - kpa).abs() < 0.52
 }
 
 // Returns the flow at which the line balances, if it's given this much more pressure, or 0 if no

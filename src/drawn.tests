@@ -1,0 +1,34 @@
+// Plans for drawn jobs, for the tests of what's done with a plan once it's found.
+
+import random
+import ./arrange { arrange }
+import ./gear { Gear }
+import ./jobs { Kind, brigade_job, job }
+import ./model { all_lines }
+import ./plan { Plan }
+import ./route { Route }
+import ./search { best_plan }
+
+pub fn safe_plans(gear: Gear, route: Route) -> List<Plan> {
+  all_lines(gear, route).filter_map(legs => Plan(gear, route, legs) catch _ { none })
+}
+
+// Returns a few safe lines of many small jobs, in whatever order they were listed, and the plans
+// that would be printed for some of a real size.
+pub fn many_plans() -> List<Plan> {
+  var plans = List<Plan>()
+  for kind in Kind.all {
+    for seed in 0..300 {
+      (gear, route) = job(kind, seed)
+      var rng = random.new(seed)
+      plans.append(rng.sample(safe_plans(gear, route), 4))
+    }
+  }
+
+  for seed in 0..30 {
+    (gear, route) = brigade_job(seed)
+    plans.push(arrange(best_plan(gear, route) else continue))
+  }
+
+  plans
+}
