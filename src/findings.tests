@@ -1,3 +1,9 @@
+import ./card { laying_card }
+import ./crew { between, cells, paragraph, whole }
+import ./drawn { many_plans }
+import ./gear { Gear }
+import ./line { Leg }
+import ./model { Check, boost, checks, climb, friction, gauge, is_nearest, least_room }
 import ./samples { ground, lay, truck }
 
 fn one_pump(points: [(Int, Int)], line: Str) -> Plan {
@@ -37,4 +43,116 @@ test "a gravity line can burst when it's shut, too" {
       With it shut, 38 mm at 150 m has 1,471 kPa, and is rated for 1,400.
 
     """
+}
+
+// The planner rounds the ground's height to a millimetre, which is just under this much water.
+const kpa_tolerance = 0.02
+
+fn lpm_of(plan: Plan) -> F64 { F64(plan.flow) / 100.0 }
+
+// Where the model says that the pressure goes, by the card's name for each loss.
+fn model_losses(plan: Plan) -> Map<Text, F64> {
+  var found = Map<Text, F64>()
+  found["the climb"] = climb(plan.route, plan.route.length())
+  found["the nozzle"] = gauge(plan.route, plan.legs, lpm_of(plan))
+  for leg in plan.legs {
+    found.get_or_insert("friction in {leg.hose.name}", 0.0) += friction(
+      leg.hose,
+      leg.hose.length_m,
+      lpm_of(plan),
+    )
+  }
+
+  found
+}
+
+fn expect_losses(plan: Plan, card: Str) {
+  listed = paragraph(card, "The pumps add").map(cells)
+  var added = 0.0
+  for leg in plan.legs { added += boost(leg, lpm_of(plan)) }
+  expect is_nearest(whole(listed[0][1]), added)
+
+  expected = model_losses(plan)
+  expect listed[1..].map(row => row[0]).sorted() == expected.keys().sorted()
+  for row in listed[1..] { expect is_nearest(whole(row[1]), expected[row[0]]) }
+}
+
+// Returns the first two words of the bottleneck.
+fn expect_bottleneck(plan: Plan, card: Str) -> Text {
+  is_weak = whole(between(card, " L/min at ", " kPa.")) < plan.route.nozzle.kpa
+  expect card.contains("WARNING: The nozzle is below") == is_weak
+  if is_weak {
+    expect whole(between(card, "below its rated ", " kPa")) == plan.route.nozzle.kpa
+  }
+
+  var candidates = model_losses(plan)
+  if is_weak { candidates.retain((name, _) => name != "the nozzle") }
+  named = between(card, "Bottleneck: ", ", which takes")
+  expect candidates.has(named)
+  expect is_nearest(whole(between(card, "which takes ", " kPa")), candidates[named])
+  expect candidates.all((_, kpa) => kpa < candidates[named] + kpa_tolerance)
+  named.words().list()[..2].join(" ")
+}
+
+// Expects a sentence to describe, truly, the tightest of the limits that count at this flow.
+fn expect_tightest(plan: Plan, lpm: F64, sentence: Str, counts: fn(Check) -> Bool) {
+  at_m = whole(between(sentence, " at ", " m has "))
+  found = checks(plan.gear, plan.route, plan.legs, lpm, at_m).filter(counts)
+  least = least_room(found)
+  expect found.any(check => {
+    verb = if check.is_rating { "is rated for" } else { "needs" }
+    sentence.starts_with("{check.what} at ")
+      and check.at_m == at_m
+      and is_nearest(whole(between(sentence, " m has ", " kPa")), check.kpa)
+      and sentence.ends_with(" kPa, and {verb} {check.bound.to_int_clamped(0, 5000).with_commas()}")
+      and check.room() < least + kpa_tolerance
+  })
+}
+
+// Returns the kind of limit that's closest.
+fn expect_closest_limit(plan: Plan, card: Str) -> Text {
+  sentence = between(card, "Closest limit: ", ".\n")
+  expect_tightest(
+    plan,
+    lpm_of(plan),
+    sentence,
+    check => check.what != "the intake" or check.at_m > 0,
+  )
+  if sentence.starts_with("the intake") { return "an intake" }
+  if sentence.contains("rated") { "a rating" } else { "a crest" }
+}
+
+fn expect_shut_warning(plan: Plan, card: Str) -> Text {
+  room = least_room(checks(plan.gear, plan.route, plan.legs, 0.0).filter(check => check.is_rating))
+  if not card.contains("WARNING: Shutting the nozzle can burst the line.\n") {
+    expect room > -kpa_tolerance
+    return "holds"
+  }
+
+  expect room < kpa_tolerance
+  expect_tightest(plan, 0.0, between(card, "With it shut, ", ".\n"), check => check.is_rating)
+  "bursts"
+}
+
+test "the foot of any drawn card agrees with the model" {
+  set_time_limit(120s)
+  var seen = Map<Text, Int>()
+  for plan in many_plans() {
+    card = laying_card(plan)
+    expect_losses(plan, card)
+    seen.increment(expect_bottleneck(plan, card))
+    seen.increment(expect_closest_limit(plan, card))
+    seen.increment(expect_shut_warning(plan, card))
+  }
+
+  // There are three kinds of bottleneck, three of limit, and two ends to shutting the nozzle.
+  expect seen.size == 8 and seen.all((_, count) => count >= 20)
+}
+
+test "a shut line that's exactly at its rating gets no warning" {
+  route = ground([(0, 0), (30, 0)], [(0, 0)])
+  rating_kpa = each(899, 900)
+  hose = Hose { ..samples.wide(), rating_kpa }
+  plan = Plan(Gear { ..truck(), hoses: [hose] }, route, [Leg { pump: samples.twin(), hose }])
+  expect warnings(plan).contains("can burst") == (rating_kpa == 899)
 }

@@ -94,29 +94,53 @@ pub fn solve(route: Route, legs: [Leg], extra_kpa: F64 = 0.0) -> F64 {
   low
 }
 
-pub fn judge(gear: Gear, route: Route, legs: [Leg], lpm: F64) -> Verdict {
-  var rooms: List<F64> = [], outlets: List<F64> = [], start = 0, head = 0.0
+// A pressure, and a limit on it. `what` is the hose's name, or "the intake".
+pub data Check { what: Text, at_m: Int, kpa: F64, bound: F64, is_rating: Bool = false }
+
+pub fn Check.room(self) -> F64 {
+  if @is_rating { @bound - @kpa } else { @kpa - @bound }
+}
+
+// Checks each intake, and each hose at its ends and wherever the ground bends, since the pressure
+// runs straight between those. It looks at one more distance if it's asked to.
+pub fn checks(gear: Gear, route: Route, legs: [Leg], lpm: F64, also_at: Int = 0) -> List<Check> {
+  points = route.profile.map(point => Int(point.at_m)) + [also_at]
+  var found = List<Check>(), start = 0, head = 0.0
   for leg in legs {
     if leg.pump is some(pump) {
       lift = F64(pump.max_lift_m.units) / 1000.0
-      least = if start == 0 { -9.807 * lift } else { F64(pump.min_intake_kpa) }
-      rooms.push(head - climb(route, start) - least)
-      rooms.push(F64(pump.curve[pump.curve.size - 1].lpm) - lpm)
+      bound = if start == 0 { -9.807 * lift } else { F64(pump.min_intake_kpa) }
+      found.push(Check { what: "the intake", at_m: start, kpa: head - climb(route, start), bound })
     }
 
     head += boost(leg, lpm)
-    outlets.push(head - climb(route, start))
-    end = start + leg.hose.length_m
-    bends = route.profile.map(point => Int(point.at_m)).filter(at => start < at < end)
-    for at in bends + [start, end] {
-      pressure = head - friction(leg.hose, at - start, lpm) - climb(route, at)
-      rooms.push(pressure - F64(gear.min_hose_kpa))
-      rooms.push(F64(leg.hose.rating_kpa) - pressure)
+    (what, end) = (leg.hose.name, start + leg.hose.length_m)
+    for at_m in points.filter(at => start < at < end) + [start, end] {
+      kpa = head - friction(leg.hose, at_m - start, lpm) - climb(route, at_m)
+      found.push(Check { what, at_m, kpa, bound: F64(gear.min_hose_kpa) })
+      found.push(Check { what, at_m, kpa, bound: F64(leg.hose.rating_kpa), is_rating: true })
     }
 
     head -= friction(leg.hose, leg.hose.length_m, lpm)
     start = end
   }
 
-  Verdict { room: rooms.min_by(room => room) else panic("a line has a leg"), outlets }
+  found
+}
+
+pub fn least_room(found: [Check]) -> F64 {
+  found.map(check => check.room()).min_by(room => room) else panic("a line has a leg")
+}
+
+pub fn judge(gear: Gear, route: Route, legs: [Leg], lpm: F64) -> Verdict {
+  var room = least_room(checks(gear, route, legs, lpm)), outlets = List<F64>()
+  for i, leg in legs {
+    if leg.pump is some(pump) {
+      room = min(room, F64(pump.curve[pump.curve.size - 1].lpm) - lpm)
+    }
+
+    outlets.push(gauge(route, legs[..i], lpm) + boost(leg, lpm))
+  }
+
+  Verdict { room, outlets }
 }
