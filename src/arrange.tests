@@ -1,7 +1,9 @@
-import ./jobs { Kind, job }
-import ./model { all_lines }
+import ./drawn { safe_plans }
+import ./jobs { Kind, brigade_job, job }
+import ./model { checks, least_room }
 import ./route { Route }
 import ./samples { ground, lay, letters, truck }
+import ./search { best_plan }
 
 fn arranged(route: Route, line: Str) -> Text {
   letters(arrange(Plan(truck(), route, lay(line))).legs)
@@ -34,22 +36,80 @@ fn gear_names(legs: [Leg]) -> List<Text> {
   ).sorted()
 }
 
-test "any plan keeps its gear and its flow, with the fewest changes of any safe order" {
+// Each leg's intake, lowest point and highest point counts for the square of how far it comes
+// within 200 kPa of its limit, in whole kPa. The model's floats may fall either side of a whole
+// kPa, so `doubt` moves them all one way.
+fn model_strain(plan: Plan, doubt: F64) -> F64 {
+  found = checks(plan.gear, plan.route, plan.legs, F64(plan.flow) / 100.0)
+  var total = 0.0
+  for _, group in found.group_by(check => (check.leg, check.what, check.is_rating)) {
+    total += max(200.0 - (least_room(group) + doubt).floor(), 0.0).powi(2)
+  }
+
+  total
+}
+
+// Returns true if the other order has as few changes, and is plainly more of a strain.
+fn expect_no_worse(tidy: Plan, other: Plan) -> Bool {
+  expect changes(tidy.legs) <= changes(other.legs)
+  if changes(tidy.legs) < changes(other.legs) { return false }
+
+  expect model_strain(tidy, 0.02) <= model_strain(other, -0.02)
+  model_strain(tidy, -0.02) < model_strain(other, 0.02)
+}
+
+test "any plan keeps its gear and its flow, with the fewest changes and then the least strain" {
+  set_time_limit(120s)
   kind = each(Kind.all)
+  var eased = 0
   for seed in 0..150 {
     (gear, route) = job(kind, seed)
-    var plans = List<Plan>()
-    for legs in all_lines(gear, route) {
-      plans.push(Plan(gear, route, legs) catch _ { continue })
-    }
-
+    plans = safe_plans(gear, route)
     for plan in plans.first_items(40) {
       tidy = arrange(plan)
       expect tidy.flow == plan.flow and gear_names(tidy.legs) == gear_names(plan.legs)
       orders = plans.filter(other => gear_names(other.legs) == gear_names(plan.legs))
       expect changes(tidy.legs) == orders.map(other => changes(other.legs)).min()
+      for other in orders { eased += Int(expect_no_worse(tidy, other)) }
     }
   }
+
+  expect eased >= 100
+}
+
+// Returns each line that swaps what stands at two couplings, or that starts with a later hose.
+fn nearby_orders(legs: [Leg]) -> List<List<Leg>> {
+  var orders = List<List<Leg>>()
+  for i, leg in legs {
+    orders.push(List.filled_by(legs.size, j => Leg {
+      ..legs[j],
+      hose: legs[(i + j) % legs.size].hose,
+    }))
+
+    if leg.pump is none { continue }
+    for j in 0..legs.size {
+      var moved = copy legs
+      moved[i].pump = legs[j].pump
+      moved[j].pump = leg.pump
+      orders.push(moved)
+    }
+  }
+
+  orders
+}
+
+test "at a brigade's size, no nearby order is better" {
+  set_time_limit(120s)
+  var eased = 0
+  for seed in 0..30 {
+    (gear, route) = brigade_job(seed)
+    tidy = arrange(best_plan(gear, route) else continue)
+    for legs in nearby_orders(tidy.legs) {
+      eased += Int(expect_no_worse(tidy, Plan(gear, route, legs) catch _ { continue }))
+    }
+  }
+
+  expect eased >= 20
 }
 
 test "the last check sees a hose or a pump that was swapped, added or left out" {

@@ -95,7 +95,7 @@ pub fn solve(route: Route, legs: [Leg], extra_kpa: F64 = 0.0) -> F64 {
 }
 
 // A pressure, and a limit on it. `what` is the hose's name, or "the intake".
-pub data Check { what: Text, at_m: Int, kpa: F64, bound: F64, is_rating: Bool = false }
+pub data Check { leg: Size, what: Text, at_m: Int, kpa: F64, bound: F64, is_rating: Bool = false }
 
 pub fn Check.room(self) -> F64 {
   if @is_rating { @bound - @kpa } else { @kpa - @bound }
@@ -106,19 +106,32 @@ pub fn Check.room(self) -> F64 {
 pub fn checks(gear: Gear, route: Route, legs: [Leg], lpm: F64, also_at: Int = 0) -> List<Check> {
   points = route.profile.map(point => Int(point.at_m)) + [also_at]
   var found = List<Check>(), start = 0, head = 0.0
-  for leg in legs {
+  for i, leg in legs {
     if leg.pump is some(pump) {
       lift = F64(pump.max_lift_m.units) / 1000.0
       bound = if start == 0 { -9.807 * lift } else { F64(pump.min_intake_kpa) }
-      found.push(Check { what: "the intake", at_m: start, kpa: head - climb(route, start), bound })
+      found.push(Check {
+        leg: i,
+        what: "the intake",
+        at_m: start,
+        kpa: head - climb(route, start),
+        bound,
+      })
     }
 
     head += boost(leg, lpm)
     (what, end) = (leg.hose.name, start + leg.hose.length_m)
     for at_m in points.filter(at => start < at < end) + [start, end] {
       kpa = head - friction(leg.hose, at_m - start, lpm) - climb(route, at_m)
-      found.push(Check { what, at_m, kpa, bound: F64(gear.min_hose_kpa) })
-      found.push(Check { what, at_m, kpa, bound: F64(leg.hose.rating_kpa), is_rating: true })
+      found.push(Check { leg: i, what, at_m, kpa, bound: F64(gear.min_hose_kpa) })
+      found.push(Check {
+        leg: i,
+        what,
+        at_m,
+        kpa,
+        bound: F64(leg.hose.rating_kpa),
+        is_rating: true,
+      })
     }
 
     head -= friction(leg.hose, leg.hose.length_m, lpm)
