@@ -1,4 +1,8 @@
+import ./crew { between, decimal, whole }
+import ./drawn { safe_plans }
 import ./jobs { Kind, job }
+import ./line { Leg, balance }
+import ./model { all_lines, checks, climb, height, is_nearest, least_room }
 import ./samples { ground, metres, narrow, truck, twin }
 
 fn reason(gear: Gear, route: Route) -> List<Text> {
@@ -59,4 +63,108 @@ test "a plain reason is never given for a route that has a plan" (kind: Kind, se
     expect source_problem(gear, route) is none
     expect height_problem(gear, route) is none
   }
+}
+
+// Returns the most that any listed line delivers, in tenths of a litre a minute.
+fn best_tenths(gear: Gear, route: Route) -> Int? {
+  safe_plans(gear, route).map(plan => plan.flow / 10).max()
+}
+
+fn promised_tenths(hint: Str) -> Int {
+  whole(between(hint, " deliver ", " L/min.").replace(".", ""))
+}
+
+fn with_spots(route: Route, stretches: [(Int, Int)]) -> Route {
+  Route {
+    ..route,
+    pump_spots: stretches.map(((from_m, to_m)) => Spot { name: "new", from_m, to_m }),
+  }
+}
+
+fn rated(gear: Gear, rating_kpa: Int) -> Gear {
+  Gear { ..gear, hoses: gear.hoses.map(hose => Hose { ..hose, rating_kpa }) }
+}
+
+// Each hint is given just when its change would help, and doing as it says delivers what it says.
+fn expect_hints(gear: Gear, route: Route, hints: [Text]) {
+  spots = hints.first_where(hint => hint.starts_with("If pumps could stand"))
+  anywhere = best_tenths(gear, with_spots(route, [(0, route.length())]))
+  expect spots.map(hint => promised_tenths(hint)) == anywhere
+  if spots is some(hint) {
+    places = between(hint, " stand at ", " m, they").split_text(" m, ").map(place => whole(place))
+    expect best_tenths(gear, with_spots(route, places.map(at_m => (at_m, at_m)))) == anywhere
+  }
+
+  rating = hints.first_where(hint => hint.starts_with("If the hose were rated"))
+  strongest = best_tenths(rated(gear, 5000), route)
+  expect rating.map(hint => promised_tenths(hint)) == strongest
+  if rating is some(hint) {
+    expect best_tenths(rated(gear, whole(between(hint, " rated for ", " kPa"))), route) == strongest
+  }
+
+  curve = hints.first_where(hint => hint.starts_with("A pump would run past"))
+  expect (curve is not none)
+    == all_lines(gear, route).any(legs => is_only_off_curve(gear, route, legs))
+  expect hints.size == Int(spots is not none) + Int(rating is not none) + Int(curve is not none)
+}
+
+// The model holds a curve level past its end, and `checks` leaves that limit out.
+fn is_only_off_curve(gear: Gear, route: Route, legs: [Leg]) -> Bool {
+  flow = balance(route, legs) else return false
+  least_room(checks(gear, route, legs, F64(flow) / 100.0)) > -1e-9
+}
+
+// Expects what the reason says to be so, and returns which reason it is.
+fn expect_true_reason(gear: Gear, route: Route, line: Str) -> Text {
+  pumps = gear.pumps.filter(pump => pump.count > 0)
+  needs_pump = -climb(route, 0) < F64(gear.min_hose_kpa)
+  if line.starts_with("The nozzle is") {
+    owned = gear.hoses.sum(hose => hose.count * hose.length_m)
+    expect whole(between(line, " is ", " m away")) == route.length()
+    expect whole(between(line, " only ", " m of hose")) == owned and owned < route.length()
+    "short"
+  } else if line.ends_with("no spot includes 0 m.") {
+    expect needs_pump and route.pump_spots.all(spot => spot.from_m > 0)
+    "no spot"
+  } else if line.ends_with("but there's none.") {
+    expect needs_pump and pumps.is_empty()
+    "no pump"
+  } else if line.starts_with("The water is") {
+    depth_mm = route.profile[0].height_m.units - route.water_level_m.units
+    expect (decimal(between(line, " is ", " m below")) - F64(depth_mm) / 1000.0).abs() < 0.0501
+    expect pumps.all(pump => pump.max_lift_m.units < depth_mm)
+    "lift"
+  } else {
+    top_m = whole(between(line, "high point, ", " m along"))
+    needed = climb(route, top_m) + F64(gear.min_hose_kpa)
+    available = pumps.sum(pump => pump.count * pump.curve[0].kpa)
+    expect route.profile.all(point => height(route, point.at_m) < height(route, top_m) + 1e-9)
+    expect is_nearest(whole(between(line, "It takes ", " kPa")), needed)
+    expect whole(between(line, "at most ", ".")) == available and F64(available) < needed
+    "height"
+  }
+}
+
+test "for any drawn job with no plan, the reason is true and the hints work" {
+  set_time_limit(120s)
+  var seen = Map<Text, Int>()
+  for kind in Kind.all {
+    for seed in 0..600 {
+      (gear, route) = job(kind, seed)
+      if best_plan(gear, route) is not none { continue }
+
+      lines = no_plan_card(gear, route).lines().map(line => "{line}")
+      expect lines[0] == "NO PLAN: {route.name}"
+      if lines[1] == every_placement {
+        expect_hints(gear, route, lines[2..])
+        for hint in lines[2..] { seen.increment(hint.first_bytes(6)) }
+      } else {
+        expect lines.size == 2
+        seen.increment(expect_true_reason(gear, route, lines[1]))
+      }
+    }
+  }
+
+  // There are five reasons and three hints.
+  expect seen.size == 8 and seen.all((_, count) => count >= 5)
 }
