@@ -1,6 +1,10 @@
 // What is still on the truck as a search lays hoses and pumps, and takes them up again.
 
+import ./digits { next_place, place }
 import ./gear { Gear }
+import ./tally {
+  after_hose, after_pump, counts, hose_place, hoses_laid, key_count, pump_place, pumps_laid,
+}
 
 // The gear has so many kinds that its combinations can't even be numbered.
 pub data TooManyKinds {}
@@ -15,10 +19,46 @@ pub type Stock {
   pub readonly key: Int = 0,
 }
 
+// The piles are this gear's, less what the key says has been laid.
+pub spec fn Stock.is_of(self, gear: Gear) -> Bool {
+  0 <= @key < key_count(gear)
+    and @pumps.size == gear.pumps.size
+    and @hoses.size == gear.hoses.size
+    and (every i, pile in @pumps {
+      pile.place_value == pump_place(gear, i)
+        and pile.left == gear.pumps[i].count - pumps_laid(gear, @key, i)
+    })
+    and every i, pile in @hoses {
+      pile.place_value == hose_place(gear, i)
+        and pile.left == gear.hoses[i].count - hoses_laid(gear, @key, i)
+    }
+}
+
 pub fn Stock.new(gear: Gear) -> Stock {
-  var place_value = 1
-  pumps = gear.pumps.map(pump => new_pile(pump.count, edit place_value))
-  hoses = gear.hoses.map(hose => new_pile(hose.count, edit place_value))
+  claim if succeeds { result.is_of(gear) and result.key == 0 }
+  claim if fails { key_count(gear) > Int.max_value() }
+
+  var place_value = 1, pumps = List<Pile>(), hoses = List<Pile>()
+  for i, pump in gear.pumps {
+    invariant place_value == pump_place(gear, i) and pumps.size == i
+    invariant every j, pile in pumps {
+      pile.place_value == pump_place(gear, j) and pile.left == gear.pumps[j].count
+    }
+
+    proof next_place(counts(gear), i)
+    pumps.push(new_pile(pump.count, edit place_value))
+  }
+
+  for i, hose in gear.hoses {
+    invariant place_value == hose_place(gear, i) and hoses.size == i
+    invariant every j, pile in hoses {
+      pile.place_value == hose_place(gear, j) and pile.left == gear.hoses[j].count
+    }
+
+    proof next_place(counts(gear), gear.pumps.size + i)
+    hoses.push(new_pile(hose.count, edit place_value))
+  }
+
   Stock { hoses, pumps }
 }
 
@@ -55,10 +95,21 @@ pub fn Stock.lay_pump(edit self, pump: Size, count: Int = 1) {
 // A set of keys, with one bit for each, since a search may meet millions that are close together.
 pub type KeySet { words: Map<Int, u64> = Map() }
 
-pub fn KeySet.new() -> KeySet { KeySet {} }
+pub fn KeySet.new() -> KeySet {
+  claim every key: Int { not result.has(key) }
+
+  KeySet {}
+}
+
+pub spec fn KeySet.has(self, key: Int) -> Bool {
+  @words.get(key >> 6) is some(word) and (word & (u64(1) << (key & 63))) != 0
+}
 
 // Returns false if the key was there already.
 pub fn KeySet.add(edit self, key: Int) -> Bool {
+  claim result == not (old self).has(key)
+  claim every other: Int { @has(other) == (other == key or (old self).has(other)) }
+
   edit word = @words.get_or_insert(key >> 6, 0)
   bit = u64(1) << (key & 63)
   is_new = (word & bit) == 0
