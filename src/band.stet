@@ -1,7 +1,8 @@
 // A band of flows, and what a hose or a pump may do to the pressure anywhere in it.
 
-import ./gear { Gear, Hose }
+import ./gear { Gear, Hose, friction_rises }
 import ./line { Leg }
+import ./plan { can_lie }
 import ./route { Distance, Route }
 import ./stage { Stage }
 import ./units { Flow, Pressure, max_flow, one_kpa }
@@ -26,7 +27,69 @@ pub data Crossing {
   change: Pressures,
 }
 
+// What the hose loses to friction and to the climb, this many metres from its start.
+spec fn loss(route: Route, hose: Hose, at_m: Distance, flow: Flow, metres: Size) -> Int {
+  hose.friction_per_metre(flow) * metres + route.climb(at_m + metres) - route.climb(at_m)
+}
+
+// Each bound comes from some point on the hose, and the changes are those along all of it.
+pub spec fn Crossing.is_of(
+  self,
+  gear: Gear,
+  route: Route,
+  band: Band,
+  hose: Hose,
+  at_m: Distance,
+) -> Bool {
+  (any metres in 0..=hose.length_m {
+    @least == gear.min_hose_kpa * one_kpa + loss(route, hose, at_m, band.low, metres)
+  })
+    and (any metres in 0..=hose.length_m {
+      @most == hose.rating_kpa * one_kpa + loss(route, hose, at_m, band.high, metres)
+    })
+    and @change.low == -loss(route, hose, at_m, band.low, hose.length_m)
+    and @change.high == -loss(route, hose, at_m, band.high, hose.length_m)
+    and @change.above == -loss(route, hose, at_m, band.high + 1, hose.length_m)
+}
+
+pub spec fn are_crossings(
+  crossings: [Crossing],
+  gear: Gear,
+  route: Route,
+  band: Band,
+  at_m: Distance,
+) -> Bool {
+  crossings.size == gear.hoses.size
+    and every i, crossing in crossings { crossing.is_of(gear, route, band, gear.hoses[i], at_m) }
+}
+
+// A hose that's safe at any flow in the band starts between the crossing's bounds.
+pub proof fn crossing_allows(
+  crossing: Crossing,
+  gear: Gear,
+  route: Route,
+  band: Band,
+  hose: Hose,
+  at_m: Distance,
+  flow: Flow,
+  head: Int,
+) {
+  require crossing.is_of(gear, route, band, hose, at_m) and band.low <= flow <= band.high
+  require can_lie(gear, route, flow, hose, at_m, head)
+  claim crossing.least <= head - route.climb(at_m) <= crossing.most
+
+  friction_rises(hose, band.low, flow)
+  friction_rises(hose, flow, band.high)
+  prove every metres in 0..=hose.length_m {
+    gear.min_hose_kpa * one_kpa + loss(route, hose, at_m, band.low, metres)
+      <= head - route.climb(at_m)
+      <= hose.rating_kpa * one_kpa + loss(route, hose, at_m, band.high, metres)
+  }
+}
+
 pub fn Crossing.new(gear: Gear, route: Route, band: Band, hose: Hose, at_m: Distance) -> Crossing {
+  claim result.is_of(gear, route, band, hose, at_m)
+
   leg = Leg { pump: none, hose }
   slow = Stage(route, leg, at_m, 0, band.low)
   fast = Stage(route, leg, at_m, 0, band.high)

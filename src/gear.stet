@@ -101,6 +101,12 @@ fn boost_between(from: CurvePoint, to: CurvePoint, flow: Flow) -> Pressure {
 
 // Returns the most that one step of flow takes off the pump's boost, rounded down.
 pub fn Pump.steepest_drop(self) -> Pressure {
+  claim result >= 0
+  claim every i in 1..@curve.size {
+    (@curve[i - 1].kpa - @curve[i].kpa) * one_kpa / ((@curve[i].lpm - @curve[i - 1].lpm) * one_lpm)
+      <= result
+  }
+
   var steepest = 0
   for i in 1..@curve.size {
     (from, to) = (@curve[i - 1], @curve[i])
@@ -152,4 +158,45 @@ pub proof fn nozzle_pressure_rises(nozzle: Nozzle, less: Flow, more: Flow) {
 pub proof fn boost_falls(pump: Pump, less: Flow, more: Flow) {
   require less <= more
   claim pump.boost(less) >= pump.boost(more)
+}
+
+// One more step of flow costs no more friction here than at any higher flow, but for rounding.
+pub proof fn friction_steepens(hose: Hose, less: Flow, more: Flow) {
+  require less <= more < units.max_flow
+  claim hose.friction_per_metre(less + 1) - hose.friction_per_metre(less)
+    <= hose.friction_per_metre(more + 1) - hose.friction_per_metre(more) + 2
+
+  spec d = hose.diameter_mm
+  spec k = 9000 * hose.friction_factor.units
+  gaps_divide(
+    k * less * less,
+    k * (less + 1) * (less + 1),
+    k * more * more,
+    k * (more + 1) * (more + 1),
+    d * d * d * d * d,
+  )
+}
+
+proof fn gaps_divide(a: Int, b: Int, c: Int, d: Int, divisor: Int) {
+  require a >= 0 and b >= 0 and c >= 0 and d >= 0 and divisor >= 1 and b - a <= d - c
+  claim b / divisor - a / divisor <= d / divisor - c / divisor + 2
+}
+
+pub proof fn boost_falls_slowly(pump: Pump, flow: Flow) {
+  require flow < units.max_flow
+  claim pump.boost(flow) - pump.boost(flow + 1) <= pump.steepest_drop() + 2
+
+  if pump.curve.find_where(point => point.lpm * one_lpm > flow) is some(next) {
+    spec from = pump.curve[next - 1]
+    spec to = pump.curve[next]
+    prove is_on_curve(from, to, flow, pump.boost(flow))
+    prove is_on_curve(from, to, flow + 1, pump.boost(flow + 1))
+    slope_bounds_drop(from, to, flow, pump.boost(flow), pump.boost(flow + 1))
+  }
+}
+
+proof fn slope_bounds_drop(from: CurvePoint, to: CurvePoint, flow: Int, here: Int, next: Int) {
+  require from.lpm < to.lpm and from.kpa >= to.kpa
+  require is_on_curve(from, to, flow, here) and is_on_curve(from, to, flow + 1, next)
+  claim here - next <= (from.kpa - to.kpa) * one_kpa / ((to.lpm - from.lpm) * one_lpm) + 2
 }
