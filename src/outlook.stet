@@ -6,11 +6,16 @@
 // sweep with the price of all that it has left. A real line can't spend more than its credit, so
 // any prices give a sound bound (a Lagrangian relaxation), and several sets are tried at once.
 
-import ./band { Band, Crossing, Pressures }
+part proofs/outlook
+
+import ./band { Band, Crossing, Pressures, are_crossings }
 import ./gear { Gear, Hose }
 import ./route { Distance, Route }
 import ./stage { min_intake }
 import ./stock { Stock }
+import ./tally { counts, head, key_count, reach }
+import ./ways { is_dead_end }
+import ./digits { left_worth }
 import ./units { Flow, Pressure, one_kpa }
 
 // A higher price would rule out no more, and could overflow a credit.
@@ -19,14 +24,40 @@ const max_price = 1_000_000 * one_kpa
 data Prices { hoses: List<Pressure>, pumps: List<Pressure> }
 
 fn Prices.credit(self, stock: Stock) -> Pressure {
+  claim every gear: Gear {
+    if stock.is_of(gear) and @are_for(gear) { result == @credit_at(gear, stock.key) }
+  }
+
   var total = 0
-  for index, price in @hoses { total += price * stock.hoses[index].left }
-  for index, price in @pumps { total += price * stock.pumps[index].left }
+  for index, price in @hoses {
+    invariant every gear: Gear {
+      if stock.is_of(gear) and @are_for(gear) {
+        total == left_worth(counts(gear), stock.key, gear.pumps.size, @hoses[..index])
+      }
+    }
+
+    total += price * stock.hoses[index].left
+  }
+
+  for index, price in @pumps {
+    invariant every gear: Gear {
+      if stock.is_of(gear) and @are_for(gear) {
+        total
+          == left_worth(counts(gear), stock.key, gear.pumps.size, @hoses)
+            + left_worth(counts(gear), stock.key, 0, @pumps[..index])
+      }
+    }
+
+    total += price * stock.pumps[index].left
+  }
+
   total
 }
 
 // Charges each hose what it saves over the base hose or, with a sign of -1, what it loses over it.
 fn hose_prices(gear: Gear, base: Hose, flow: Flow, sign: Int) -> List<Pressure> {
+  claim result.size == gear.hoses.size and every price in result { price >= 0 }
+
   gear.hoses.map(hose => {
     saving = (base.friction_per_metre(flow) - hose.friction_per_metre(flow)) * hose.length_m
     (sign * saving).clamp(0, max_price)
@@ -35,6 +66,10 @@ fn hose_prices(gear: Gear, base: Hose, flow: Flow, sign: Int) -> List<Pressure> 
 
 // Makes a set of prices for each pair of a base hose and a base pump, or no pump.
 fn raising_prices(gear: Gear, band: Band) -> List<Prices> {
+  claim every prices in result {
+    prices.are_for(gear) and prices.pumps.size == gear.pumps.size
+  }
+
   boosts = gear.pumps.map(pump => pump.boost(band.low))
   pump_prices = (boosts + [0]).map(base => boosts.map(boost => max(boost - base, 0)))
   gear.hoses.flat_map(base => {
@@ -43,6 +78,8 @@ fn raising_prices(gear: Gear, band: Band) -> List<Prices> {
 }
 
 fn lowering_prices(gear: Gear, band: Band) -> List<Prices> {
+  claim every prices in result { prices.are_for(gear) and prices.pumps.size == 0 }
+
   gear.hoses.map(base => Prices { hoses: hose_prices(gear, base, band.high, -1), pumps: [] })
 }
 
@@ -51,6 +88,9 @@ fn lowering_prices(gear: Gear, band: Band) -> List<Prices> {
 data Window { least: List<Pressure>, most: List<Pressure> }
 
 fn Window.widen(edit self, other: Window) {
+  proved require @least.size == other.least.size and @most.size == other.most.size
+  claim @covers(old self) and @covers(other)
+
   for index, least in other.least { @least[index] = min(@least[index], least) }
   for index, most in other.most { @most[index] = max(@most[index], most) }
 }
@@ -61,6 +101,11 @@ pub data Coupling {
   window: Window,             // on arrival, before any pump
 }
 
+pub spec fn Coupling.is_at(self, gear: Gear, route: Route, band: Band, at_m: Distance) -> Bool {
+  are_crossings(@crossings, gear, route, band, at_m)
+    and @is_spot == any spot in route.pump_spots { spot.from_m <= at_m <= spot.to_m }
+}
+
 pub type Outlook {
   raising: List<Prices>,
   lowering: List<Prices>,
@@ -68,9 +113,24 @@ pub type Outlook {
   at_nozzle: Window,
   // By distance. One that's missing can't be reached, or is a dead end.
   couplings: Map<Int, Coupling> = Map(),
+  terms: ProofOnly<Terms>,
+}
+  claim @terms.raising == @raising and @terms.lowering == @lowering and @terms.are_sane()
+  claim @full.is_of(@terms.gear) and @full.key == 0
+  claim @terms.serves_nozzle(@at_nozzle)
+
+// The outlook is for this job, and leaves room at every coupling for each safe way on from it.
+pub spec fn Outlook.is_for(self, gear: Gear, route: Route, band: Band) -> Bool {
+  @terms.gear == gear
+    and @terms.route == route
+    and @terms.band == band
+    and @terms.is_sound_from(@couplings, 0)
 }
 
 pub fn Outlook.new(gear: Gear, route: Route, band: Band) -> Outlook {
+  claim if succeeds { result.is_for(gear, route, band) }
+  claim if fails { key_count(gear) > Int.max_value() }
+
   raising = raising_prices(gear, band)
   lowering = lowering_prices(gear, band)
   most = route.nozzle.pressure(band.high) + max_surplus(gear, route, band)
@@ -79,16 +139,44 @@ pub fn Outlook.new(gear: Gear, route: Route, band: Band) -> Outlook {
     most: List.filled(lowering.size, most),
   }
 
-  var outlook = Outlook { raising, lowering, at_nozzle, full: Stock(gear) }
-  for at_m in coupling_distances(gear, route).reversed() {
-    crossings = gear.hoses.map(hose => Crossing(gear, route, band, hose, at_m))
-    outlet = outlook.outlet_window(gear, route, at_m, crossings) else continue
-    is_spot = route.spot_at(at_m) is not none
-    window = if is_spot { outlook.intake_window(gear, band, at_m, outlet) } else { outlet }
-    outlook.couplings[at_m] = Coupling { is_spot, crossings, window }
+  spec terms = Terms { gear, route, band, raising, lowering }
+  proof nozzle_is_served(terms, at_nozzle, most)
+  var outlook = Outlook {
+    raising,
+    lowering,
+    at_nozzle,
+    full: Stock(gear),
+    terms: proof_only(terms),
+  }
+
+  reached = reachable(gear, route)
+  for at_m in reverse 0..route.length() {
+    invariant outlook.terms == terms and terms.is_sound_from(outlook.couplings, at_m)
+    invariant every done, _ in outlook.couplings { done >= at_m }
+
+    spec before = outlook.couplings
+    coupling = if reached[at_m] { outlook.work_back(gear, route, band, at_m) } else { none }
+    prove terms.serves(coupling?.window, at_m, :arrival) by { unreached_is_no_use(terms, at_m) }
+    if take coupling is some(found) { outlook.couplings[at_m] = found }
+    proof coupling_is_added(terms, before, outlook.couplings, at_m)
   }
 
   outlook
+}
+
+// Returns the coupling at this distance, given those beyond it, or none if it's a dead end.
+fn Outlook.work_back(self, gear: Gear, route: Route, band: Band, at_m: Distance) -> Coupling? {
+  proved require @terms.gear == gear and @terms.route == route and @terms.band == band
+  proved require at_m < route.length() and @terms.is_sound_from(@couplings, at_m + 1)
+  claim @terms.serves(result?.window, at_m, :arrival)
+  claim if result is some(coupling) { coupling.is_at(gear, route, band, at_m) }
+
+  crossings = gear.hoses.map(hose => Crossing(gear, route, band, hose, at_m))
+  outlet = @outlet_window(gear, route, at_m, crossings)
+  is_spot = route.spot_at(at_m) is not none
+  proof outlet_is_enough(@terms, outlet, at_m)
+  window = if is_spot { @intake_window(gear, band, at_m, try outlet) } else { outlet }
+  Coupling { is_spot, crossings, window: try window }
 }
 
 // Returns the window for going on by any hose, or none if there's no way on.
@@ -99,63 +187,134 @@ fn Outlook.outlet_window(
   at_m: Distance,
   crossings: [Crossing],
 ) -> Window? {
-  var windows = List<Window>()
+  proved require @terms.gear == gear and @terms.route == route
+  proved require at_m < route.length() and @terms.is_sound_from(@couplings, at_m + 1)
+  proved require are_crossings(crossings, gear, route, @terms.band, at_m)
+  claim @terms.serves(result, at_m, :departure)
+
+  var widest: Window? = none
   for index, hose in gear.hoses {
-    if hose.count == 0 { continue }
+    invariant @terms.fits(widest)
+    invariant every done in 0..index { @terms.serves(widest, at_m, :hose(done)) }
+
     end_m = at_m + hose.length_m
-    if end_m >= route.length() {
-      windows.push(@before_hose(index, crossings[index], @at_nozzle))
-    } else if @couplings.get(end_m) is some(next) {
-      windows.push(@before_hose(index, crossings[index], next.window))
-    }
+    next = @window_at(route, end_m)
+    proof hose_is_no_use(@terms, widest, next, at_m, index)
+    if hose.count == 0 { continue }
+
+    beyond = next else continue
+    window = @before_hose(index, crossings[index], beyond)
+    proof hose_is_served(@terms, window, beyond, crossings[index], at_m, index)
+    @include(edit widest, window)
   }
 
-  windows.retain(window => @is_open(window))
-  var widest = try windows.pop()
-  for window in windows { widest.widen(window) }
+  proof departure_is_served(@terms, widest, at_m)
   widest
+}
+
+fn Outlook.window_at(self, route: Route, at_m: Size) -> read Window? {
+  from self
+  proved require @terms.route == route and @terms.is_sound_from(@couplings, at_m)
+  claim @terms.serves(result, at_m, :arrival)
+
+  if at_m >= route.length() { return @at_nozzle }
+  (try @couplings.get(at_m)).window
 }
 
 // Returns the window for going on through any pump, or with none.
-fn Outlook.intake_window(self, gear: Gear, band: Band, at_m: Distance, outlet: Window) -> Window {
-  var widest = outlet
+fn Outlook.intake_window(self, gear: Gear, band: Band, at_m: Distance, outlet: Window) -> Window? {
+  proved require @terms.gear == gear and @terms.band == band
+  proved require at_m < @terms.route.length() and @terms.serves(outlet, at_m, :departure)
+  claim @terms.serves(result, at_m, :arrival)
+
+  var widest: Window? = outlet
   for index, pump in gear.pumps {
+    invariant @terms.serves(widest, at_m, :departure)
+    invariant every done in 0..index { @terms.serves(widest, at_m, :pump(done)) }
+
+    proof pump_is_no_use(@terms, widest, at_m, index)
     if pump.count == 0 or pump.top_flow() < band.low { continue }
+
     boost = band.pressures(flow => pump.boost(flow))
     window = @before_pump(index, boost, min_intake(pump, at_m), outlet)
-    if @is_open(window) { widest.widen(window) }
+    proof pump_is_served(@terms, window, outlet, boost, at_m, index)
+    @include(edit widest, window)
   }
 
+  proof arrival_is_served(@terms, widest, at_m)
   widest
 }
 
-// Returns each distance short of the nozzle that some of the brigade's hoses add up to.
-fn coupling_distances(gear: Gear, route: Route) -> List<Distance> {
-  // Each distance that's been reached has how many of the current kind of hose are still spare.
-  var spare: List<Int?> = List.filled(route.length(), none)
-  spare[0] = 0
-  for hose in gear.hoses {
-    for at_m in 0..spare.size {
-      if spare[at_m] is not none {
-        spare[at_m] = hose.count
-      } else if spare.get(at_m - hose.length_m) is some(some(left)) and left > 0 {
-        spare[at_m] = left - 1
-      }
+// Widens `widest` to take in the window, unless that's shut even with a full truck.
+fn Outlook.include(self, edit widest: Window?, window: Window) {
+  proved require @terms.fits(widest) and @terms.fits(window)
+  claim @terms.fits(widest)
+  claim every at_m: Distance, way: Way {
+    if @terms.serves(old widest, at_m, way) or @terms.serves(window, at_m, way) {
+      @terms.serves(widest, at_m, way)
     }
   }
 
-  var found = List<Distance>()
-  for at_m, left in spare {
-    if left is not none { found.push(at_m) }
+  (least, most) = @bounds(window, @full)
+  if least > most {
+    proof shut_is_no_use(@terms, window, widest, least, most)
+    return
   }
 
-  found
+  spec before = widest
+  if edit widest is some(wide) { wide.widen(window) } else { widest = window }
+  proof wider_serves(@terms, before, widest)
+  proof wider_serves(@terms, window, widest)
+}
+
+// Says, for each distance short of the nozzle, whether some of the brigade's hoses add up to it.
+fn reachable(gear: Gear, route: Route) -> List<Bool> {
+  claim result.size == route.length()
+  claim every key in 0..key_count(gear) {
+    if 0 <= reach(gear, key) < route.length() { result[reach(gear, key)] }
+  }
+
+  var spare: List<Int?> = List.filled(route.length(), none)
+  spare[0] = 0
+  for index, hose in gear.hoses {
+    invariant spare.size == route.length() and has_reaches(spare, gear, index)
+
+    spec before = spare
+    add_reaches(edit spare, hose)
+    proof reaches_are_added(before, spare, gear, index)
+  }
+
+  proof reaches_are_all(spare, gear)
+  spare.map(left => left is not none)
+}
+
+// Each distance that's been reached gets how many of this kind of hose are still spare there.
+fn add_reaches(edit spare: List<Int?>, hose: Hose) {
+  claim spare.size == (old spare).size
+  claim every at_m in 0..spare.size { is_spare_kept(old spare, spare, hose, at_m) }
+
+  for at_m in 0..spare.size {
+    invariant spare.size == (old spare).size
+    invariant every later in at_m..spare.size { spare[later] == (old spare)[later] }
+    invariant every done in 0..at_m { is_spare_kept(old spare, spare, hose, done) }
+
+    if spare[at_m] is not none {
+      spare[at_m] = hose.count
+    } else if spare.get(at_m - hose.length_m) is some(some(left)) and left > 0 {
+      spare[at_m] = left - 1
+    }
+  }
 }
 
 // A flow is rounded down, so a balanced line has a little more pressure than its nozzle takes. That
 // surplus is less than what one more step of flow would cost with all of the gear laid. The 2s
 // cover the rounding in each formula.
 fn max_surplus(gear: Gear, route: Route, band: Band) -> Pressure {
+  claim result
+    >= route.nozzle.pressure(band.high + 1)
+      - route.nozzle.pressure(band.high)
+      + step_cost(gear, band)
+
   nozzle = band.pressures(flow => route.nozzle.pressure(flow))
   hoses = gear.hoses.sum(hose => {
     friction = band.pressures(flow => hose.friction_per_metre(flow))
@@ -170,6 +329,9 @@ fn max_surplus(gear: Gear, route: Route, band: Band) -> Pressure {
 }
 
 fn Outlook.before_hose(self, hose: Size, crossing: Crossing, next: Window) -> Window {
+  proved require @terms.fits(next) and hose < @terms.gear.hoses.size
+  claim @terms.is_before_hose(result, hose, crossing, next)
+
   Window {
     least: List.filled_by(@raising.size, i => {
       max(crossing.least, next.least[i] - crossing.change.low) + @raising[i].hoses[hose]
@@ -187,6 +349,9 @@ fn Outlook.before_pump(
   intake: Pressure,
   next: Window,
 ) -> Window {
+  proved require @terms.fits(next) and pump < @terms.gear.pumps.size
+  claim @terms.is_before_pump(result, pump, boost, intake, next)
+
   Window {
     least: List.filled_by(
       @raising.size,
@@ -198,15 +363,14 @@ fn Outlook.before_pump(
 
 // Returns the least and the most pressure that the window allows with this stock.
 fn Outlook.bounds(self, window: Window, stock: Stock) -> (Pressure, Pressure) {
+  claim if @terms.fits(window) and stock.is_of(@terms.gear) {
+    @terms.are_bounds(window, stock.key, result.0, result.1)
+  }
+
   var least = Int.min_value(), most = Int.max_value()
   for i, prices in @raising { least = max(least, window.least[i] - prices.credit(stock)) }
   for i, prices in @lowering { most = min(most, window.most[i] + prices.credit(stock)) }
   (least, most)
-}
-
-fn Outlook.is_open(self, window: Window) -> Bool {
-  (least, most) = @bounds(window, @full)
-  least <= most
 }
 
 // Returns the coupling, or none if no safe line in the band can go on from it with this stock, and
@@ -219,9 +383,28 @@ pub fn Outlook.coupling(
   stock: Stock,
 ) -> read Coupling? {
   from self
+  claim every gear: Gear, route: Route, band: Band {
+    if @is_for(gear, route, band) and result is some(found) {
+      at_m < route.length() and found.is_at(gear, route, band, at_m)
+    }
+  }
 
+  claim every gear: Gear, route: Route, band: Band {
+    if @is_for(gear, route, band)
+        and stock.is_of(gear)
+        and at_m == reach(gear, stock.key)
+        and at_m < route.length()
+        and low == head(gear, stock.key, band.low) - route.climb(at_m)
+        and high == head(gear, stock.key, band.high) - route.climb(at_m)
+        and result is none {
+      is_dead_end(gear, route, band, stock.key)
+    }
+  }
+
+  proof none_is_dead_end(@terms, stock.key)
   coupling = try @couplings.get(at_m)
   (least, most) = @bounds(coupling.window, stock)
+  proof outside_is_dead_end(@terms, coupling.window, stock.key, least, most)
   if least > most or low < least or high > most { return none }
   coupling
 }

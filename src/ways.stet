@@ -2,13 +2,14 @@
 // in terms of the stock's key, which is all that the search knows of it. Any safe line is such a
 // way to finish from the source, so a search that misses no way misses no line.
 
+import ./band { Band }
 import ./gear { Gear }
 import ./line { Leg, is_balanced, net_boost }
 import ./plan { can_lie, can_stand, hose_length, is_safe, is_safe_leg }
 import ./route { Distance, Route }
 import ./tally {
-  after_hose, after_pump, has_hose, has_pump, head, head_after_hose, head_after_pump, hose_place,
-  hoses_laid, key_count, pump_place, pumps_laid, reach,
+  reach, after_hose, after_pump, has_hose, has_pump, head, head_after_hose, head_after_pump,
+  hose_place, hoses_laid, key_count, pump_place, pumps_laid, reach,
 }
 import ./units { Flow, max_flow }
 
@@ -71,6 +72,13 @@ pub spec fn can_depart_by(
       key + hose_place(gear, hose),
       at_m + gear.hoses[hose].length_m,
     )
+}
+
+// No flow in the band has a way on from the end of the hoses that this key stands for.
+pub spec fn is_dead_end(gear: Gear, route: Route, band: Band, key: Int) -> Bool {
+  opaque
+
+  every flow in band.low..=band.high { not can_arrive(gear, route, flow, key, reach(gear, key)) }
 }
 
 pub proof fn safe_line_is_a_way(gear: Gear, route: Route, legs: [Leg], flow: Flow) {
