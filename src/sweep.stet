@@ -8,14 +8,18 @@
 // and not on its order. So the sweep goes on from each combination of gear just once, and
 // only if the Outlook leaves some hope.
 
-import ./band { Band, Crossing, Pressures }
+part proofs/sweep
+
+import ./band { Band, Crossing, Pressures, are_crossings }
 import ./gear { Gear }
-import ./line { Leg }
+import ./line { Leg, net_boost, surplus }
 import ./outlook { Outlook }
 import ./route { Distance, Route }
 import ./stage { min_intake }
 import ./stock { KeySet, Stock }
+import ./tally { key_count }
 import ./units { Pressure }
+import ./ways { is_dead_end, is_stuck }
 
 type Sweep {
   gear: read Gear,
@@ -29,6 +33,10 @@ type Sweep {
 
 // Returns such a line, or none if no safe line balances in the band.
 pub fn find_line(gear: Gear, route: Route, band: Band) -> List<Leg>? {
+  claim if succeeds and result is none { is_dead_end(gear, route, band, 0) }
+  claim if succeeds and result is some(legs) { surplus(route, legs, band.low) >= 0 }
+  claim if fails { key_count(gear) > Int.max_value() }
+
   boosts = gear.pumps.map(pump => band.pressures(flow => pump.boost(flow)))
   outlook = Outlook(gear, route, band)
   var sweep = Sweep { gear, route, band, boosts, stock: Stock(gear) }
@@ -38,16 +46,33 @@ pub fn find_line(gear: Gear, route: Route, band: Band) -> List<Leg>? {
 
 // Goes on from the end of a hose, and returns the rest of the line, starting from the nozzle.
 fn Sweep.arrive(edit self, outlook: Outlook, at_m: Size, pressures: Pressures) -> List<Leg>? {
+  proved require @is_at(outlook, at_m, pressures) and @has_dead_ends_from(@stock.key, @stock.key)
+  claim @is_back_at(old self)
+  claim if result is none {
+    @has_learned_from(old self) and is_dead_end(@gear, @route, @band, @stock.key)
+  }
+
+  claim if result is some(legs) { @can_drive(@stock.key, legs, none) }
+
   if at_m >= @route.length() {
+    proof nozzle_decides(self, outlook, at_m, pressures)
     needed = @band.pressures(flow => @route.nozzle.pressure(flow))
     return if pressures.low >= needed.low and pressures.above < needed.above { [] } else { none }
   }
 
   if not @arrived.add(@stock.key) { return none }
   coupling = try outlook.coupling(at_m, pressures.low, pressures.high, @stock)
+  spec start = self
+  spec key = @stock.key
   if coupling.is_spot {
     for index in 0..@gear.pumps.size {
+      invariant @is_back_at(start) and @has_learned_from(start)
+      invariant every done in 0..index { is_pump_useless(@gear, @route, @band, key, done) }
+
+      proof pump_is_ruled_out(self, outlook, at_m, pressures, index)
       if not @can_pump(index, at_m, pressures.low) { continue }
+
+      proof pump_moves_on(@gear, @band, key, index)
       @stock.lay_pump(index)
       found = @depart(outlook, at_m, coupling.crossings, pressures.plus(@boosts[index]), index)
       @stock.lay_pump(index, -1)
@@ -55,6 +80,7 @@ fn Sweep.arrive(edit self, outlook: Outlook, at_m: Size, pressures: Pressures) -
     }
   }
 
+  proof all_ways_are_tried(@gear, @route, @band, key)
   @depart(outlook, at_m, coupling.crossings, pressures, none)
 }
 
@@ -72,11 +98,29 @@ fn Sweep.depart(
   pressures: Pressures,
   pump: Size?,
 ) -> List<Leg>? {
+  proved require @is_at(outlook, at_m, pressures)
+    and @has_dead_ends_from(@stock.key + 1, @stock.key)
+  proved require at_m < @route.length() and are_crossings(crossings, @gear, @route, @band, at_m)
+  proved require if pump is some(index) { index < @gear.pumps.size }
+  claim @is_back_at(old self)
+  claim if result is none {
+    @has_learned_from(old self) and is_stuck(@gear, @route, @band, @stock.key)
+  }
+
+  claim if result is some(legs) { @can_drive(@stock.key, legs, pump) }
+
   if not @departed.add(@stock.key) { return none }
+  spec start = self
+  spec key = @stock.key
   for index, crossing in crossings {
+    invariant @is_back_at(start) and @has_learned_from(start)
+    invariant every done in 0..index { is_hose_useless(@gear, @route, @band, key, done) }
+
+    proof hose_is_ruled_out(self, outlook, at_m, pressures, crossing, index)
     if @stock.hoses[index].left == 0 { continue }
     if pressures.low < crossing.least or pressures.high > crossing.most { continue }
 
+    proof hose_moves_on(@gear, @band, key, index)
     @stock.lay_hose(index)
     found = @arrive(outlook, at_m + @gear.hoses[index].length_m, pressures.plus(crossing.change))
     @stock.lay_hose(index, -1)
@@ -85,5 +129,6 @@ fn Sweep.depart(
     }
   }
 
+  proof all_hoses_are_tried(@gear, @route, @band, key)
   none
 }

@@ -81,6 +81,13 @@ pub spec fn is_dead_end(gear: Gear, route: Route, band: Band, key: Int) -> Bool 
   every flow in band.low..=band.high { not can_arrive(gear, route, flow, key, reach(gear, key)) }
 }
 
+// The same from a coupling, after its pump if it has one.
+pub spec fn is_stuck(gear: Gear, route: Route, band: Band, key: Int) -> Bool {
+  opaque
+
+  every flow in band.low..=band.high { not can_depart(gear, route, flow, key, reach(gear, key)) }
+}
+
 pub proof fn safe_line_is_a_way(gear: Gear, route: Route, legs: [Leg], flow: Flow) {
   require is_safe(gear, route, legs, flow)
   claim can_arrive(gear, route, flow, 0, 0)
