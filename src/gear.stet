@@ -2,6 +2,7 @@
 // pressure.
 
 import json { Json }
+import unicode
 import ./units { Flow, Kpa, Name, Pressure, one_kpa, one_lpm }
 
 pub type Count = Int where 0 <= it <= 1000
@@ -126,7 +127,10 @@ pub data Gear {
 
 pub Gear is Json
 
-fn are_distinct(names: [Name]) -> Bool { Set.of(names).size == names.size }
+// A crew knows its gear only by the name on the card, so two names mustn't even look the same.
+fn are_distinct(names: [Name]) -> Bool {
+  Set.of(names.map(name => unicode.name_key(name))).size == names.size
+}
 
 pub type NozzleLpm = Int where 1 <= it <= 2000
 pub type NozzleKpa = Kpa where 100 <= it

@@ -55,3 +55,11 @@ test "mistakes in the gear are refused" {
   expect complaint(hoses: hose_json.replace("30", "0")).contains("must be 1 to 1000")
   expect complaint(hoses: hose_json.replace("}", `, "friction": 0.01}`)).contains("friction")
 }
+
+test "names that a crew couldn't tell apart are refused" {
+  alike = hose_json.replace("38 mm", each("38 mm ", " 38 mm", "38 MM"))
+  expect complaint(hoses: "{hose_json}, {alike}").contains("two hoses have the same name")
+  expect complaint(pumps: "{pump_json}, {pump_json.replace("Twin", "Twin ")}")
+    .contains("two pumps have the same name")
+  expect complaint(hoses: "{hose_json}, {hose_json.replace("38 mm", "38 mm B")}") == "none"
+}
