@@ -63,3 +63,21 @@ test "names that a crew couldn't tell apart are refused" {
     .contains("two pumps have the same name")
   expect complaint(hoses: "{hose_json}, {hose_json.replace("38 mm", "38 mm B")}") == "none"
 }
+
+test "each number is read at both ends of its range, and refused just past them" {
+  (field, usual, inside, outside) = each(
+    ("count", "9", ["0", "1000"], ["-1", "1001"]),
+    ("length_m", "30", ["1", "1000"], ["0", "1001"]),
+    ("diameter_mm", "38", ["12", "300"], ["11", "301"]),
+    ("rating_kpa", "1400", ["0", "5000"], ["-1", "5001"]),
+    ("friction_factor", "0.005", ["0.001", "0.02"], ["0.0009", "0.0201"]),
+    ("max_lift_m", "4.5", ["0", "10"], ["-0.001", "10.001"]),
+    ("lpm", "400", ["201", "20000"], ["200", "20001"]),
+  )
+  hose = hose_json.replace("}", `, "friction_factor": 0.005}`)
+  for value in inside[..] + outside {
+    (from, to) = ("\"{field}\": {usual}", "\"{field}\": {value}")
+    is_read = complaint(hose.replace(from, to), pump_json.replace(from, to)) == "none"
+    expect is_read == inside.has(value)
+  }
+}

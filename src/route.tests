@@ -42,3 +42,16 @@ test "mistakes in a route are refused" {
   expect complaint(`"to_m": 70`, `"to_m": 151`).contains("past the end of the profile")
   expect complaint(`"to_m": 70`, `"to_m": 150`) == "none"
 }
+
+test "each number is read at both ends of its range, and refused just past them" {
+  (field, usual, inside, outside) = each(
+    ("at_m", "150", ["125", "100000"], ["124", "100001"]),
+    ("water_level_m", "99", ["-10000", "10000"], ["-10000.001", "10000.001"]),
+    ("lpm", "150", ["1", "2000"], ["0", "2001"]),
+    ("kpa", "700", ["100", "5000"], ["99", "5001"]),
+  )
+  for value in inside[..] + outside {
+    is_read = complaint("\"{field}\": {usual}", "\"{field}\": {value}") == "none"
+    expect is_read == inside.has(value)
+  }
+}
