@@ -72,7 +72,8 @@ fn Sweep.arrive(edit self, outlook: Outlook, at_m: Size, pressures: Pressures) -
       proof pump_is_ruled_out(self, outlook, at_m, pressures, index)
       if not @can_pump(index, at_m, pressures.low) { continue }
 
-      proof pump_moves_on(@gear, @band, key, index)
+      proof after_pump(@gear, key, index)
+      proof heads_after_pump(@gear, @band, key, index)
       @stock.lay_pump(index)
       found = @depart(outlook, at_m, coupling.crossings, pressures.plus(@boosts[index]), index)
       @stock.lay_pump(index, -1)
@@ -120,7 +121,8 @@ fn Sweep.depart(
     if @stock.hoses[index].left == 0 { continue }
     if pressures.low < crossing.least or pressures.high > crossing.most { continue }
 
-    proof hose_moves_on(@gear, @band, key, index)
+    proof after_hose(@gear, key, index)
+    proof heads_after_hose(@gear, @band, key, index)
     @stock.lay_hose(index)
     found = @arrive(outlook, at_m + @gear.hoses[index].length_m, pressures.plus(crossing.change))
     @stock.lay_hose(index, -1)

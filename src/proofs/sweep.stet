@@ -127,23 +127,16 @@ proof fn pump_is_ruled_out(
   }
 }
 
-proof fn pump_moves_on(gear: Gear, band: Band, key: Int, pump: Int) {
+proof fn heads_after_pump(gear: Gear, band: Band, key: Int, pump: Int) {
   require has_pump(gear, key, pump)
 
   spec next = key + pump_place(gear, pump)
-  claim key < next < key_count(gear) and reach(gear, next) == reach(gear, key)
-  claim every i in 0..gear.pumps.size {
-    pumps_laid(gear, next, i) == pumps_laid(gear, key, i) + Int(i == pump)
-  }
-
-  claim every i in 0..gear.hoses.size { hoses_laid(gear, next, i) == hoses_laid(gear, key, i) }
   claim head(gear, next, band.low) == head(gear, key, band.low) + gear.pumps[pump].boost(band.low)
   claim head(gear, next, band.high)
     == head(gear, key, band.high) + gear.pumps[pump].boost(band.high)
   claim head(gear, next, band.high + 1)
     == head(gear, key, band.high + 1) + gear.pumps[pump].boost(band.high + 1)
 
-  after_pump(gear, key, pump)
   head_after_pump(gear, key, pump, band.low)
   head_after_pump(gear, key, pump, band.high)
   head_after_pump(gear, key, pump, band.high + 1)
@@ -222,17 +215,11 @@ proof fn hose_is_ruled_out(
   }
 }
 
-proof fn hose_moves_on(gear: Gear, band: Band, key: Int, hose: Int) {
+proof fn heads_after_hose(gear: Gear, band: Band, key: Int, hose: Int) {
   require has_hose(gear, key, hose)
 
   spec next = key + hose_place(gear, hose)
   spec kind = gear.hoses[hose]
-  claim key < next < key_count(gear) and reach(gear, next) == reach(gear, key) + kind.length_m
-  claim every i in 0..gear.pumps.size { pumps_laid(gear, next, i) == pumps_laid(gear, key, i) }
-  claim every i in 0..gear.hoses.size {
-    hoses_laid(gear, next, i) == hoses_laid(gear, key, i) + Int(i == hose)
-  }
-
   claim head(gear, next, band.low)
     == head(gear, key, band.low) - kind.friction_per_metre(band.low) * kind.length_m
   claim head(gear, next, band.high)
@@ -240,7 +227,6 @@ proof fn hose_moves_on(gear: Gear, band: Band, key: Int, hose: Int) {
   claim head(gear, next, band.high + 1)
     == head(gear, key, band.high + 1) - kind.friction_per_metre(band.high + 1) * kind.length_m
 
-  after_hose(gear, key, hose)
   head_after_hose(gear, key, hose, band.low)
   head_after_hose(gear, key, hose, band.high)
   head_after_hose(gear, key, hose, band.high + 1)
