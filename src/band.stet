@@ -80,11 +80,6 @@ pub proof fn crossing_allows(
 
   friction_rises(hose, band.low, flow)
   friction_rises(hose, flow, band.high)
-  prove every metres in 0..=hose.length_m {
-    gear.min_hose_kpa * one_kpa + loss(route, hose, at_m, band.low, metres)
-      <= head - route.climb(at_m)
-      <= hose.rating_kpa * one_kpa + loss(route, hose, at_m, band.high, metres)
-  }
 }
 
 pub fn Crossing.new(gear: Gear, route: Route, band: Band, hose: Hose, at_m: Distance) -> Crossing {

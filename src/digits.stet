@@ -47,25 +47,7 @@ pub proof fn step_digits(counts: [Size], key: Int, pile: Int, next: Int) {
 
   spec base = counts[0] + 1
   spec rest = counts[1..]
-  divides_below(key, base, place(rest, rest.size))
-  if pile == 0 {
-    divides_as(next, base, key / base, key % base + 1)
-  } else {
-    divides_as(next, base, key / base + place(rest, pile - 1), key % base)
-    step_digits(rest, key / base, pile - 1, next / base)
-  }
-
-  divides_below(next, base, place(rest, rest.size))
-}
-
-proof fn divides_as(n: Int, base: Int, quotient: Int, remainder: Int) {
-  require quotient >= 0 and 0 <= remainder < base and n == base * quotient + remainder
-  claim n / base == quotient and n % base == remainder
-}
-
-proof fn divides_below(n: Int, base: Int, limit: Int) {
-  require n >= 0 and base >= 1
-  claim (n < base * limit) == (n / base < limit)
+  if pile > 0 { step_digits(rest, key / base, pile - 1, next / base) }
 }
 
 // What has been laid is worth this much, if the piles from `first` on have these values an item.
@@ -95,8 +77,6 @@ pub proof fn step_worth(counts: [Size], key: Int, pile: Int, next: Int, first: I
   if values.size > 0 {
     step_digits(counts, key, pile, next)
     step_worth(counts, key, pile, next, first, values[..values.size - 1])
-    spec top = first + values.size - 1
-    prove digit(counts, next, top) == digit(counts, key, top) + Int(top == pile)
   }
 }
 

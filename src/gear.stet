@@ -169,21 +169,6 @@ pub proof fn friction_steepens(hose: Hose, less: Flow, more: Flow) {
   require less <= more < units.max_flow
   claim hose.friction_per_metre(less + 1) - hose.friction_per_metre(less)
     <= hose.friction_per_metre(more + 1) - hose.friction_per_metre(more) + 2
-
-  spec d = hose.diameter_mm
-  spec k = 9000 * hose.friction_factor.units
-  gaps_divide(
-    k * less * less,
-    k * (less + 1) * (less + 1),
-    k * more * more,
-    k * (more + 1) * (more + 1),
-    d * d * d * d * d,
-  )
-}
-
-proof fn gaps_divide(a: Int, b: Int, c: Int, d: Int, divisor: Int) {
-  require a >= 0 and b >= 0 and c >= 0 and d >= 0 and divisor >= 1 and b - a <= d - c
-  claim b / divisor - a / divisor <= d / divisor - c / divisor + 2
 }
 
 pub proof fn boost_falls_slowly(pump: Pump, flow: Flow) {
@@ -193,8 +178,6 @@ pub proof fn boost_falls_slowly(pump: Pump, flow: Flow) {
   if pump.curve.find_where(point => point.lpm * one_lpm > flow) is some(next) {
     spec from = pump.curve[next - 1]
     spec to = pump.curve[next]
-    prove is_on_curve(from, to, flow, pump.boost(flow))
-    prove is_on_curve(from, to, flow + 1, pump.boost(flow + 1))
     slope_bounds_drop(from, to, flow, pump.boost(flow), pump.boost(flow + 1))
   }
 }

@@ -41,12 +41,6 @@ pub proof fn net_boost_falls(legs: [Leg], less: Flow, more: Flow) {
   } by {
     leg_costs_more(leg, less, more)
   }
-
-  sum_le(
-    legs,
-    leg => leg.boost(more) - leg.friction(more),
-    leg => leg.boost(less) - leg.friction(less),
-  )
 }
 
 pub proof fn leg_costs_more(leg: Leg, less: Flow, more: Flow) {

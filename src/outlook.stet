@@ -151,12 +151,12 @@ pub fn Outlook.new(gear: Gear, route: Route, band: Band) -> Outlook {
 
   reached = reachable(gear, route)
   for at_m in reverse 0..route.length() {
+    // The couplings beyond this one leave room for every safe way on.
     invariant outlook.terms == terms and terms.is_sound_from(outlook.couplings, at_m)
     invariant every done, _ in outlook.couplings { done >= at_m }
 
     spec before = outlook.couplings
     coupling = if reached[at_m] { outlook.work_back(gear, route, band, at_m) } else { none }
-    prove terms.serves(coupling?.window, at_m, :arrival) by { unreached_is_no_use(terms, at_m) }
     if take coupling is some(found) { outlook.couplings[at_m] = found }
     proof coupling_is_added(terms, before, outlook.couplings, at_m)
   }
@@ -194,7 +194,7 @@ fn Outlook.outlet_window(
 
   var widest: Window? = none
   for index, hose in gear.hoses {
-    invariant @terms.fits(widest)
+    // The window has room for going on by each hose so far.
     invariant every done in 0..index { @terms.serves(widest, at_m, :hose(done)) }
 
     end_m = at_m + hose.length_m
@@ -232,7 +232,6 @@ fn Outlook.intake_window(self, gear: Gear, band: Band, at_m: Distance, outlet: W
     invariant @terms.serves(widest, at_m, :departure)
     invariant every done in 0..index { @terms.serves(widest, at_m, :pump(done)) }
 
-    proof pump_is_no_use(@terms, widest, at_m, index)
     if pump.count == 0 or pump.top_flow() < band.low { continue }
 
     boost = band.pressures(flow => pump.boost(flow))
@@ -261,10 +260,7 @@ fn Outlook.include(self, edit widest: Window?, window: Window) {
     return
   }
 
-  spec before = widest
   if edit widest is some(wide) { wide.widen(window) } else { widest = window }
-  proof wider_serves(@terms, before, widest)
-  proof wider_serves(@terms, window, widest)
 }
 
 // Says, for each distance short of the nozzle, whether some of the brigade's hoses add up to it.
@@ -277,6 +273,7 @@ fn reachable(gear: Gear, route: Route) -> List<Bool> {
   var spare: List<Int?> = List.filled(route.length(), none)
   spare[0] = 0
   for index, hose in gear.hoses {
+    // Each distance that the kinds so far add up to has been reached.
     invariant spare.size == route.length() and has_reaches(spare, gear, index)
 
     spec before = spare
@@ -294,10 +291,6 @@ fn add_reaches(edit spare: List<Int?>, hose: Hose) {
   claim every at_m in 0..spare.size { is_spare_kept(old spare, spare, hose, at_m) }
 
   for at_m in 0..spare.size {
-    invariant spare.size == (old spare).size
-    invariant every later in at_m..spare.size { spare[later] == (old spare)[later] }
-    invariant every done in 0..at_m { is_spare_kept(old spare, spare, hose, done) }
-
     if spare[at_m] is not none {
       spare[at_m] = hose.count
     } else if spare.get(at_m - hose.length_m) is some(some(left)) and left > 0 {

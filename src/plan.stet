@@ -191,18 +191,6 @@ proof fn allowed_is_safe(gear: Gear, route: Route, flow: Flow, stage: Stage, hea
   require stage.intake == head - route.climb(stage.start_m)
   claim is_allowed(gear, route, flow, stage)
     == is_safe_leg(gear, route, flow, stage.leg, stage.start_m, head)
-
-  spec outlet = head + stage.leg.boost(flow)
-  prove every metres in 0..=stage.leg.hose.length_m {
-    stage.pressure_after(route, flow, metres)
-      == outlet
-        - stage.leg.hose.friction_per_metre(flow) * metres
-        - route.climb(stage.start_m + metres)
-  }
-
-  prove can_lie(gear, route, flow, stage.leg.hose, stage.start_m, outlet)
-    == (stage.lowest.pressure >= gear.min_hose_kpa * one_kpa
-      and stage.highest.pressure <= stage.leg.hose.rating_kpa * one_kpa)
 }
 
 pub fn Plan.last_stage(self) -> read Stage { @stages[@stages.size - 1] }

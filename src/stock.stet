@@ -51,9 +51,6 @@ pub fn Stock.new(gear: Gear) -> Stock {
 
   for i, hose in gear.hoses {
     invariant place_value == hose_place(gear, i) and hoses.size == i
-    invariant every j, pile in hoses {
-      pile.place_value == hose_place(gear, j) and pile.left == gear.hoses[j].count
-    }
 
     proof next_place(counts(gear), gear.pumps.size + i)
     hoses.push(new_pile(hose.count, edit place_value))

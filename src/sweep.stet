@@ -115,6 +115,8 @@ fn Sweep.depart(
   spec key = @stock.key
   for index, crossing in crossings {
     invariant @is_back_at(start) and @has_learned_from(start)
+
+    // Each hose so far is unsafe here, or leads to a dead end.
     invariant every done in 0..index { is_hose_useless(@gear, @route, @band, key, done) }
 
     proof hose_is_ruled_out(self, outlook, at_m, pressures, crossing, index)

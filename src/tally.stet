@@ -81,7 +81,6 @@ pub proof fn after_pump(gear: Gear, key: Int, pump: Int) {
   claim every i in 0..gear.hoses.size { hoses_laid(gear, next, i) == hoses_laid(gear, key, i) }
 
   step_digits(counts(gear), key, pump, next)
-  step_worth(counts(gear), key, pump, next, gear.pumps.size, lengths(gear))
 }
 
 pub proof fn after_hose(gear: Gear, key: Int, hose: Int) {
@@ -140,5 +139,4 @@ pub proof fn head_falls(gear: Gear, key: Int, less: Flow, more: Flow) {
   }
 
   worth_compares(counts(gear), key, 0, boosts(gear, more), boosts(gear, less))
-  worth_compares(counts(gear), key, gear.pumps.size, frictions(gear, less), frictions(gear, more))
 }

@@ -138,7 +138,6 @@ proof fn rest_is_a_way(gear: Gear, route: Route, legs: [Leg], flow: Flow, done: 
       head_after_hose(gear, pumped, hose, flow + 1)
       rest_is_a_way(gear, route, legs, flow, done + 1, pumped + hose_place(gear, hose))
       prove can_depart_by(gear, route, flow, pumped, at_m, hose)
-      prove pump_fits(gear, route, flow, key, at_m, pump)
     } else {
       after_hose(gear, key, hose)
       head_after_hose(gear, key, hose, flow)

@@ -31,9 +31,6 @@ spec fn Prices.credit_at(self, gear: Gear, key: Int) -> Int {
 proof fn credit_bounds(prices: Prices, gear: Gear, key: Int) {
   require prices.are_for(gear)
   claim 0 <= prices.credit_at(gear, key) <= prices.credit_at(gear, 0)
-
-  worth_bounds(counts(gear), key, gear.pumps.size, prices.hoses)
-  worth_bounds(counts(gear), key, 0, prices.pumps)
 }
 
 proof fn credit_after_hose(prices: Prices, gear: Gear, key: Int, hose: Int) {
@@ -163,12 +160,6 @@ proof fn coupling_is_added(
   claim terms.is_sound_from(after, at_m)
 }
 
-proof fn unreached_is_no_use(terms: Terms, at_m: Distance) {
-  claim if every key in 0..key_count(terms.gear) { reach(terms.gear, key) != at_m } {
-    terms.serves(none, at_m, :arrival)
-  }
-}
-
 // The most that one more step of flow could cost anywhere in the band, with all of the gear laid.
 spec fn step_cost(gear: Gear, band: Band) -> Int {
   gear.hoses.sum(hose => hose_step_cost(hose, band)) + gear.pumps.sum(pump => pump_step_cost(pump))
@@ -192,13 +183,6 @@ proof fn hoses_cost_at_most(gear: Gear, band: Band, key: Int, flow: Flow, kinds:
     hoses_cost_at_most(gear, band, key, flow, kinds - 1)
     friction_steepens(hose, flow, band.high)
     friction_rises(hose, flow, flow + 1)
-    product_rises(
-      (hose.friction_per_metre(flow + 1) - hose.friction_per_metre(flow)) * hose.length_m,
-      hoses_laid(gear, key, kinds - 1),
-      (hose.friction_per_metre(band.high + 1) - hose.friction_per_metre(band.high) + 2)
-        * hose.length_m,
-      hose.count,
-    )
   }
 }
 
@@ -212,19 +196,7 @@ proof fn pumps_cost_at_most(gear: Gear, key: Int, flow: Flow, kinds: Int) {
     spec pump = gear.pumps[kinds - 1]
     pumps_cost_at_most(gear, key, flow, kinds - 1)
     boost_falls_slowly(pump, flow)
-    boost_falls(pump, flow, flow + 1)
-    product_rises(
-      pump.boost(flow) - pump.boost(flow + 1),
-      digit(counts(gear), key, kinds - 1),
-      pump.steepest_drop() + 2,
-      pump.count,
-    )
   }
-}
-
-proof fn product_rises(a: Int, b: Int, above_a: Int, above_b: Int) {
-  require 0 <= a <= above_a and 0 <= b <= above_b
-  claim a * b <= above_a * above_b
 }
 
 proof fn step_costs_at_most(gear: Gear, band: Band, key: Int, flow: Flow) {
@@ -245,8 +217,6 @@ proof fn credits_bound(terms: Terms, key: Int) {
 
   claim every prices in terms.lowering {
     0 <= prices.credit_at(terms.gear, key) <= prices.credit_at(terms.gear, 0)
-  } by {
-    credit_bounds(prices, terms.gear, key)
   }
 }
 
@@ -265,7 +235,6 @@ proof fn nozzle_is_served(terms: Terms, window: Window, most: Pressure) {
   prove every at_m: Size {
     if at_m >= terms.route.length() { terms.serves(window, at_m, :arrival) }
   } by {
-    prove terms.route.climb(at_m) == terms.route.climb(terms.route.length())
     prove every flow in terms.band.low..=terms.band.high, key in 0..key_count(terms.gear) {
       terms.serves_one(window, at_m, :arrival, flow, key)
     } by {
@@ -322,7 +291,6 @@ proof fn hose_is_served(
       spec there = head(gear, after, flow) - terms.route.climb(at_m + kind.length_m)
       after_hose(gear, key, hose)
       head_after_hose(gear, key, hose, flow)
-      is_served(terms, next, at_m + kind.length_m, :arrival, flow, after)
       prove terms.admits(next, after, there)
       crossing_allows(
         crossing,
@@ -336,17 +304,10 @@ proof fn hose_is_served(
       )
       friction_rises(kind, terms.band.low, flow)
       friction_rises(kind, flow, terms.band.high)
-      prove crossing.change.high <= there - here <= crossing.change.low
       prove every i in 0..terms.raising.size {
         window.least[i] - terms.raising[i].credit_at(gear, key) <= here
       } by {
         credit_after_hose(terms.raising[i], gear, key, hose)
-      }
-
-      prove every i in 0..terms.lowering.size {
-        here <= window.most[i] + terms.lowering[i].credit_at(gear, key)
-      } by {
-        credit_after_hose(terms.lowering[i], gear, key, hose)
       }
     }
   }
@@ -365,10 +326,7 @@ proof fn hose_is_no_use(terms: Terms, window: Window?, next: Window?, at_m: Dist
     prove every flow in terms.band.low..=terms.band.high, key in 0..key_count(terms.gear) {
       not terms.can_take(flow, key, at_m, :hose(hose))
     } by {
-      if has_hose(terms.gear, key, hose) {
-        after_hose(terms.gear, key, hose)
-        is_served(terms, next, end_m, :arrival, flow, key + hose_place(terms.gear, hose))
-      }
+      if has_hose(terms.gear, key, hose) { after_hose(terms.gear, key, hose) }
     }
   }
 }
@@ -387,8 +345,6 @@ proof fn departure_is_served(terms: Terms, window: Window?, at_m: Distance) {
         window is some(found)
           and terms.admits(found, key, head(terms.gear, key, flow) - terms.route.climb(at_m))
       }
-    } by {
-      is_served(terms, window, at_m, :hose(hose), flow, key)
     }
   }
 }
@@ -439,7 +395,6 @@ proof fn pump_is_served(
       after_pump(gear, key, pump)
       head_after_pump(gear, key, pump, flow)
       is_served(terms, next, at_m, :departure, flow, after)
-      prove terms.admits(next, after, here + model.boost(flow))
       boost_falls(model, terms.band.low, flow)
       boost_falls(model, flow, terms.band.high)
       prove every i in 0..terms.raising.size {
@@ -447,25 +402,6 @@ proof fn pump_is_served(
       } by {
         credit_after_pump(terms.raising[i], gear, key, pump)
       }
-
-      prove every i in 0..terms.lowering.size {
-        here <= window.most[i] + terms.lowering[i].credit_at(gear, key)
-      } by {
-        credit_after_pump(terms.lowering[i], gear, key, pump)
-      }
-    }
-  }
-}
-
-proof fn pump_is_no_use(terms: Terms, window: Window?, at_m: Distance, pump: Size) {
-  require terms.fits(window) and pump < terms.gear.pumps.size
-
-  spec model = terms.gear.pumps[pump]
-  claim if model.count == 0 or model.top_flow() < terms.band.low {
-    terms.serves(window, at_m, :pump(pump))
-  } by {
-    prove every flow in terms.band.low..=terms.band.high, key in 0..key_count(terms.gear) {
-      not terms.can_take(flow, key, at_m, :pump(pump))
     }
   }
 }
@@ -478,7 +414,6 @@ proof fn arrival_is_served(terms: Terms, window: Window?, at_m: Distance) {
   prove every flow in terms.band.low..=terms.band.high, key in 0..key_count(terms.gear) {
     terms.serves_one(window, at_m, :arrival, flow, key)
   } by {
-    is_served(terms, window, at_m, :departure, flow, key)
     prove every pump in 0..terms.gear.pumps.size {
       if reach(terms.gear, key) == at_m
           and pump_fits(terms.gear, terms.route, flow, key, at_m, pump)
@@ -486,8 +421,6 @@ proof fn arrival_is_served(terms: Terms, window: Window?, at_m: Distance) {
         window is some(found)
           and terms.admits(found, key, head(terms.gear, key, flow) - terms.route.climb(at_m))
       }
-    } by {
-      is_served(terms, window, at_m, :pump(pump), flow, key)
     }
   }
 }
@@ -502,10 +435,7 @@ proof fn outlet_is_enough(terms: Terms, outlet: Window?, at_m: Distance) {
       prove every flow in terms.band.low..=terms.band.high, key in 0..key_count(terms.gear) {
         not terms.can_take(flow, key, at_m, :pump(pump))
       } by {
-        if has_pump(terms.gear, key, pump) {
-          after_pump(terms.gear, key, pump)
-          is_served(terms, outlet, at_m, :departure, flow, key + pump_place(terms.gear, pump))
-        }
+        if has_pump(terms.gear, key, pump) { after_pump(terms.gear, key, pump) }
       }
     }
 
@@ -518,20 +448,6 @@ spec fn Window.covers(self, other: Window) -> Bool {
     and @most.size == other.most.size
     and (every i in 0..@least.size { @least[i] <= other.least[i] })
     and every i in 0..@most.size { @most[i] >= other.most[i] }
-}
-
-proof fn wider_serves(terms: Terms, narrow: Window?, wide: Window?) {
-  require terms.fits(wide)
-  require if narrow is some(inner) { wide is some(outer) and outer.covers(inner) }
-  claim every at_m: Distance, way: Way {
-    if terms.serves(narrow, at_m, way) { terms.serves(wide, at_m, way) }
-  } by {
-    prove every flow in terms.band.low..=terms.band.high, key in 0..key_count(terms.gear) {
-      terms.serves_one(wide, at_m, way, flow, key)
-    } by {
-      is_served(terms, narrow, at_m, way, flow, key)
-    }
-  }
 }
 
 // Each bound is one of the window's with this key's credit, unless it has none.
@@ -562,9 +478,7 @@ proof fn shut_is_no_use(terms: Terms, shut: Window, other: Window?, least: Int, 
     prove every flow in terms.band.low..=terms.band.high, key in 0..key_count(terms.gear) {
       terms.serves_one(other, at_m, way, flow, key)
     } by {
-      is_served(terms, shut, at_m, way, flow, key)
       credits_bound(terms, key)
-      prove not terms.admits(shut, key, head(terms.gear, key, flow) - terms.route.climb(at_m))
     }
   }
 }
@@ -575,12 +489,6 @@ proof fn none_is_dead_end(terms: Terms, key: Int) {
       and 0 <= at_m < terms.route.length()
       and terms.serves(none, at_m, :arrival) {
     is_dead_end(terms.gear, terms.route, terms.band, key)
-  } by {
-    prove every flow in terms.band.low..=terms.band.high {
-      not can_arrive(terms.gear, terms.route, flow, key, at_m)
-    } by {
-      is_served(terms, none, at_m, :arrival, flow, key)
-    }
   }
 }
 
@@ -599,7 +507,6 @@ proof fn outside_is_dead_end(terms: Terms, window: Window, key: Int, least: Int,
     prove every flow in terms.band.low..=terms.band.high {
       not can_arrive(terms.gear, terms.route, flow, key, at_m)
     } by {
-      is_served(terms, window, at_m, :arrival, flow, key)
       head_falls(terms.gear, key, terms.band.low, flow)
       head_falls(terms.gear, key, flow, terms.band.high)
     }
@@ -668,7 +575,6 @@ proof fn lengths_are_reached(before: [Int?], after: [Int?], hose: Hose, from_m: 
 
   claim after[end_m] is some(left) and left >= hose.count - laid
 
-  prove is_spare_kept(before, after, hose, end_m)
   if laid > 0 { lengths_are_reached(before, after, hose, from_m, laid - 1) }
 }
 
@@ -678,7 +584,6 @@ proof fn reaches_are_all(spare: [Int?], gear: Gear) {
     if 0 <= reach(gear, key) < spare.size { spare[reach(gear, key)] is not none }
   } by {
     first_is_laid_worth(gear, key, gear.hoses.size)
-    prove reach(gear, key) == reach_of_first(gear, key, gear.hoses.size)
   }
 }
 

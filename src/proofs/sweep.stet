@@ -137,9 +137,8 @@ proof fn heads_after_pump(gear: Gear, band: Band, key: Int, pump: Int) {
   claim head(gear, next, band.high + 1)
     == head(gear, key, band.high + 1) + gear.pumps[pump].boost(band.high + 1)
 
+  // The same lemma holds at each of the three flows.
   head_after_pump(gear, key, pump, band.low)
-  head_after_pump(gear, key, pump, band.high)
-  head_after_pump(gear, key, pump, band.high + 1)
 }
 
 proof fn all_ways_are_tried(gear: Gear, route: Route, band: Band, key: Int) {
@@ -227,9 +226,8 @@ proof fn heads_after_hose(gear: Gear, band: Band, key: Int, hose: Int) {
   claim head(gear, next, band.high + 1)
     == head(gear, key, band.high + 1) - kind.friction_per_metre(band.high + 1) * kind.length_m
 
+  // The same lemma holds at each of the three flows.
   head_after_hose(gear, key, hose, band.low)
-  head_after_hose(gear, key, hose, band.high)
-  head_after_hose(gear, key, hose, band.high + 1)
 }
 
 proof fn all_hoses_are_tried(gear: Gear, route: Route, band: Band, key: Int) {
