@@ -77,28 +77,55 @@ The readings are only as good as these figures, so check a card against real gau
 The search is exact, and its time grows quickly with the number of *kinds* of gear. On 40 hilly
 routes of up to 3 km, 100 hoses of four kinds and 8 pumps of three models took about a second at
 worst. With five kinds and four models, most took under a second, but the worst took 36 s and
-650 MB. More kinds than that can take far longer, so list pumps that are alike as one model.
+650 MB. On 40 other routes, with five kinds and three models, 15 were still going after 8 s. More
+kinds than that can take far longer, so list pumps that are alike as one model.
 
 ## What's proved, and what's tested
-**Checked on every run.** The search only proposes a line. A separate check has to accept it before
-there can be a card, and it's proved that any plan it accepts:
+**Proved, and checked on every run.** The search only proposes a line. A separate check has to accept
+it before there can be a card. It's proved that the check accepts a line exactly when the line:
 - has pumps only at couplings on permitted ground, and none past the end of its curve
-- uses no more hoses or pumps than the brigade owns, and reaches the nozzle
-- at its flow, keeps every metre of hose between the minimum pressure and its rating, and every
+- uses no more hoses or pumps than the brigade owns, and reaches the nozzle with its last hose
+- has a flow at which the pumps balance the climb, the friction and the nozzle, rounded down to
+  0.01 L/min
+- at that flow, keeps every metre of hose between the minimum pressure and its rating, and every
   pump's intake at or above its minimum
-- has a flow at which the pumps balance the climb, the friction and the nozzle, to 0.01 L/min, and
-  holds the pressures that follow from that flow
 
-**Also proved:** the ground passes through every survey point, a pump's boost passes through every
-point of its curve, and more flow never means less friction, less nozzle pressure or more boost.
+The plan that it makes holds that flow, and the pressures that follow from it.
 
-**Only tested:**
-- That no safe placement delivers more, and that "no plan" is true. Hundreds of small jobs are
-  compared with a list of every possible line.
-- The formulas for friction, climb and the nozzle, which the proofs take as given. They're compared
-  with figures worked out separately, and with a second model in floating point.
-- Reading the files, the order chosen for the gear, and the card's text, including its rounding,
-  the bottleneck, the warnings and the reasons for having no plan.
+**Proved of the search,** for any gear and any route: no line that the check would accept delivers
+more than the plan that's found, and the search only finds no plan if there's no such line. It only
+refuses gear that has 2⁶³ or more combinations of counts.
+
+**Also proved:**
+- The ground passes through every survey point, and is within a millimetre of the straight line
+  between them. A pump's boost follows its curve in the same way, to a millipascal.
+- More flow never means less friction, less nozzle pressure or more boost, so a line balances at one
+  flow only.
+
+**Checked on every run:** putting the gear in a tidier order keeps the same hoses and pumps, and the
+same flow. If it didn't, the program would stop with an error and print no card for that route.
+
+**Where the proofs stop.** They're about answers, so they don't show that the program always gives
+one, without a panic and in reasonable time and memory. They end at the plan, before the card is
+written. And they take the formulas for friction, climb and the nozzle as given.
+
+**Only tested,** mostly on drawn jobs. Some are small enough to list every line, with ordinary gear
+or odd gear, such as counts of 0, any shape of curve and hoses of 1 m to 1 km. Others have 30 to 60
+hoses and up to six pumps.
+- The formulas are compared with figures worked out separately, and with a second model in floating
+  point. Friction is rounded down to a millipascal a metre, which over kilometres of very wide hose
+  can add a hundredth or two of a litre a minute.
+- The search gives an answer, which matches the list of every line or, at a brigade's size, a plain
+  search with no pruning.
+- Cards are read back as a crew would. Their rows and counts have to give the line that was checked,
+  and their readings, bottleneck, closest limit and warnings have to agree with the second model.
+- The order has the fewest changes and then the least strain, of every safe order on small jobs, and
+  of nearby orders at a brigade's size.
+- On small jobs, the reason for having no plan is true, a hint is given just when its change would
+  help, and doing as an "If ..." hint says delivers what it says.
+- Reading the files, and their ranges.
+- One tight route with five kinds of hose is planned in under 80 MB. That needs GNU time, and is
+  skipped without it.
 
 **Not covered:** pressure surges, losses in couplings and the suction hose, and a shut nozzle, which
-only gets a warning (see NOTES.md).
+only gets a warning (see NOTES.md). Nothing has been compared with real gauges.
