@@ -77,7 +77,7 @@ The readings are only as good as these figures, so check a card against real gau
 The search is exact, and its time grows quickly with the number of *kinds* of gear. On 40 hilly
 routes of up to 3 km, 100 hoses of four kinds and 8 pumps of three models took about a second at
 worst. With five kinds and four models, most took under a second, but the worst took 36 s and
-650 MB. On 40 other routes, with five kinds and three models, 15 were still going after 8 s. More
+650 MB. On 40 other routes, with five kinds and three models, 16 were still going after 8 s. More
 kinds than that can take far longer, so list pumps that are alike as one model.
 
 ## What's proved, and what's tested
