@@ -43,6 +43,12 @@ fn is_curve(points: [CurvePoint]) -> Bool {
   }
 }
 
+proof fn curve_is_in_order(curve: Curve) {
+  claim every i in 0..curve.size, j in i + 1..curve.size {
+    curve[i].lpm < curve[j].lpm and curve[i].kpa >= curve[j].kpa
+  }
+}
+
 // One model of pump, of which the brigade has `count`.
 pub data Pump {
   name: Name,
@@ -78,13 +84,23 @@ pub fn Pump.boost(self, flow: Flow) -> Pressure {
     }
   }
 
+  // This saves the prover a long search.
+  proof curve_is_in_order(@curve)
   next = @curve.find_where(point => point.lpm * one_lpm > flow)
     else return @curve[@curve.size - 1].kpa * one_kpa
+
+  // The flow is in just one stretch of the curve.
+  prove every i in 1..@curve.size {
+    if @curve[i - 1].lpm * one_lpm <= flow < @curve[i].lpm * one_lpm { i == next }
+  }
+
   boost_between(@curve[next - 1], @curve[next], flow)
 }
 
 // The boost is less than a millipascal above the straight line through two points of a curve.
 spec fn is_on_curve(from: CurvePoint, to: CurvePoint, flow: Int, boost: Int) -> Bool {
+  opaque
+
   (start, end) = (from.lpm * one_lpm, to.lpm * one_lpm)
   weighted = (from.kpa * (end - flow) + to.kpa * (flow - start)) * one_kpa
   (boost - 1) * (end - start) < weighted <= boost * (end - start)

@@ -71,10 +71,16 @@ fn raising_prices(gear: Gear, band: Band) -> List<Prices> {
   }
 
   boosts = gear.pumps.map(pump => pump.boost(band.low))
-  pump_prices = (boosts + [0]).map(base => boosts.map(boost => max(boost - base, 0)))
-  gear.hoses.flat_map(base => {
-    pump_prices.map(pumps => Prices { hoses: hose_prices(gear, base, band.low, 1), pumps })
-  })
+  bases = boosts + [0]
+  var found = List<Prices>()
+  for base_hose in gear.hoses {
+    hoses = hose_prices(gear, base_hose, band.low, 1)
+    for base in bases {
+      found.push(Prices { hoses, pumps: boosts.map(boost => max(boost - base, 0)) })
+    }
+  }
+
+  found
 }
 
 fn lowering_prices(gear: Gear, band: Band) -> List<Prices> {
