@@ -64,6 +64,11 @@ test "names that a crew couldn't tell apart are refused" {
   expect complaint(hoses: "{hose_json}, {hose_json.replace("38 mm", "38 mm B")}") == "none"
 }
 
+test "a name that was pasted with a no-break space is still the same name" {
+  pasted = hose_json.replace("38 mm", "38\u{a0}mm")
+  expect complaint(hoses: "{hose_json}, {pasted}").contains("two hoses have the same name")
+}
+
 test "each number is read at both ends of its range, and refused just past them" {
   (field, usual, inside, outside) = each(
     ("count", "9", ["0", "1000"], ["-1", "1001"]),
