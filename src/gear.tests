@@ -69,6 +69,40 @@ test "a name that was pasted with a no-break space is still the same name" {
   expect complaint(hoses: "{hose_json}, {pasted}").contains("two hoses have the same name")
 }
 
+// Returns each character that prints as nothing or as a gap, by Unicode's own lists.
+fn unseen_chars() -> List<Char> {
+  var found = List<Char>()
+  for code in 0..=0x10ffff {
+    c = Char.of(u32(code)) else continue
+    if unicode.is_default_ignorable(c) or unicode.category(c) is :space_separator { found.push(c) }
+  }
+
+  found
+}
+
+// Says whether a file may have a hose, or a pump, with each of these names.
+fn are_accepted(item_json: Str, names: [Str]) -> Bool {
+  usual = if item_json == hose_json { `"38 mm"` } else { `"Twin"` }
+  items = names.map(name => item_json.replace(usual, "\"{name}\"")).join(", ")
+  (if item_json == hose_json { complaint(hoses: items) } else { complaint(pumps: items) }) == "none"
+}
+
+test "it takes something that can be seen to make a name, or to tell two apart" {
+  item = each(hose_json, pump_json)
+  for c in unseen_chars() {
+    expect not are_accepted(item, ["{c}"])
+    for alike in ["{c}No 1", "No{c} 1", "No {c}1", "No 1{c}"] {
+      expect not are_accepted(item, ["No 1", alike])
+    }
+
+    inside = if unicode.is_default_ignorable(c) { "N{c}o 1" } else { "No{c}1" }
+    expect not are_accepted(item, ["No 1", inside])
+    expect are_accepted(item, ["No 1", "No{c}2"]) == not c.is_unsafe_to_print()
+  }
+
+  expect are_accepted(item, ["No 1", "No1", "No. 1", "Nö 1", "No 1 1", "No 11"])
+}
+
 test "each number is read at both ends of its range, and refused just past them" {
   (field, usual, inside, outside) = each(
     ("count", "9", ["0", "1000"], ["-1", "1001"]),
