@@ -40,8 +40,10 @@
   or the nozzle. The nozzle counts only if it has its rated pressure.
 - The card's closest limit leaves out the lift at the source.
 - The card rounds the flow down to 0.1 L/min, and pressures to the nearest kPa.
-- Two hoses, or two pumps, are refused if their names differ only in case, in spaces at either end or
-  in how an accent was typed.
+- Two hoses, or two pumps, are refused if their names differ only in case, in spaces at either end, in
+  the kind or number of spaces between words, in invisible characters or in how an accent was typed.
+  Letters that only look alike, such as a Latin and a Cyrillic A, still make different names.
+- A name with nothing visible in it is refused.
 - Numbers outside these ranges are refused: routes to 100 km, heights within 10 km of 0, up to 1,000
   of each item, hoses of 1 to 1,000 m and 12 to 300 mm, friction factors of 0.001 to 0.02, lifts to
   10 m, curves to 20,000 L/min, and nozzles of 1 to 2,000 L/min at 100 kPa or more.

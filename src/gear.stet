@@ -3,7 +3,7 @@
 
 import json { Json }
 import unicode
-import ./units { Flow, Kpa, Name, Pressure, one_kpa, one_lpm }
+import ./units { Flow, Kpa, Name, Pressure, as_seen, one_kpa, one_lpm }
 
 pub type Count = Int where 0 <= it <= 1000
 pub type HoseLength = Int where 1 <= it <= 1000
@@ -145,7 +145,7 @@ pub Gear is Json
 
 // A crew knows its gear only by the name on the card, so two names mustn't even look the same.
 fn are_distinct(names: [Name]) -> Bool {
-  Set.of(names.map(name => unicode.name_key(name))).size == names.size
+  Set.of(names.map(name => unicode.name_key(as_seen(name)))).size == names.size
 }
 
 pub type NozzleLpm = Int where 1 <= it <= 2000

@@ -1,6 +1,8 @@
 // The planner works in whole numbers of very small units, so that the search, the check and the
 // card all get exactly the same pressures.
 
+import unicode
+
 // Whole kilopascals, as they're written in a file.
 pub type Kpa = Int where 0 <= it <= max_kpa
 
@@ -21,7 +23,17 @@ pub const one_lpm = 100
 pub const max_flow = 20_000 * one_lpm
 
 fn is_name(text: Str) -> Bool {
-  not text.is_blank() and not text.chars.any(c => c.is_unsafe_to_print())
+  not as_seen(text).is_empty() and not text.chars.any(c => c.is_unsafe_to_print())
+}
+
+// Returns what a reader can make out: the words, less any invisible characters, one space apart.
+pub fn as_seen(name: Str) -> Text {
+  var visible = ""
+  for c in name.chars {
+    if not unicode.is_default_ignorable(c) { visible.push_char(c) }
+  }
+
+  unicode.words(visible).join(" ")
 }
 
 // Rounds to the nearest kilopascal.
