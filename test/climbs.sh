@@ -46,3 +46,9 @@ END
 # There's no plan, and each hint takes a search of its own.
 plan 2692 222 0 1
 grep -q '^If pumps could stand at .* 151.6 L/min' card
+
+# Climbs of 1.5 to 2.9 km, at 2 to 16 %, where a pump can stand anywhere.
+for n in $(seq 1 30); do
+  length=$((1500 + n * 587 % 1400))
+  plan "$length" $((length * (2 + n * 7 % 15) / 100)) "$length" 0
+done
