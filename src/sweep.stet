@@ -13,6 +13,7 @@ part proofs/sweep
 import ./band { Band, Crossing, Pressures, are_crossings }
 import ./gear { Gear }
 import ./line { Leg, net_boost, surplus }
+import ./loads { may_have_load }
 import ./outlook { Outlook }
 import ./route { Distance, Route }
 import ./stage { min_intake }
@@ -40,7 +41,15 @@ pub fn find_line(gear: Gear, route: Route, band: Band) -> List<Leg>? {
   boosts = gear.pumps.map(pump => band.pressures(flow => pump.boost(flow)))
   outlook = Outlook(gear, route, band)
   var sweep = Sweep { gear, route, band, boosts, stock: Stock(gear) }
-  backward = try sweep.arrive(outlook, 0, band.pressures(_ => -route.climb(0)))
+  source = band.pressures(_ => -route.climb(0))
+
+  // The outlook rules out most bands at once, so the loads are only tried for the others.
+  if outlook.coupling(0, source.low, source.high, sweep.stock) is not none
+      and not may_have_load(gear, route, band) {
+    return none
+  }
+
+  backward = try sweep.arrive(outlook, 0, source)
   backward.reversed()
 }
 
