@@ -56,7 +56,6 @@ fn list_kinds(gear: Gear, band: Band) -> List<Kind> {
 
   for i, hose in gear.hoses {
     invariant kinds.size == gear.pumps.size + i
-    invariant have_bounds(kinds) and kinds_are_of(kinds, gear, band)
 
     low = -hose.friction_per_metre(band.low) * hose.length_m
     above = -hose.friction_per_metre(band.high + 1) * hose.length_m

@@ -161,10 +161,8 @@ pub fn Outlook.new(gear: Gear, route: Route, band: Band) -> Outlook {
     invariant outlook.terms == terms and terms.is_sound_from(outlook.couplings, at_m)
     invariant every done, _ in outlook.couplings { done >= at_m }
 
-    spec before = outlook.couplings
     coupling = if reached[at_m] { outlook.work_back(gear, route, band, at_m) } else { none }
     if take coupling is some(found) { outlook.couplings[at_m] = found }
-    proof coupling_is_added(terms, before, outlook.couplings, at_m)
   }
 
   outlook
@@ -400,7 +398,6 @@ pub fn Outlook.coupling(
     }
   }
 
-  proof none_is_dead_end(@terms, stock.key)
   coupling = try @couplings.get(at_m)
   (least, most) = @bounds(coupling.window, stock)
   proof outside_is_dead_end(@terms, coupling.window, stock.key, least, most)

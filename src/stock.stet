@@ -41,9 +41,6 @@ pub fn Stock.new(gear: Gear) -> Stock {
   var place_value = 1, pumps = List<Pile>(), hoses = List<Pile>()
   for i, pump in gear.pumps {
     invariant place_value == pump_place(gear, i) and pumps.size == i
-    invariant every j, pile in pumps {
-      pile.place_value == pump_place(gear, j) and pile.left == gear.pumps[j].count
-    }
 
     proof next_place(counts(gear), i)
     pumps.push(new_pile(pump.count, edit place_value))

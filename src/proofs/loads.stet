@@ -230,6 +230,8 @@ proof fn way_ends_in_a_load(
     head_falls(gear, key, flow + 1, band.high + 1)
     nozzle_pressure_rises(route.nozzle, band.low, flow)
     nozzle_pressure_rises(route.nozzle, flow + 1, band.high + 1)
+
+    // With every kind counted, the load's sums are the key's.
     prove reach(gear, key) == hoses_worth(gear, key, kinds.size, lengths(gear))
     prove head(gear, key, band.low) == head_of_first(gear, key, kinds.size, band.low)
     prove head(gear, key, band.high + 1) == head_of_first(gear, key, kinds.size, band.high + 1)

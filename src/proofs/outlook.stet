@@ -141,25 +141,6 @@ spec fn Terms.is_sound_from(self, couplings: Map<Int, Coupling>, from_m: Int) ->
     }
 }
 
-proof fn coupling_is_added(
-  terms: Terms,
-  before: Map<Int, Coupling>,
-  after: Map<Int, Coupling>,
-  at_m: Distance,
-) {
-  require at_m < terms.route.length() and terms.is_sound_from(before, at_m + 1)
-  require every other: Int {
-    other == at_m or identical(after.get(other), before.get(other))
-  }
-
-  require terms.serves(after.get(at_m)?.window, at_m, :arrival)
-  require if after.get(at_m) is some(added) {
-    added.is_at(terms.gear, terms.route, terms.band, at_m)
-  }
-
-  claim terms.is_sound_from(after, at_m)
-}
-
 // The most that one more step of flow could cost anywhere in the band, with all of the gear laid.
 spec fn step_cost(gear: Gear, band: Band) -> Int {
   gear.hoses.sum(hose => hose_step_cost(hose, band)) + gear.pumps.sum(pump => pump_step_cost(pump))
@@ -480,15 +461,6 @@ proof fn shut_is_no_use(terms: Terms, shut: Window, other: Window?, least: Int, 
     } by {
       credits_bound(terms, key)
     }
-  }
-}
-
-proof fn none_is_dead_end(terms: Terms, key: Int) {
-  spec at_m = reach(terms.gear, key)
-  claim if 0 <= key < key_count(terms.gear)
-      and 0 <= at_m < terms.route.length()
-      and terms.serves(none, at_m, :arrival) {
-    is_dead_end(terms.gear, terms.route, terms.band, key)
   }
 }
 
