@@ -4,11 +4,26 @@
 - **Does a hose's rating also have to hold with the nozzle shut?** SPEC.md judges a placement at the
   flow where it balances, and so does the planner. But pumps in a relay add up their pressures when
   the flow stops, and almost any relay would then be over a rating. Rejecting those would leave few
-  plans, so the card warns instead, and names the hose that is most at risk.
+  plans, so the card warns instead, and names the hose that is most at risk. With the example's gear,
+  50 of 54 hilly plans had that warning.
+- **Is there a most that a nozzle may take, or a least flow that's worth laying?** SPEC.md asks for
+  the most water, so only the hose's rating holds the pressure down. On 120 m of flat ground, the
+  example's gear puts 1,308 kPa on a nozzle that's rated for 500, with no warning about that. And
+  with a `min_hose_kpa` of 0, "Delivers 0.0 L/min" counts as a plan. A route could give both limits.
 - **May a pump be throttled back?** The planner takes each curve as it's given, so a placement that
   is only safe at part throttle is rejected. To plan at part throttle, enter that curve.
 - **May a crew snake a hose, to bring a coupling onto a pump spot?** The planner assumes not. Every
-  hose is laid out in full, and only the last one has slack.
+  hose is laid out in full, and only the last one has slack. So a spot that's 5 m short of a coupling
+  can mean no plan.
+- **May spare hoses be added at the nozzle, to hold a crest up?** The planner assumes not. One pump
+  over a 49 m crest on a 180 m route has no plan, where two more hoses would give a safe 158 L/min.
+- **Should the search stop after a while, with the best plan so far?** It has no time limit, so that
+  rule 6 holds, and it prints nothing for a route until it's done. That can take minutes (see
+  README.md). A limit would give a safe card sooner, but not always the best.
+- **Should a minimum also hold at 0.01 L/min more than the plan's flow?** The true balance is between
+  the two, and only the lower is checked. On an ordinary curve they're a fraction of a kPa apart. On
+  one that drops 700 kPa within 1 L/min, a hose at 299 kPa is read as 306, and passes a minimum of
+  305. Checking both would close that, and reject a few lines that are just inside a limit.
 
 ## Rules that must always hold
 1. A pump stands only at a coupling, on ground where we said that a pump can stand.
@@ -24,7 +39,8 @@
 - The start of the first hose counts as a coupling. A coupling takes one pump at most, and none
   stands at the nozzle.
 - The line ends with the first hose that reaches the nozzle. Its slack lies at the nozzle's height,
-  and its friction counts.
+  and its friction counts. The foot of the card measures along the hose, so it may name a distance
+  in that slack, past the end of the route.
 - Any hose joins any other hose or pump. Adaptors aren't counted.
 - The ground and a pump's curve run straight between their points. A placement that would run a
   pump past the last point of its curve is rejected.
@@ -39,7 +55,9 @@
 - The bottleneck is whichever takes the most pressure: the climb, the friction in one kind of hose,
   or the nozzle. The nozzle counts only if it has its rated pressure.
 - The card's closest limit leaves out the lift at the source.
-- The card rounds the flow down to 0.1 L/min, and pressures to the nearest kPa.
+- The card rounds the flow down to 0.1 L/min, pressures to the nearest kPa and heights to the nearest
+  0.1 m. Limits are judged before that, so a figure that's just past one may print as equal to it.
+- A hint for a route with no plan gives the change that delivers the most, and not the smallest.
 - Two hoses, or two pumps, are refused if their names differ only in case, in spaces at either end, in
   the kind or number of spaces between words, in invisible characters or in how an accent was typed.
   Letters that only look alike, such as a Latin and a Cyrillic A, still make different names.

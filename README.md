@@ -43,7 +43,7 @@ WARNING: Shutting the nozzle can burst the line.
 ```
 
 Name several route files to get a card for each. Each is planned with all of the gear. A route that
-has no safe plan gets the reason instead, such as where the pumps would have to stand.
+has no safe plan gets the reason instead, or a hint such as where pumps could stand to make one.
 
 It exits with 0 if every route has a plan, 1 if one hasn't, 2 for a bad file or command line, and 3
 if it couldn't write its output.
@@ -74,11 +74,18 @@ to the millimetre. Pressures are gauge pressures, up to 5,000 kPa.
 The readings are only as good as these figures, so check a card against real gauges at a drill.
 
 ## How long it takes
-The search is exact, and its time grows quickly with the number of *kinds* of gear. On 40 hilly
-routes of up to 3 km, 100 hoses of four kinds and 8 pumps of three models took about a second at
-worst. With five kinds and four models, most took under a second, but the worst took 36 s and
-650 MB. On 40 other routes, with five kinds and three models, 16 were still going after 8 s. More
-kinds than that can take far longer, so list pumps that are alike as one model.
+The search is exact, and its time grows quickly with the number of *kinds* of gear. These times are
+for 60 hilly routes each:
+
+| Gear | Routes up to | Over 2 s | Slowest |
+|-|-|-|-|
+| The example's: 44 hoses of three kinds, 4 pumps of two models | 1.25 km | none | 0.02 s |
+| 100 hoses of four kinds, 8 pumps of three models | 2.9 km | 2 | 5 s |
+| 110 hoses of five kinds, 8 pumps of three models | 2.9 km | 7 | 90 s |
+
+The slow routes are mostly those where a rating or a crest limits the flow. More kinds can take far
+longer, and hundreds of megabytes. So list hoses or pumps that are alike as one kind with a count,
+and not one by one.
 
 ## What's proved, and what's tested
 **Proved, and checked on every run.** The search only proposes a line. A separate check has to accept
@@ -107,14 +114,16 @@ same flow. If it didn't, the program would stop with an error and print no card 
 
 **Where the proofs stop.** They're about answers, so they don't show that the program always gives
 one, without a panic and in reasonable time and memory. They end at the plan, before the card is
-written. And they take the formulas for friction, climb and the nozzle as given.
+written. They take the formulas for friction, climb and the nozzle as given. And the pressures are
+those at the rounded-down flow, so the true ones can be lower: by a fraction of a kPa on an ordinary
+curve, but by up to 50 kPa for each pump whose curve has a cliff at that flow (see NOTES.md).
 
 **Only tested,** mostly on drawn jobs. Some are small enough to list every line, with ordinary gear
 or odd gear, such as counts of 0, any shape of curve and hoses of 1 m to 1 km. Others have 30 to 60
 hoses and up to six pumps.
 - The formulas are compared with figures worked out separately, and with a second model in floating
-  point. Friction is rounded down to a millipascal a metre, which over kilometres of very wide hose
-  can add a hundredth or two of a litre a minute.
+  point. Friction is rounded down to a millipascal a metre, which is at most 0.1 kPa on any route.
+  With 100 km of the widest hose and 1 m of fall, that adds 0.7 L/min.
 - The search gives an answer, which matches the list of every line or, at a brigade's size, a plain
   search with no pruning.
 - Cards are read back as a crew would. Their rows and counts have to give the line that was checked,
@@ -123,7 +132,8 @@ hoses and up to six pumps.
   of nearby orders at a brigade's size.
 - On small jobs, the reason for having no plan is true, a hint is given just when its change would
   help, and doing as an "If ..." hint says delivers what it says.
-- Reading the files, and their ranges.
+- Reading the files, their ranges, and refusing names that print alike.
+- Each of 31 plain climbs with five kinds of hose is answered in under 10 s.
 - One tight route with five kinds of hose is planned in under 80 MB. That needs GNU time, and is
   skipped without it.
 
