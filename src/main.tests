@@ -1,9 +1,11 @@
 import server/scenarios { CommandResult, run_command, write_file }
 import ./crew { laid_line, promised_lpm }
 import ./drawn { safe_plans }
-import ./gear { Pump }
+import ./gear { CurvePoint, Hose, Nozzle, Pump }
 import ./jobs { Kind, job }
 import ./plan { Plan }
+import ./route { Spot }
+import ./samples { ground, narrow }
 
 const gear_file: [u8] = embed "../examples/gear.json"
 const ridge_file: [u8] = embed "../examples/ridge.json"
@@ -76,4 +78,112 @@ test "gear with too many kinds is refused" with scenarios {
     write_file("many", json.encode(Gear { ..gear, pumps }))
     expect run_command("many ridge") == refusal("too many kinds of gear")
   })
+}
+
+fn expect_printed(gear: Gear, route: Route, exit_code: u8, stdout: Str) {
+  with_tool(() => {
+    write_file("truck", json.encode(gear))
+    write_file("route", json.encode(route))
+    expect run_command("truck route") == CommandResult { exit_code, stdout }
+  })
+}
+
+fn curve(points: [(Int, Int)]) -> List<CurvePoint> {
+  points.map(((lpm, kpa)) => CurvePoint { lpm, kpa })
+}
+
+fn one_pump(name: Str, points: [(Int, Int)]) -> Pump {
+  Pump { name, count: 1, curve: curve(points), min_intake_kpa: 100, max_lift_m: 6 }
+}
+
+// Makes a route over flat ground, where a pump can stand at the dam.
+fn flat(name: Str, length_m: Int, nozzle: Nozzle) -> Route {
+  dam = Spot { name: "dam", from_m: 0, to_m: 0 }
+  Route { ..ground([(0, 0), (length_m, 0)], []), name, nozzle, pump_spots: [dam] }
+}
+
+// From 100 L/min, each 0.01 L/min more takes 7 kPa off what it adds.
+fn piston() -> Pump {
+  one_pump("Piston", [(0, 900), (100, 900), (101, 200), (110, 0)])
+}
+
+// The hose ends with 309 kPa at the plan's flow, and with 302 where the line really balances.
+fn piston_job(min_hose_kpa: Int) -> (Gear, Route) {
+  gear = Gear { min_hose_kpa, hoses: [Hose { ..narrow(), count: 1 }], pumps: [piston()] }
+  (gear, flat("Flat", 30, Nozzle { lpm: 100, kpa: 297 }))
+}
+
+test "there's no plan if the hose would really be below its minimum" with scenarios {
+  (gear, route) = piston_job(305)
+  expect_printed(gear, route, 1, """
+    NO PLAN: Flat
+    Every placement breaks a limit on pressure, or on a pump's flow.
+
+    """)
+}
+
+test "a line that stays above it gets a card, with the readings at the plan's flow" with scenarios {
+  (gear, route) = piston_job(301)
+  expect_printed(gear, route, 0, """
+    LAYING CARD: Flat
+    Delivers 100.8 L/min at 309 kPa.
+    The nozzle is 30 m away, and 0.0 m above the water.
+
+    Gear    Use  Spare
+    Piston    1      0
+    38 mm     1      0
+
+    At m  Height  What           In kPa  Out kPa  Then lay
+       0     0.0  Piston at dam       0      326  1 × 38 mm
+      30     0.0  Nozzle            309
+
+    The pumps add        326  kPa, which goes to:
+      the climb            0
+      friction in 38 mm   17
+      the nozzle         309
+
+    Bottleneck: the nozzle, which takes 309 kPa.
+    Closest limit: 38 mm at 30 m has 309 kPa, and needs 301.
+
+    """)
+}
+
+test "a pump stays on the truck if its intake would really be below its minimum" with scenarios {
+  booster = Pump {
+    ..one_pump("Booster", [(0, 400), (200, 300)]),
+    min_intake_kpa: 305,
+    max_lift_m: 1,
+  }
+
+  gear = Gear {
+    min_hose_kpa: 50,
+    hoses: [Hose { ..narrow(), count: 2 }],
+    pumps: [piston(), booster],
+  }
+
+  var route = Route { ..flat("Two pumps", 60, Nozzle { lpm: 100, kpa: 626 }), water_level_m: -2 }
+  route.pump_spots.push(Spot { name: "gate", from_m: 30, to_m: 30 })
+  expect_printed(gear, route, 0, """
+    LAYING CARD: Two pumps
+    Delivers 100.3 L/min at 636 kPa.
+    The nozzle is 60 m away, and 2.0 m above the water.
+
+    Gear     Use  Spare
+    Piston     1      0
+    Booster    0      1
+    38 mm      2      0
+
+    At m  Height  What           In kPa  Out kPa  Then lay
+       0     0.0  Piston at dam     -20      670  2 × 38 mm
+      60     0.0  Nozzle            636
+
+    The pumps add        690  kPa, which goes to:
+      the climb           20
+      friction in 38 mm   34
+      the nozzle         636
+
+    Bottleneck: the nozzle, which takes 636 kPa.
+    Closest limit: 38 mm at 60 m has 636 kPa, and needs 50.
+
+    """)
 }
