@@ -4,14 +4,15 @@ import random
 import ./gear { CurvePoint, FrictionFactor, Gear, Hose, Lift, Nozzle, Pump }
 import ./route { Height, Route, Spot, SurveyPoint }
 
-// Both are small enough that every line can be listed.
-pub type Kind = small | odd
+// All are small enough that every line can be listed.
+pub type Kind = small | odd | cliff
 
 pub fn job(kind: Kind, seed: Int) -> (Gear, Route) {
   var rng = random.new(seed)
   match kind {
     :small => small_job(edit rng)
     :odd => odd_job(edit rng)
+    :cliff => cliff_job(edit rng)
   }
 }
 
@@ -62,6 +63,22 @@ fn small_job(edit rng: random.Rng) -> (Gear, Route) {
   }
 
   (Gear { min_hose_kpa: rng.between(10, 80), hoses, pumps }, route)
+}
+
+// Makes a small job whose first pump loses most of its pressure within 1 L/min. Many lines balance
+// on that cliff, where a hundredth of a litre a minute is worth tens of kPa.
+fn cliff_job(edit rng: random.Rng) -> (Gear, Route) {
+  (gear, route) = small_job(edit rng)
+  (lpm, kpa) = (rng.between(60, 200), rng.between(1000, 5000))
+  var pumps = gear.pumps
+  pumps[0].curve = [
+    CurvePoint { lpm: 0, kpa },
+    CurvePoint { lpm, kpa },
+    CurvePoint { lpm: lpm + 1, kpa: rng.between(0, 100) },
+    CurvePoint { lpm: 2 * lpm, kpa: 0 },
+  ]
+
+  (Gear { ..gear, pumps }, route)
 }
 
 // Returns a number in the range, which is often one of its ends.

@@ -1,8 +1,10 @@
 // Decides whether a line may be laid. The search only proposes lines, and a card can only be
 // printed for a Plan, so every rule about safety is here.
 
-import ./gear { Gear, Hose, Pump }
-import ./line { Leg, balance, is_balanced, net_boost }
+import ./gear { Gear, Hose, Pump, friction_rises }
+import ./line {
+  Leg, balance, balances_once, is_balanced, leg_costs_more, net_boost, net_boost_falls, surplus,
+}
 import ./route { Distance, Route }
 import ./stage { Margin, Stage, min_intake }
 import ./units { Flow, one_kpa }
@@ -213,6 +215,29 @@ pub proof fn is_sound_all_the_way(plan: Plan, at_m: Distance) {
   prove here.lowest.pressure
     <= here.pressure_after(plan.route, plan.flow, at_m - here.start_m)
     <= here.highest.pressure
+}
+
+// The line really balances somewhere short of the first flow that its pumps can't keep up. At every
+// flow up to and including that one, no pump is starved and no metre of hose goes flat.
+pub proof fn keeps_its_minimums(plan: Plan, flow: Flow, i: Size) {
+  require flow > 0 and surplus(plan.route, plan.legs, flow - 1) >= 0 and i < plan.legs.size
+
+  spec leg = plan.legs[i]
+  spec at_m = hose_length(plan.legs[..i])
+  spec head = net_boost(plan.legs[..i], flow)
+  claim if leg.pump is some(pump) { head - plan.route.climb(at_m) >= min_intake(pump, at_m) }
+  claim every metres in 0..=leg.hose.length_m {
+    head
+        + leg.boost(flow)
+        - leg.hose.friction_per_metre(flow) * metres
+        - plan.route.climb(at_m + metres)
+      >= plan.gear.min_hose_kpa * one_kpa
+  }
+
+  balances_once(plan.route, plan.legs, plan.flow, flow - 1)
+  net_boost_falls(plan.legs[..i], flow, plan.flow + 1)
+  leg_costs_more(leg, flow, plan.flow + 1)
+  friction_rises(leg.hose, flow, plan.flow + 1)
 }
 
 // Which leg covers this distance.

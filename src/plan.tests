@@ -1,4 +1,6 @@
 import ./gear { CurvePoint, Hose, Pump }
+import ./jobs { Kind, job }
+import ./model { all_lines, checks, least_room, solve }
 import ./samples { ground, lay, metres, narrow, truck, twin }
 import ./stage { Reading }
 
@@ -82,4 +84,39 @@ test "a pump can't draw from water that's too far below it" {
     Route { ..flat(), water_level_m: metres(-5) },
     lay("Pnnn"),
   ) fails :past_limit(_, Margin { limit: :intake, reading: Reading { at_m: 0, .. }, .. })
+}
+
+// The planner rounds the ground's height to a millimetre, which is just under this much water.
+const kpa_tolerance = 0.02
+
+// Judges each line at the model's flow, which isn't rounded. Returns the limit of each line that
+// would seem to keep all of its limits if that flow were rounded down, but doesn't.
+fn expect_real_minimums(kind: Kind, seed: Int) -> List<Text> {
+  (gear, route) = job(kind, seed)
+  var hidden = List<Text>()
+  for legs in all_lines(gear, route) {
+    lpm = solve(route, legs)
+    broken = checks(gear, route, legs, lpm)
+        .first_where(check => { not check.is_rating and check.room() < -kpa_tolerance })
+      else continue
+
+    expect Plan(gear, route, legs) fails _
+    if least_room(checks(gear, route, legs, (lpm * 100.0).floor() / 100.0)) > 0.0 {
+      hidden.push(if broken.what == "the intake" { "an intake" } else { "a hose" })
+    }
+  }
+
+  hidden
+}
+
+test "no plan is below a minimum where it really balances, in any drawn job" (
+  kind: Kind,
+  seed: u32,
+) {
+  _ = expect_real_minimums(kind, seed)
+}
+
+test "on a cliff, rounding the flow often hides a flat hose or a starved pump" {
+  hidden = List.filled_by(300, seed => expect_real_minimums(:cliff, seed))
+  for limit in ["a hose", "an intake"] { expect hidden.count(limits => limits.has(limit)) >= 10 }
 }
