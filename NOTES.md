@@ -20,16 +20,13 @@
 - **Should the search stop after a while, with the best plan so far?** It has no time limit, so that
   rule 6 holds, and it prints nothing for a route until it's done. That can take minutes (see
   README.md). A limit would give a safe card sooner, but not always the best.
-- **Should a minimum also hold at 0.01 L/min more than the plan's flow?** The true balance is between
-  the two, and only the lower is checked. On an ordinary curve they're a fraction of a kPa apart. On
-  one that drops 700 kPa within 1 L/min, a hose at 299 kPa is read as 306, and passes a minimum of
-  305. Checking both would close that, and reject a few lines that are just inside a limit.
 
 ## Rules that must always hold
 1. A pump stands only at a coupling, on ground where we said that a pump can stand.
 2. A plan never needs more hoses or pumps than we own, and its hoses reach the nozzle.
 3. While the water flows, no part of any hose is over its rating.
-4. No crest and no pump's intake falls below its minimum pressure.
+4. No crest and no pump's intake is below its minimum pressure at the flow where the line really
+   balances, whatever the shape of a pump's curve.
 5. The flow on the card is the one at which the pumps balance the climb, the friction and the
    nozzle, and the gauge readings are the pressures at that flow.
 6. No placement that keeps these rules delivers more water, and we're only told that there's no plan
@@ -46,6 +43,10 @@
   pump past the last point of its curve is rejected.
 - A line needs no pump at the source if the water is high enough above the ground there to give the
   hose its minimum pressure.
+- A plan's flow is rounded down to 0.01 L/min. The hose's minimum and each intake's have to hold both
+  there and at 0.01 L/min more, which rejects a few lines that are only just inside a limit. Hints
+  are judged in the same way. Ratings, the end of a curve and the card's flow, readings and closest
+  limit are all at the plan's flow.
 - A pressure that's exactly at a limit is allowed.
 - A nozzle below its rated pressure gets a warning, and doesn't reject the plan.
 - Any gain in flow wins, even if it takes another pump. Between sets of gear that tie to 0.01 L/min,

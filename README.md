@@ -71,7 +71,9 @@ to the millimetre. Pressures are gauge pressures, up to 5,000 kPa.
 | `pump_spots` | The stretches where a pump can stand, each with a `name`, `from_m` and `to_m`. One has to include 0 m, unless the line is fed by gravity |
 | `nozzle` | The `lpm` that it passes at its rated `kpa` |
 
-The readings are only as good as these figures, so check a card against real gauges at a drill.
+The readings are only as good as these figures, so check a card against real gauges at a drill. They're
+those at the plan's flow, which is rounded down to 0.01 L/min. So where a pump's curve has a cliff, a
+gauge can read up to 50 kPa less for each such pump, though never less than its minimum.
 
 ## How long it takes
 The search is exact, and its time grows quickly with the number of *kinds* of gear. These times are
@@ -96,8 +98,11 @@ it before there can be a card. It's proved that the check accepts a line exactly
   0.01 L/min
 - at that flow, keeps every metre of hose between the minimum pressure and its rating, and every
   pump's intake at or above its minimum
+- keeps those minimums at 0.01 L/min more, too
 
-The plan that it makes holds that flow, and the pressures that follow from it.
+The plan that it makes holds that flow, and the pressures that follow from it. The line really
+balances between the two flows, and more flow never raises a pressure. So no crest and no intake is
+below its minimum there, whatever the shape of a pump's curve.
 
 **Proved of the search,** for any gear and any route: no line that the check would accept delivers
 more than the plan that's found, and the search only finds no plan if there's no such line. It only
@@ -114,16 +119,15 @@ same flow. If it didn't, the program would stop with an error and print no card 
 
 **Where the proofs stop.** They're about answers, so they don't show that the program always gives
 one, without a panic and in reasonable time and memory. They end at the plan, before the card is
-written. They take the formulas for friction, climb and the nozzle as given. And the pressures are
-those at the rounded-down flow, so the true ones can be lower: by a fraction of a kPa on an ordinary
-curve, but by up to 50 kPa for each pump whose curve has a cliff at that flow (see NOTES.md).
+written. They take the formulas for friction, climb and the nozzle as given, with their rounding.
 
 **Only tested,** mostly on drawn jobs. Some are small enough to list every line, with ordinary gear
-or odd gear, such as counts of 0, any shape of curve and hoses of 1 m to 1 km. Others have 30 to 60
-hoses and up to six pumps.
+or odd gear, such as counts of 0, any shape of curve, cliffs and hoses of 1 m to 1 km. Others have 30
+to 60 hoses and up to six pumps.
 - The formulas are compared with figures worked out separately, and with a second model in floating
   point. Friction is rounded down to a millipascal a metre, which is at most 0.1 kPa on any route.
   With 100 km of the widest hose and 1 m of fall, that adds 0.7 L/min.
+- In that model, a plan keeps its minimums at the flow where it balances, with no rounding of that flow.
 - The search gives an answer, which matches the list of every line or, at a brigade's size, a plain
   search with no pruning.
 - Cards are read back as a crew would. Their rows and counts have to give the line that was checked,

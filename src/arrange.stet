@@ -1,12 +1,12 @@
 // The same gear gives the same flow in any order, and the search stops at the first safe one. This
 // picks the order that a crew would want: the fewest changes of hose, and then the least strain.
 
-import ./band { Band }
+import ./band { Band, Crossing }
 import ./gear { Gear, Hose, Pump }
 import ./line { Leg }
 import ./outlook { Outlook }
 import ./plan { Plan }
-import ./stage { Margin, Stage }
+import ./stage { Margin, Stage, min_intake }
 import ./stock { Stock }
 import ./units { Pressure, one_kpa }
 
@@ -22,6 +22,7 @@ type Draft {
   stock_key: Int = 0,
   at_m: Size = 0,
   intake: Pressure,
+  next_intake: Pressure,  // at one step above the plan's flow, where the minimums have to hold too
   // How often it left a kind of hose that it has to come back to. Each means one more change.
   splits: Int = 0,
   strain: Int = 0,
@@ -62,8 +63,13 @@ fn gear_in(plan: Plan) -> Gear {
 }
 
 // Returns the draft with one more leg, or none if that would break a limit.
-fn Draft.extended(self, plan: Plan, stock: Stock, step: Step) -> Draft? {
-  stage = Stage(plan.route, step.leg(plan.gear), @at_m, @intake, plan.flow)
+fn Draft.extended(self, plan: Plan, stock: Stock, step: Step, crossing: Crossing) -> Draft? {
+  leg = step.leg(plan.gear)
+  if leg.pump is some(pump) and @next_intake < min_intake(pump, @at_m) { return none }
+  next_outlet = @next_intake + leg.boost(plan.flow + 1)
+  if next_outlet < crossing.least { return none }
+
+  stage = Stage(plan.route, leg, @at_m, @intake, plan.flow)
   margins = stage.margins(plan.gear)
   if margins.any(margin => margin.room() < 0) { return none }
 
@@ -74,6 +80,7 @@ fn Draft.extended(self, plan: Plan, stock: Stock, step: Step) -> Draft? {
     stock_key: @stock_key + stock.hoses[step.hose].place_value + pump_key,
     at_m: @at_m + stage.leg.hose.length_m,
     intake: stage.end,
+    next_intake: next_outlet + crossing.change.next,
     splits: @splits + Int(is_split),
     strain: @strain + margins.sum(strain),
   }
@@ -97,7 +104,8 @@ fn best_order(plan: Plan) -> List<Leg> {
   gear = gear_in(plan)
   outlook = Outlook(gear, plan.route, Band { low: plan.flow, high: plan.flow })
   var stock = Stock(gear), drafts = Heap<Draft>(), costs = Map<(Int, Size?), (Int, Int)>()
-  drafts.push(Draft { intake: -plan.route.climb(0) }, is_better)
+  source = -plan.route.climb(0)
+  drafts.push(Draft { intake: source, next_intake: source }, is_better)
   while drafts.pop(is_better) is some(draft) {
     if costs.get(draft.state()) is some(cost) and cost < draft.cost() { continue }
     stock.restore(draft.stock_key)
@@ -105,7 +113,7 @@ fn best_order(plan: Plan) -> List<Leg> {
 
     coupling = outlook.coupling(draft.at_m, draft.intake, draft.intake, stock) else continue
     for step in next_steps(stock, coupling.is_spot) {
-      next = draft.extended(plan, stock, step) else continue
+      next = draft.extended(plan, stock, step, coupling.crossings[step.hose]) else continue
       if costs.get(next.state()) is some(cost) and cost <= next.cost() { continue }
       costs[next.state()] = next.cost()
       drafts.push(next, is_better)

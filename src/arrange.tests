@@ -1,6 +1,6 @@
 import ./drawn { safe_plans }
 import ./jobs { Kind, brigade_job, job }
-import ./model { checks, least_room }
+import ./model { all_lines, checks, least_room }
 import ./route { Route }
 import ./samples { ground, lay, letters, truck }
 import ./search { best_plan }
@@ -75,6 +75,39 @@ test "any plan keeps its gear and its flow, with the fewest changes and then the
   }
 
   expect eased >= 100
+}
+
+// Returns the minimums that keep the plan from an order with fewer changes, though only at 0.01
+// L/min more than its flow.
+fn near_misses(tidy: Plan, lines: [List<Leg>]) -> List<Text> {
+  lpm = F64(tidy.flow) / 100.0
+  lines.filter_map(legs => {
+    if changes(legs) >= changes(tidy.legs) or gear_names(legs) != gear_names(tidy.legs) {
+      return none
+    }
+
+    if least_room(checks(tidy.gear, tidy.route, legs, lpm)) < 0.0 { return none }
+    broken = checks(tidy.gear, tidy.route, legs, lpm + 0.01).filter(check => check.room() < 0.0)
+    if broken.all(check => check.what == "the intake") { "an intake" } else { "a hose" }
+  })
+}
+
+test "on a cliff, a tidier order is passed over if it would really be below a minimum" {
+  set_time_limit(120s)
+  var seen = Set<Text>()
+  for seed in 0..2000 {
+    (gear, route) = job(:cliff, seed)
+    lines = all_lines(gear, route)
+    var flows = Set<Int>()
+    for plan in safe_plans(gear, route) {
+      if not flows.add(plan.flow) { continue }
+      tidy = arrange(plan)
+      expect tidy.flow == plan.flow
+      seen.extend(near_misses(tidy, lines))
+    }
+  }
+
+  expect seen.keys().sorted() == ["a hose", "an intake"]
 }
 
 // Returns each line that swaps what stands at two couplings, or that starts with a later hose.

@@ -2,7 +2,7 @@ import ./crew { between, decimal, whole }
 import ./drawn { safe_plans }
 import ./jobs { Kind, job }
 import ./line { Leg, balance }
-import ./model { all_lines, checks, climb, height, is_nearest, least_room }
+import ./model { all_lines, climb, height, is_nearest, pressure_room }
 import ./samples { ground, metres, narrow, truck, twin }
 
 fn reason(gear: Gear, route: Route) -> List<Text> {
@@ -108,10 +108,10 @@ fn expect_hints(gear: Gear, route: Route, hints: [Text]) {
   expect hints.size == Int(spots is not none) + Int(rating is not none) + Int(curve is not none)
 }
 
-// The model holds a curve level past its end, and `checks` leaves that limit out.
+// The model holds a curve level past its end, and `pressure_room` leaves that limit out.
 fn is_only_off_curve(gear: Gear, route: Route, legs: [Leg]) -> Bool {
   flow = balance(route, legs) else return false
-  least_room(checks(gear, route, legs, F64(flow) / 100.0)) > -1e-9
+  pressure_room(gear, route, legs, F64(flow) / 100.0) > -1e-9
 }
 
 // Expects what the reason says to be so, and returns which reason it is.

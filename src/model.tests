@@ -145,8 +145,14 @@ pub fn least_room(found: [Check]) -> F64 {
   found.map(check => check.room()).min_by(room => room) else panic("a line has a leg")
 }
 
+// Every limit on pressure counts at the plan's flow, and the minimums at 0.01 L/min more as well.
+pub fn pressure_room(gear: Gear, route: Route, legs: [Leg], lpm: F64) -> F64 {
+  minimums = checks(gear, route, legs, lpm + 0.01).filter(check => not check.is_rating)
+  least_room(checks(gear, route, legs, lpm) + minimums)
+}
+
 pub fn judge(gear: Gear, route: Route, legs: [Leg], lpm: F64) -> Verdict {
-  var room = least_room(checks(gear, route, legs, lpm)), outlets = List<F64>()
+  var room = pressure_room(gear, route, legs, lpm), outlets = List<F64>()
   for i, leg in legs {
     if leg.pump is some(pump) {
       room = min(room, F64(pump.curve[pump.curve.size - 1].lpm) - lpm)

@@ -63,11 +63,12 @@ type Attempt {
 // Returns a safe line that uses the whole load, if there is one.
 pub fn safe_line(gear: Gear, route: Route, load: Load) -> List<Leg>? {
   var attempt = Attempt { gear, route, left: load }
-  (try attempt.lay_from(0, -route.climb(0))).reversed()
+  (try attempt.lay_from(0, -route.climb(0), -route.climb(0))).reversed()
 }
 
-// Returns the rest of the line, starting from the nozzle.
-fn Attempt.lay_from(edit self, at_m: Size, intake: Pressure) -> List<Leg>? {
+// Returns the rest of the line, starting from the nozzle. `faster` is the intake at 0.01 L/min
+// more.
+fn Attempt.lay_from(edit self, at_m: Size, intake: Pressure, faster: Pressure) -> List<Leg>? {
   left = @left.hoses + @left.pumps
   if at_m >= @route.length() {
     return if left.sum() == 0 { [] } else { none }
@@ -85,7 +86,7 @@ fn Attempt.lay_from(edit self, at_m: Size, intake: Pressure) -> List<Leg>? {
   for pump in pumps {
     for hose in 0..@gear.hoses.size {
       if @left.hoses[hose] == 0 { continue }
-      if take @lay_leg(pump, hose, at_m, intake) is some(legs) { return legs }
+      if take @lay_leg(pump, hose, at_m, intake, faster) is some(legs) { return legs }
     }
   }
 
@@ -98,15 +99,18 @@ fn Attempt.lay_leg(
   hose: Size,
   at_m: Distance,
   intake: Pressure,
+  faster: Pressure,
 ) -> List<Leg>? {
   leg = Leg { pump: pump.map(index => @gear.pumps[index]), hose: @gear.hoses[hose] }
   stage = Stage(@route, leg, at_m, intake, @left.flow)
   if stage.broken_limit(@gear) is not none { return none }
+  next = Stage(@route, leg, at_m, faster, @left.flow + 1)
+  if next.broken_minimum(@gear) is not none { return none }
 
   before = @left
   @left.hoses[hose] -= 1
   if pump is some(index) { @left.pumps[index] -= 1 }
-  rest = @lay_from(at_m + leg.hose.length_m, stage.end)
+  rest = @lay_from(at_m + leg.hose.length_m, stage.end, next.end)
   @left = before
   (try rest) + [leg]
 }

@@ -44,6 +44,39 @@ pub spec fn can_lie(
   }
 }
 
+// A pump that stands here has its minimum at its intake.
+pub spec fn is_fed(route: Route, pump: Pump, at_m: Distance, head: Int) -> Bool {
+  head - route.climb(at_m) >= min_intake(pump, at_m)
+}
+
+// Every metre of a hose that starts here has the minimum pressure.
+pub spec fn stays_full(
+  gear: Gear,
+  route: Route,
+  flow: Flow,
+  hose: Hose,
+  at_m: Distance,
+  head: Int,
+) -> Bool {
+  every metres in 0..=hose.length_m {
+    gear.min_hose_kpa * one_kpa
+      <= head - hose.friction_per_metre(flow) * metres - route.climb(at_m + metres)
+  }
+}
+
+pub spec fn leg_has_minimums(
+  gear: Gear,
+  route: Route,
+  flow: Flow,
+  leg: Leg,
+  at_m: Int,
+  head: Int,
+) -> Bool {
+  0 <= at_m < route.length()
+    and (if leg.pump is some(pump) { is_fed(route, pump, at_m, head) })
+    and stays_full(gear, route, flow, leg.hose, at_m, head + leg.boost(flow))
+}
+
 pub spec fn is_safe_leg(
   gear: Gear,
   route: Route,
@@ -57,15 +90,23 @@ pub spec fn is_safe_leg(
     and can_lie(gear, route, flow, leg.hose, at_m, head + leg.boost(flow))
 }
 
+pub spec fn line_has_minimums(gear: Gear, route: Route, legs: [Leg], flow: Flow) -> Bool {
+  every i, leg in legs {
+    leg_has_minimums(gear, route, flow, leg, hose_length(legs[..i]), net_boost(legs[..i], flow))
+  }
+}
+
 // The line keeps rules 1 to 5 of NOTES.md at this flow. This is said of the legs alone, so that a
-// claim can speak of lines that the program never looks at.
+// claim can speak of lines that the program never looks at. The flow is rounded down, so the
+// minimums have to hold at the next one too.
 pub spec fn is_safe(gear: Gear, route: Route, legs: [Leg], flow: Flow) -> Bool {
   is_owned(gear, legs)
     and hose_length(legs) >= route.length()
     and is_balanced(route, legs, flow)
-    and every i, leg in legs {
+    and (every i, leg in legs {
       is_safe_leg(gear, route, flow, leg, hose_length(legs[..i]), net_boost(legs[..i], flow))
-    }
+    })
+    and line_has_minimums(gear, route, legs, flow + 1)
 }
 
 // The stages are these legs laid end to end from the source, with their pressures at this flow.
@@ -163,6 +204,29 @@ pub fn lay_out(route: Route, legs: [Leg], flow: Flow) -> List<Stage> {
   stages
 }
 
+fn check_minimums(gear: Gear, route: Route, legs: [Leg], flow: Flow) {
+  claim succeeds
+    == (hose_length(legs) >= route.length() and line_has_minimums(gear, route, legs, flow))
+
+  stages = lay_out(route, legs, flow)
+  prove every i, stage in stages {
+    stage.keeps_minimums(gear) == leg_has_minimums(
+      gear,
+      route,
+      flow,
+      legs[i],
+      hose_length(legs[..i]),
+      net_boost(legs[..i], flow),
+    )
+  } by {
+    minimums_agree(gear, route, flow, stage, net_boost(legs[..i], flow))
+  }
+
+  for stage in stages {
+    if stage.broken_minimum(gear) is some(margin) { fail Fault.past_limit(stage, margin) }
+  }
+}
+
 // Fails with the first rule that the line breaks.
 pub fn Plan.new(gear: Gear, route: Route, legs: [Leg]) -> Plan {
   claim if succeeds {
@@ -185,6 +249,7 @@ pub fn Plan.new(gear: Gear, route: Route, legs: [Leg]) -> Plan {
   }
 
   for stage in stages { check_stage(gear, route, flow, stage) }
+  check_minimums(gear, route, legs, flow + 1)
   Plan { gear, route, legs, flow, stages }
 }
 
@@ -193,6 +258,13 @@ proof fn allowed_is_safe(gear: Gear, route: Route, flow: Flow, stage: Stage, hea
   require stage.intake == head - route.climb(stage.start_m)
   claim is_allowed(gear, route, flow, stage)
     == is_safe_leg(gear, route, flow, stage.leg, stage.start_m, head)
+}
+
+proof fn minimums_agree(gear: Gear, route: Route, flow: Flow, stage: Stage, head: Int) {
+  require stage.is_true(route, flow) and stage.start_m < route.length()
+  require stage.intake == head - route.climb(stage.start_m)
+  claim stage.keeps_minimums(gear)
+    == leg_has_minimums(gear, route, flow, stage.leg, stage.start_m, head)
 }
 
 pub fn Plan.last_stage(self) -> read Stage { @stages[@stages.size - 1] }

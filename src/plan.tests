@@ -117,6 +117,6 @@ test "no plan is below a minimum where it really balances, in any drawn job" (
 }
 
 test "on a cliff, rounding the flow often hides a flat hose or a starved pump" {
-  hidden = List.filled_by(300, seed => expect_real_minimums(:cliff, seed))
+  hidden = List.filled_by(800, seed => expect_real_minimums(:cliff, seed))
   for limit in ["a hose", "an intake"] { expect hidden.count(limits => limits.has(limit)) >= 10 }
 }

@@ -94,7 +94,7 @@ test "the plan is the best of all lines, in any drawn job" (kind: Kind, seed: u3
 }
 
 test "drawn jobs often have no plan, and often a limit rules out the fastest line" {
-  (kind, jobs) = each((Kind.small, 400), (Kind.odd, 800))
+  (kind, jobs) = each((Kind.small, 400), (Kind.odd, 800), (Kind.cliff, 400))
   outcomes = List.filled_by(jobs, seed => compare_with_model(kind, seed))
   for outcome in ["no plan", "a limit", "the gear"] {
     expect outcomes.count(other => other == outcome) >= 60

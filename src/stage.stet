@@ -105,10 +105,13 @@ pub fn Stage.margins(self, gear: Gear) -> List<Margin> {
   margins
 }
 
-pub spec fn Stage.is_within_limits(self, gear: Gear) -> Bool {
+pub spec fn Stage.keeps_minimums(self, gear: Gear) -> Bool {
   (if @leg.pump is some(pump) { @intake >= min_intake(pump, @start_m) })
     and @lowest.pressure >= gear.min_hose_kpa * one_kpa
-    and @highest.pressure <= @leg.hose.rating_kpa * one_kpa
+}
+
+pub spec fn Stage.is_within_limits(self, gear: Gear) -> Bool {
+  @keeps_minimums(gear) and @highest.pressure <= @leg.hose.rating_kpa * one_kpa
 }
 
 // Returns the first limit that the stage breaks.
@@ -117,6 +120,17 @@ pub fn Stage.broken_limit(self, gear: Gear) -> Margin? {
 
   for margin in @margins(gear) {
     if margin.room() < 0 { return margin }
+  }
+
+  none
+}
+
+// Returns the first minimum that the stage is below.
+pub fn Stage.broken_minimum(self, gear: Gear) -> Margin? {
+  claim (result is none) == @keeps_minimums(gear)
+
+  for margin in @margins(gear) {
+    if margin.limit != :hose_rating and margin.room() < 0 { return margin }
   }
 
   none

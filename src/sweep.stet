@@ -1,8 +1,8 @@
 // Looks for a line that might be safe and balance somewhere in a band of flows.
 //
 // More flow means less pressure everywhere. So a line is ruled out for the whole band if it's under
-// a minimum even at the band's low flow, or over a rating even at its high flow. When the band is a
-// single flow, that's exactly the test that a Plan has to pass.
+// a minimum even one step above the band's low flow, or over a rating even at its high flow. When
+// the band is a single flow, that's exactly the test that a Plan has to pass.
 //
 // At a given flow, the distance and the pressure at a coupling depend on which gear has been laid,
 // and not on its order. So the sweep goes on from each combination of gear just once, and
@@ -79,7 +79,7 @@ fn Sweep.arrive(edit self, outlook: Outlook, at_m: Size, pressures: Pressures) -
       invariant every done in 0..index { is_pump_useless(@gear, @route, @band, key, done) }
 
       proof pump_is_ruled_out(self, outlook, at_m, pressures, index)
-      if not @can_pump(index, at_m, pressures.low) { continue }
+      if not @can_pump(index, at_m, pressures.next) { continue }
 
       proof after_pump(@gear, key, index)
       proof heads_after_pump(@gear, @band, key, index)
@@ -130,7 +130,7 @@ fn Sweep.depart(
 
     proof hose_is_ruled_out(self, outlook, at_m, pressures, crossing, index)
     if @stock.hoses[index].left == 0 { continue }
-    if pressures.low < crossing.least or pressures.high > crossing.most { continue }
+    if pressures.next < crossing.least or pressures.high > crossing.most { continue }
 
     proof after_hose(@gear, key, index)
     proof heads_after_hose(@gear, @band, key, index)

@@ -5,7 +5,9 @@
 import ./band { Band }
 import ./gear { Gear }
 import ./line { Leg, is_balanced, net_boost }
-import ./plan { can_lie, can_stand, hose_length, is_safe, is_safe_leg }
+import ./plan {
+  can_lie, can_stand, leg_has_minimums, hose_length, is_fed, is_safe, is_safe_leg, stays_full,
+}
 import ./route { Distance, Route }
 import ./tally {
   reach, after_hose, after_pump, has_hose, has_pump, head, head_after_hose, head_after_pump,
@@ -31,6 +33,8 @@ pub spec fn pump_fits(
   0 <= at_m < route.length()
     and has_pump(gear, key, pump)
     and can_stand(route, flow, gear.pumps[pump], at_m, head(gear, key, flow))
+    and flow < max_flow
+    and is_fed(route, gear.pumps[pump], at_m, head(gear, key, flow + 1))
 }
 
 // There's a way on from the end of a hose.
@@ -65,6 +69,8 @@ pub spec fn can_depart_by(
   0 <= at_m < route.length()
     and has_hose(gear, key, hose)
     and can_lie(gear, route, flow, gear.hoses[hose], at_m, head(gear, key, flow))
+    and flow < max_flow
+    and stays_full(gear, route, flow + 1, gear.hoses[hose], at_m, head(gear, key, flow + 1))
     and can_arrive(
       gear,
       route,
@@ -119,6 +125,7 @@ proof fn rest_is_a_way(gear: Gear, route: Route, legs: [Leg], flow: Flow, done: 
     spec leg = legs[done]
     spec at_m = hose_length(legs[..done])
     prove is_safe_leg(gear, route, flow, leg, at_m, net_boost(legs[..done], flow))
+    prove leg_has_minimums(gear, route, flow + 1, leg, at_m, net_boost(legs[..done], flow + 1))
     spec hose = gear.hoses.find(leg.hose) else 0
     prove gear.hoses[hose] == leg.hose
     prove legs[..done].count(other => other.hose == leg.hose)

@@ -282,7 +282,9 @@ proof fn hose_is_served(
         at_m,
         flow,
         head(gear, key, flow),
+        head(gear, key, flow + 1),
       )
+      head_falls(gear, key, flow, flow + 1)
       friction_rises(kind, terms.band.low, flow)
       friction_rises(kind, flow, terms.band.high)
       prove every i in 0..terms.raising.size {

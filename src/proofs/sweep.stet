@@ -18,11 +18,13 @@ spec fn Sweep.is_at(self, outlook: Outlook, at_m: Size, pressures: Pressures) ->
     and @boosts.size == @gear.pumps.size
     and (every i, boost in @boosts {
       boost.low == @gear.pumps[i].boost(@band.low)
+        and boost.next == @gear.pumps[i].boost(@band.low + 1)
         and boost.high == @gear.pumps[i].boost(@band.high)
         and boost.above == @gear.pumps[i].boost(@band.high + 1)
     })
     and at_m == reach(@gear, @stock.key)
     and pressures.low == head(@gear, @stock.key, @band.low) - @route.climb(at_m)
+    and pressures.next == head(@gear, @stock.key, @band.low + 1) - @route.climb(at_m)
     and pressures.high == head(@gear, @stock.key, @band.high) - @route.climb(at_m)
     and pressures.above == head(@gear, @stock.key, @band.high + 1) - @route.climb(at_m)
 }
@@ -116,13 +118,13 @@ proof fn pump_is_ruled_out(
   spec model = sweep.gear.pumps[pump]
   claim if sweep.stock.pumps[pump].left <= 0
       or sweep.band.low > model.top_flow()
-      or pressures.low < min_intake(model, at_m) {
+      or pressures.next < min_intake(model, at_m) {
     never_fits(sweep.gear, sweep.route, sweep.band, sweep.stock.key, pump)
   } by {
     prove every flow in sweep.band.low..=sweep.band.high {
       not pump_fits(sweep.gear, sweep.route, flow, sweep.stock.key, at_m, pump)
     } by {
-      head_falls(sweep.gear, sweep.stock.key, sweep.band.low, flow)
+      head_falls(sweep.gear, sweep.stock.key, sweep.band.low + 1, flow + 1)
     }
   }
 }
@@ -132,12 +134,14 @@ proof fn heads_after_pump(gear: Gear, band: Band, key: Int, pump: Int) {
 
   spec next = key + pump_place(gear, pump)
   claim head(gear, next, band.low) == head(gear, key, band.low) + gear.pumps[pump].boost(band.low)
+  claim head(gear, next, band.low + 1)
+    == head(gear, key, band.low + 1) + gear.pumps[pump].boost(band.low + 1)
   claim head(gear, next, band.high)
     == head(gear, key, band.high) + gear.pumps[pump].boost(band.high)
   claim head(gear, next, band.high + 1)
     == head(gear, key, band.high + 1) + gear.pumps[pump].boost(band.high + 1)
 
-  // The same lemma holds at each of the three flows.
+  // The same lemma holds at each of the four flows.
   head_after_pump(gear, key, pump, band.low)
 }
 
@@ -189,14 +193,14 @@ proof fn hose_is_ruled_out(
   require crossing.is_of(gear, sweep.route, sweep.band, gear.hoses[hose], at_m)
 
   claim if sweep.stock.hoses[hose].left == 0
-      or pressures.low < crossing.least
+      or pressures.next < crossing.least
       or pressures.high > crossing.most {
     never_lies(gear, sweep.route, sweep.band, key, hose)
   } by {
     prove every flow in sweep.band.low..=sweep.band.high {
       not can_depart_by(gear, sweep.route, flow, key, at_m, hose)
     } by {
-      head_falls(gear, key, sweep.band.low, flow)
+      head_falls(gear, key, sweep.band.low + 1, flow + 1)
       head_falls(gear, key, flow, sweep.band.high)
       if can_depart_by(gear, sweep.route, flow, key, at_m, hose) {
         crossing_allows(
@@ -208,6 +212,7 @@ proof fn hose_is_ruled_out(
           at_m,
           flow,
           head(gear, key, flow),
+          head(gear, key, flow + 1),
         )
       }
     }
@@ -221,12 +226,14 @@ proof fn heads_after_hose(gear: Gear, band: Band, key: Int, hose: Int) {
   spec kind = gear.hoses[hose]
   claim head(gear, next, band.low)
     == head(gear, key, band.low) - kind.friction_per_metre(band.low) * kind.length_m
+  claim head(gear, next, band.low + 1)
+    == head(gear, key, band.low + 1) - kind.friction_per_metre(band.low + 1) * kind.length_m
   claim head(gear, next, band.high)
     == head(gear, key, band.high) - kind.friction_per_metre(band.high) * kind.length_m
   claim head(gear, next, band.high + 1)
     == head(gear, key, band.high + 1) - kind.friction_per_metre(band.high + 1) * kind.length_m
 
-  // The same lemma holds at each of the three flows.
+  // The same lemma holds at each of the four flows.
   head_after_hose(gear, key, hose, band.low)
 }
 
