@@ -4,7 +4,7 @@ import ./drawn { safe_plans }
 import ./gear { CurvePoint, Hose, Nozzle, Pump }
 import ./jobs { Kind, job }
 import ./plan { Plan }
-import ./route { Spot }
+import ./route { Height, Spot, SurveyPoint }
 import ./samples { ground, narrow }
 
 const gear_file: [u8] = embed "../examples/gear.json"
@@ -57,9 +57,7 @@ test "from any drawn files, the printed line is safe and no line is better" (kin
   (gear, route) = job(kind, seed)
   best = safe_plans(gear, route).map(plan => plan.flow).max()
   with_tool(() => {
-    write_file("truck", json.encode(gear))
-    write_file("route", json.encode(route))
-    printed = run_command("truck route")
+    printed = run_job(gear, route)
     expect printed.stderr == ""
     if best is some(flow) {
       expect printed.exit_code == 0
@@ -80,11 +78,15 @@ test "gear with too many kinds is refused" with scenarios {
   })
 }
 
+fn run_job(gear: Gear, route: Route) -> CommandResult {
+  write_file("truck", json.encode(gear))
+  write_file("route", json.encode(route))
+  run_command("truck route")
+}
+
 fn expect_printed(gear: Gear, route: Route, exit_code: u8, stdout: Str) {
   with_tool(() => {
-    write_file("truck", json.encode(gear))
-    write_file("route", json.encode(route))
-    expect run_command("truck route") == CommandResult { exit_code, stdout }
+    expect run_job(gear, route) == CommandResult { exit_code, stdout }
   })
 }
 
@@ -184,6 +186,93 @@ test "a pump stays on the truck if its intake would really be below its minimum"
 
     Bottleneck: the nozzle, which takes 636 kPa.
     Closest limit: 38 mm at 60 m has 636 kPa, and needs 50.
+
+    """)
+}
+
+// The pump's 600 kPa is worth 61.181 m of climb.
+fn hilltop_job(height_m: Height) -> (Gear, Route) {
+  pump = one_pump("Single impeller", [(0, 600), (250, 440), (500, 80)])
+  var route = flat("Hilltop", 120, Nozzle { lpm: 230, kpa: 700 })
+  route.profile = [route.profile[0], SurveyPoint { at_m: 120, height_m }]
+  (Gear { min_hose_kpa: 0, hoses: [Hose { ..narrow(), count: 4 }], pumps: [pump] }, route)
+}
+
+test "a trickle is no plan" with scenarios {
+  (gear, route) = hilltop_job(61.12)
+  expect_printed(
+    gear,
+    route,
+    1,
+    "NO PLAN: Hilltop\nThe best safe line delivers less than 1 L/min.\n",
+  )
+}
+
+// This one balances at 0.01 L/min, and at 0.02 the top of its hose is below 0 kPa.
+test "a trickle that isn't even safe has the usual reason" with scenarios {
+  (gear, route) = hilltop_job(61.18)
+  expect_printed(gear, route, 1, """
+    NO PLAN: Hilltop
+    Every placement breaks a limit on pressure, or on a pump's flow.
+
+    """)
+}
+
+test "a little over 1 L/min gets a card" with scenarios {
+  (gear, route) = hilltop_job(61.1)
+  expect_printed(gear, route, 0, """
+    LAYING CARD: Hilltop
+    Delivers 1.1 L/min at 0 kPa.
+    The nozzle is 120 m away, and 61.1 m above the water.
+
+    Gear             Use  Spare
+    Single impeller    1      0
+    38 mm              4      0
+
+    At m  Height  What                    In kPa  Out kPa  Then lay
+       0     0.0  Single impeller at dam       0      599  4 × 38 mm
+     120    61.1  Nozzle                       0
+
+    The pumps add        599  kPa, which goes to:
+      the climb          599
+      friction in 38 mm    0
+      the nozzle           0
+
+    Bottleneck: the climb, which takes 599 kPa.
+    Closest limit: 38 mm at 120 m has 0 kPa, and needs 0.
+    WARNING: The nozzle is below its rated 700 kPa, so the jet will be weak.
+
+    """)
+}
+
+test "exactly 1 L/min is a plan, and 0.99 isn't" with scenarios {
+  (kpa, flow, exit_code) = each((501, 100, 0), (500, 99, 1))
+  gear = Gear {
+    min_hose_kpa: 50,
+    hoses: [narrow()],
+    pumps: [one_pump("Steady", [(0, kpa), (9, kpa)])],
+  }
+
+  route = flat("Drip", 30, Nozzle { lpm: 1, kpa: 500 })
+  expect safe_plans(gear, route).map(plan => Int(plan.flow)) == [flow]
+  with_tool(() => { expect run_job(gear, route).exit_code == exit_code })
+}
+
+test "the usual hints follow a trickle" with scenarios {
+  (gear, route) = hilltop_job(61.12)
+  expect_printed(Gear { ..gear, pumps: [Pump { ..gear.pumps[0], count: 2 }] }, route, 1, """
+    NO PLAN: Hilltop
+    The best safe line delivers less than 1 L/min.
+    If pumps could stand at 0 m, 30 m, they would deliver 144.0 L/min.
+
+    """)
+}
+
+test "a hint that would only give a trickle is left out" with scenarios {
+  (gear, route) = hilltop_job(61.12)
+  expect_printed(Gear { ..gear, hoses: [Hose { ..narrow(), rating_kpa: 500 }] }, route, 1, """
+    NO PLAN: Hilltop
+    Every placement breaks a limit on pressure, or on a pump's flow.
 
     """)
 }
