@@ -5,7 +5,7 @@ import ./gear { CurvePoint, FrictionFactor, Gear, Hose, Lift, Nozzle, Pump }
 import ./route { Height, Route, Spot, SurveyPoint }
 
 // All are small enough that every line can be listed.
-pub type Kind = small | odd | cliff
+pub type Kind = small | odd | cliff | trickle
 
 pub fn job(kind: Kind, seed: Int) -> (Gear, Route) {
   var rng = random.new(seed)
@@ -13,6 +13,7 @@ pub fn job(kind: Kind, seed: Int) -> (Gear, Route) {
     :small => small_job(edit rng)
     :odd => odd_job(edit rng)
     :cliff => cliff_job(edit rng)
+    :trickle => trickle_job(edit rng)
   }
 }
 
@@ -79,6 +80,12 @@ fn cliff_job(edit rng: random.Rng) -> (Gear, Route) {
   ]
 
   (Gear { ..gear, pumps }, route)
+}
+
+// Makes a small job whose nozzle is so fine that its lines deliver about 1 L/min, more or less.
+fn trickle_job(edit rng: random.Rng) -> (Gear, Route) {
+  (gear, route) = small_job(edit rng)
+  (gear, Route { ..route, nozzle: Nozzle { lpm: 1, kpa: rng.between(300, 1200) } })
 }
 
 // Returns a number in the range, which is often one of its ends.

@@ -10,9 +10,26 @@ import ./arrange { arrange }
 import ./card { laying_card }
 import ./explain { no_plan_card }
 import ./gear { Gear }
+import ./line { Leg }
+import ./plan { is_safe }
 import ./route { Route }
 import ./search { best_plan }
 import ./stock
+import ./units { Flow, one_lpm }
+
+// No card and no hint promises less than 1 L/min.
+claim before laying_card(plan) { plan.flow >= one_lpm }
+claim before units.flow_text(flow) { flow >= one_lpm }
+
+// A card is for the best safe line, and a route only goes without if none delivers 1 L/min.
+claim before laying_card(plan) { delivers_at_most(plan.gear, plan.route, plan.flow) }
+claim before no_plan_card(gear, route) { delivers_at_most(gear, route, one_lpm - 1) }
+
+spec fn delivers_at_most(gear: Gear, route: Route, most: Int) -> Bool {
+  every legs: List<Leg>, flow: Flow {
+    if is_safe(gear, route, legs, flow) { flow <= most }
+  }
+}
 
 // Places pumps along each ROUTE to deliver the most water with the hoses and pumps in GEAR, and
 // prints a laying card. Both are JSON files.

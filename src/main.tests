@@ -59,7 +59,10 @@ test "from any drawn files, the printed line is safe and no line is better" (kin
   with_tool(() => {
     printed = run_job(gear, route)
     expect printed.stderr == ""
-    if best is some(flow) {
+    expect printed.stdout.contains("\nThe best safe line delivers less than 1 L/min.\n")
+      == (best is some(flow) and flow < 100)
+    expect not printed.stdout.contains(" deliver 0.")
+    if best is some(flow) and flow >= 100 {
       expect printed.exit_code == 0
       expect Plan(gear, route, laid_line(gear, printed.stdout)).flow == flow
       expect (promised_lpm(printed.stdout) * 10.0).round() == F64(flow / 10)
