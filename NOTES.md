@@ -6,10 +6,9 @@
   the flow stops, and almost any relay would then be over a rating. Rejecting those would leave few
   plans, so the card warns instead, and names the hose that is most at risk. With the example's gear,
   50 of 54 hilly plans had that warning.
-- **Is there a most that a nozzle may take, or a least flow that's worth laying?** SPEC.md asks for
-  the most water, so only the hose's rating holds the pressure down. On 120 m of flat ground, the
-  example's gear puts 1,308 kPa on a nozzle that's rated for 500, with no warning about that. And
-  with a `min_hose_kpa` of 0, "Delivers 0.0 L/min" counts as a plan. A route could give both limits.
+- **Is there a most that a nozzle may take?** SPEC.md asks for the most water, so only the hose's
+  rating holds the pressure down. On 120 m of flat ground, the example's gear puts 1,308 kPa on a
+  nozzle that's rated for 500, with no warning about that.
 - **May a pump be throttled back?** The planner takes each curve as it's given, so a placement that
   is only safe at part throttle is rejected. To plan at part throttle, enter that curve.
 - **May a crew snake a hose, to bring a coupling onto a pump spot?** The planner assumes not. Every
@@ -29,8 +28,8 @@
    balances, whatever the shape of a pump's curve.
 5. The flow on the card is the one at which the pumps balance the climb, the friction and the
    nozzle, and the gauge readings are the pressures at that flow.
-6. No placement that keeps these rules delivers more water, and we're only told that there's no plan
-   when there is none.
+6. We get the best line that keeps these rules whenever it delivers at least 1 L/min, and never a
+   card for less.
 
 ## Other rules
 - The start of the first hose counts as a coupling. A coupling takes one pump at most, and none
@@ -59,6 +58,9 @@
 - The card rounds the flow down to 0.1 L/min, pressures to the nearest kPa and heights to the nearest
   0.1 m. Limits are judged before that, so a figure that's just past one may print as equal to it.
 - A hint for a route with no plan gives the change that delivers the most, and not the smallest.
+  It's left out if that change would deliver less than 1 L/min.
+- A route whose best safe line delivers less than 1 L/min is told so, and gets the usual hints. If
+  the trickle isn't safe either, the reason is the one for a route with no safe line.
 - Two hoses, or two pumps, are refused if their names differ only in case, in spaces at either end, in
   the kind or number of spaces between words, in invisible characters or in how an accent was typed.
   Letters that only look alike, such as a Latin and a Cyrillic A, still make different names.

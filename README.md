@@ -43,7 +43,8 @@ WARNING: Shutting the nozzle can burst the line.
 ```
 
 Name several route files to get a card for each. Each is planned with all of the gear. A route that
-has no safe plan gets the reason instead, or a hint such as where pumps could stand to make one.
+has no safe plan gets the reason instead, or a hint such as where pumps could stand to make one. A
+line that delivers less than 1 L/min is no plan.
 
 It exits with 0 if every route has a plan, 1 if one hasn't, 2 for a bad file or command line, and 3
 if it couldn't write its output.
@@ -105,8 +106,12 @@ balances between the two flows, and more flow never raises a pressure. So no cre
 below its minimum there, whatever the shape of a pump's curve.
 
 **Proved of the search,** for any gear and any route: no line that the check would accept delivers
-more than the plan that's found, and the search only finds no plan if there's no such line. It only
+more than the one that's found, and the search only finds none if there's no such line. It only
 refuses gear that has 2⁶³ or more combinations of counts.
+
+**Proved of the whole program:** a card is only written for the best safe line, and only if that
+delivers at least 1 L/min. NO PLAN is only written if no safe line delivers that much. No hint names
+a flow of less.
 
 **Also proved:**
 - The ground passes through every survey point, and is within a millimetre of the straight line
@@ -135,7 +140,7 @@ to 60 hoses and up to six pumps.
 - The order has the fewest changes and then the least strain, of every safe order on small jobs, and
   of nearby orders at a brigade's size.
 - On small jobs, the reason for having no plan is true, a hint is given just when its change would
-  help, and doing as an "If ..." hint says delivers what it says.
+  deliver at least 1 L/min, and doing as an "If ..." hint says delivers what it says.
 - Reading the files, their ranges, and refusing names that print alike.
 - Each of 31 plain climbs with five kinds of hose is answered in under 10 s.
 - One tight route with five kinds of hose is planned in under 80 MB. That needs GNU time, and is

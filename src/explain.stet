@@ -2,16 +2,17 @@
 
 import ./arrange { arrange }
 import ./gear { CurvePoint, Gear, Hose, Pump }
+import ./plan { Plan }
 import ./route { Route, Spot }
 import ./search { best_plan }
 import ./stage { min_intake }
 import ./units { distance_text, flow_text, height_text, kpa_text, one_kpa }
 
-// Call this only for a route that has no plan.
-pub fn no_plan_card(gear: Gear, route: Route) -> Text {
+// Call this only for a route that has no safe line, or whose best is a trickle.
+pub fn no_plan_card(gear: Gear, route: Route, has_trickle: Bool) -> Text {
   reason =
     hose_shortage(gear, route) else source_problem(gear, route) else height_problem(gear, route)
-  "NO PLAN: {route.name}\n{reason else what_would_help(gear, route)}\n"
+  "NO PLAN: {route.name}\n{reason else what_would_help(gear, route, has_trickle)}\n"
 }
 
 fn hose_shortage(gear: Gear, route: Route) -> Text? {
@@ -46,8 +47,14 @@ fn height_problem(gear: Gear, route: Route) -> Text? {
 }
 
 // Searches again with one limit lifted at a time.
-fn what_would_help(gear: Gear, route: Route) -> Text {
-  var lines: List<Text> = ["Every placement breaks a limit on pressure, or on a pump's flow."]
+fn what_would_help(gear: Gear, route: Route, has_trickle: Bool) -> Text {
+  reason = if has_trickle {
+    "The best safe line delivers less than 1 L/min."
+  } else {
+    "Every placement breaks a limit on pressure, or on a pump's flow."
+  }
+
+  var lines: List<Text> = [reason]
   for hint in [
     with_more_spots(gear, route),
     with_stronger_hose(gear, route),
@@ -59,9 +66,15 @@ fn what_would_help(gear: Gear, route: Route) -> Text {
   lines.join("\n")
 }
 
+// A change that only gives a trickle is no help.
+fn useful_plan(gear: Gear, route: Route) -> Plan? {
+  plan = try best_plan(gear, route)
+  if plan.is_trickle() { none } else { plan }
+}
+
 fn with_more_spots(gear: Gear, route: Route) -> Text? {
   anywhere = Spot { name: "anywhere", from_m: 0, to_m: route.length() }
-  plan = arrange(try best_plan(gear, Route { ..route, pump_spots: [anywhere] }))
+  plan = arrange(try useful_plan(gear, Route { ..route, pump_spots: [anywhere] }))
   places = plan.stages
     .filter(stage => stage.leg.pump is not none)
     .map(stage => distance_text(stage.start_m))
@@ -70,7 +83,7 @@ fn with_more_spots(gear: Gear, route: Route) -> Text? {
 
 fn with_stronger_hose(gear: Gear, route: Route) -> Text? {
   hoses = gear.hoses.map(hose => Hose { ..hose, rating_kpa: units.max_kpa })
-  plan = arrange(try best_plan(Gear { ..gear, hoses }, route))
+  plan = arrange(try useful_plan(Gear { ..gear, hoses }, route))
   peak = plan.stages.map(stage => stage.highest.pressure).max() else panic("a plan has a stage")
   "If the hose were rated for {peak.ceil_div(one_kpa).with_commas()} kPa, it would deliver {flow_text(plan.flow)}."
 }
@@ -86,6 +99,6 @@ fn with_longer_curves(gear: Gear, route: Route) -> Text? {
     Pump { ..pump, curve: pump.curve + [level] }
   })
 
-  _ = try best_plan(Gear { ..gear, pumps }, route)
+  _ = try useful_plan(Gear { ..gear, pumps }, route)
   "A pump would run past the end of its curve. If it can pass more, add points to the curve."
 }

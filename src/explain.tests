@@ -7,12 +7,13 @@ import ./samples { ground, metres, narrow, truck, twin }
 
 fn reason(gear: Gear, route: Route) -> List<Text> {
   expect best_plan(gear, route) is none
-  card = no_plan_card(gear, route)
+  card = no_plan_card(gear, route, has_trickle: false)
   expect card.starts_with("NO PLAN: Test\n")
   card.lines()[1..].map(line => "{line}")
 }
 
 const every_placement = "Every placement breaks a limit on pressure, or on a pump's flow."
+const only_a_trickle = "The best safe line delivers less than 1 L/min."
 
 test "too little hose" {
   expect reason(truck(), ground([(0, 0), (361, 0)], [(0, 0)]))
@@ -57,7 +58,7 @@ test "the curve stops short" {
 test "a plain reason is never given for a route that has a plan" (kind: Kind, seed: u32) {
   (gear, route) = job(kind, seed)
   if best_plan(gear, route) is none {
-    expect no_plan_card(gear, route).lines().size >= 2
+    expect no_plan_card(gear, route, has_trickle: false).lines().size >= 2
   } else {
     expect hose_shortage(gear, route) is none
     expect source_problem(gear, route) is none
@@ -65,9 +66,10 @@ test "a plain reason is never given for a route that has a plan" (kind: Kind, se
   }
 }
 
-// Returns the most that any listed line delivers, in tenths of a litre a minute.
+// Returns the most that any listed line delivers, in tenths of a litre a minute, or none if that's
+// less than 1 L/min.
 fn best_tenths(gear: Gear, route: Route) -> Int? {
-  safe_plans(gear, route).map(plan => plan.flow / 10).max()
+  safe_plans(gear, route).filter(plan => plan.flow >= 100).map(plan => plan.flow / 10).max()
 }
 
 fn promised_tenths(hint: Str) -> Int {
@@ -111,7 +113,7 @@ fn expect_hints(gear: Gear, route: Route, hints: [Text]) {
 // The model holds a curve level past its end, and `pressure_room` leaves that limit out.
 fn is_only_off_curve(gear: Gear, route: Route, legs: [Leg]) -> Bool {
   flow = balance(route, legs) else return false
-  pressure_room(gear, route, legs, F64(flow) / 100.0) > -1e-9
+  flow >= 100 and pressure_room(gear, route, legs, F64(flow) / 100.0) > -1e-9
 }
 
 // Expects what the reason says to be so, and returns which reason it is.
@@ -151,13 +153,19 @@ test "for any drawn job with no plan, the reason is true and the hints work" {
   for kind in Kind.all {
     for seed in 0..600 {
       (gear, route) = job(kind, seed)
-      if best_plan(gear, route) is not none { continue }
+      best = best_plan(gear, route)
+      if best is some(plan) and plan.flow >= 100 { continue }
 
-      lines = no_plan_card(gear, route).lines().map(line => "{line}")
+      has_trickle = best is not none
+      lines = no_plan_card(gear, route, has_trickle).lines().map(line => "{line}")
       expect lines[0] == "NO PLAN: {route.name}"
-      if lines[1] == every_placement {
+      expect (lines[1] == only_a_trickle) == has_trickle
+      if has_trickle or lines[1] == every_placement {
         expect_hints(gear, route, lines[2..])
         for hint in lines[2..] { seen.increment(hint.first_bytes(6)) }
+        if has_trickle {
+          seen.increment(if lines.size > 2 { "hinted trickle" } else { "bare trickle" })
+        }
       } else {
         expect lines.size == 2
         seen.increment(expect_true_reason(gear, route, lines[1]))
@@ -165,6 +173,6 @@ test "for any drawn job with no plan, the reason is true and the hints work" {
     }
   }
 
-  // There are five reasons and three hints.
-  expect seen.size == 8 and seen.all((_, count) => count >= 5)
+  // There are five plain reasons, three hints, and a trickle with hints and without.
+  expect seen.size == 10 and seen.all((_, count) => count >= 5)
 }

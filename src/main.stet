@@ -23,7 +23,7 @@ claim before units.flow_text(flow) { flow >= one_lpm }
 
 // A card is for the best safe line, and a route only goes without if none delivers 1 L/min.
 claim before laying_card(plan) { delivers_at_most(plan.gear, plan.route, plan.flow) }
-claim before no_plan_card(gear, route) { delivers_at_most(gear, route, one_lpm - 1) }
+claim before no_plan_card(gear, route, _) { delivers_at_most(gear, route, one_lpm - 1) }
 
 spec fn delivers_at_most(gear: Gear, route: Route, most: Int) -> Bool {
   every legs: List<Leg>, flow: Flow {
@@ -56,11 +56,12 @@ fn print_cards(gear: Gear, routes: [Route]) -> Bool {
   var has_every_plan = true
   for index, route in routes {
     if index > 0 { io.write_stdout("\n\n") }
-    if best_plan(gear, route) is some(plan) {
+    best = best_plan(gear, route)
+    if best is some(plan) and not plan.is_trickle() {
       io.write_stdout(laying_card(arrange(plan)))
     } else {
       has_every_plan = false
-      io.write_stdout(no_plan_card(gear, route))
+      io.write_stdout(no_plan_card(gear, route, has_trickle: best is not none))
     }
   }
 

@@ -7,7 +7,7 @@ import ./line {
 }
 import ./route { Distance, Route }
 import ./stage { Margin, Stage, min_intake }
-import ./units { Flow, one_kpa }
+import ./units { Flow, one_kpa, one_lpm }
 
 pub spec fn hose_length(legs: [Leg]) -> Int { legs.sum(leg => leg.hose.length_m) }
 
@@ -266,6 +266,9 @@ proof fn minimums_agree(gear: Gear, route: Route, flow: Flow, stage: Stage, head
   claim stage.keeps_minimums(gear)
     == leg_has_minimums(gear, route, flow, stage.leg, stage.start_m, head)
 }
+
+// The line is safe, but it delivers too little to be worth laying.
+pub fn Plan.is_trickle(self) -> Bool { @flow < one_lpm }
 
 pub fn Plan.last_stage(self) -> read Stage { @stages[@stages.size - 1] }
 

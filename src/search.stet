@@ -1,4 +1,4 @@
-// Finds the plan that delivers the most water.
+// Finds the safe line that delivers the most water, even if that's only a trickle.
 
 import ./band { Band }
 import ./gear { Gear }
