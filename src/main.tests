@@ -5,7 +5,7 @@ import ./gear { CurvePoint, Hose, Nozzle, Pump }
 import ./jobs { Kind, job }
 import ./plan { Plan }
 import ./route { Height, Spot, SurveyPoint }
-import ./samples { ground, narrow }
+import ./samples { ground, narrow, wide }
 
 const gear_file: [u8] = embed "../examples/gear.json"
 const ridge_file: [u8] = embed "../examples/ridge.json"
@@ -276,6 +276,88 @@ test "a hint that would only give a trickle is left out" with scenarios {
   expect_printed(Gear { ..gear, hoses: [Hose { ..narrow(), rating_kpa: 500 }] }, route, 1, """
     NO PLAN: Hilltop
     Every placement breaks a limit on pressure, or on a pump's flow.
+
+    """)
+}
+
+// The nozzle is rated for 500 kPa, and gets 3 kPa less than the pump adds.
+fn yard_job(pump_kpa: Int) -> (Gear, Route) {
+  hose = Hose { ..wide(), count: 1, rating_kpa: 1400 }
+  pump = one_pump("Steady", [(0, pump_kpa), (400, pump_kpa)])
+  (
+    Gear { min_hose_kpa: 50, hoses: [hose], pumps: [pump] },
+    flat("Yard", 30, Nozzle { lpm: 150, kpa: 500 }),
+  )
+}
+
+const hard_to_hold =
+  "WARNING: The nozzle is well above its rated 500 kPa, so it will be hard to hold.\n"
+
+test "a nozzle that's rated for 500 kPa gets a warning at 626, and none at 625" with scenarios {
+  (kpa, lpm, warning) = each((625, "167.6", ""), (626, "167.8", hard_to_hold))
+  (gear, route) = yard_job(kpa + 3)
+  expect_printed(gear, route, 0, """
+    LAYING CARD: Yard
+    Delivers {lpm} L/min at {kpa} kPa.
+    The nozzle is 30 m away, and 0.0 m above the water.
+
+    Gear    Use  Spare
+    Steady    1      0
+    65 mm     1      0
+
+    At m  Height  What           In kPa  Out kPa  Then lay
+       0     0.0  Steady at dam       0      {kpa + 3}  1 × 65 mm
+      30     0.0  Nozzle            {kpa}
+
+    The pumps add        {kpa + 3}  kPa, which goes to:
+      the climb            0
+      friction in 65 mm    3
+      the nozzle         {kpa}
+
+    Bottleneck: the nozzle, which takes {kpa} kPa.
+    Closest limit: 65 mm at 30 m has {kpa} kPa, and needs 50.
+    {warning}
+    """)
+}
+
+test "an overdriven nozzle doesn't change the line, and its warning comes first" with scenarios {
+  twin = one_pump("Twin impeller", [(0, 880), (150, 700), (300, 400), (400, 100)])
+  single = one_pump("Single impeller", [(0, 600), (250, 440), (500, 80)])
+  gear = Gear {
+    min_hose_kpa: 50,
+    hoses: [Hose { ..wide(), count: 12 }, Hose { ..narrow(), count: 30 }],
+    pumps: [Pump { ..twin, count: 2 }, Pump { ..single, count: 2 }],
+  }
+
+  var route = flat("Home paddock", 120, Nozzle { lpm: 150, kpa: 500 })
+  route.pump_spots.push(Spot { name: "gate", from_m: 60, to_m: 60 })
+  expect_printed(gear, route, 0, """
+    LAYING CARD: Home paddock
+    Delivers 211.3 L/min at 992 kPa.
+    The nozzle is 120 m away, and 0.0 m above the water.
+
+    Gear             Use  Spare
+    Twin impeller      2      0
+    Single impeller    0      2
+    65 mm              2     10
+    38 mm              2     28
+
+    At m  Height  What                   In kPa  Out kPa  Then lay
+       0     0.0  Twin impeller at dam        0      577  2 × 65 mm
+      60     0.0  Twin impeller at gate     567    1,144  2 × 38 mm
+     120     0.0  Nozzle                    992
+
+    The pumps add        1,155  kPa, which goes to:
+      the climb              0
+      friction in 65 mm     10
+      friction in 38 mm    152
+      the nozzle           992
+
+    Bottleneck: the nozzle, which takes 992 kPa.
+    Closest limit: 38 mm at 60 m has 1,144 kPa, and is rated for 1,400.
+    WARNING: The nozzle is well above its rated 500 kPa, so it will be hard to hold.
+    WARNING: Shutting the nozzle can burst the line.
+      With it shut, 38 mm at 60 m has 1,760 kPa, and is rated for 1,400.
 
     """)
 }
