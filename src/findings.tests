@@ -1,9 +1,10 @@
 import ./card { laying_card }
 import ./crew { between, cells, paragraph, whole }
 import ./drawn { many_plans }
-import ./gear { Gear }
+import ./gear { Gear, Nozzle }
 import ./line { Leg }
 import ./model { Check, boost, checks, climb, friction, gauge, is_nearest, least_room }
+import ./route { Height, Route }
 import ./samples { ground, lay, truck }
 
 fn one_pump(points: [(Int, Int)], line: Str) -> Plan {
@@ -122,6 +123,24 @@ fn expect_closest_limit(plan: Plan, card: Str) -> Text {
   if sentence.contains("rated") { "a rating" } else { "a crest" }
 }
 
+// Expects the line after the closest limit to warn of the nozzle just when the pressure in the
+// card's heading calls for it. Returns how the nozzle is.
+fn expect_nozzle_warning(plan: Plan, card: Str) -> Text {
+  (shown, rated) = (F64(whole(between(card, " L/min at ", " kPa."))), plan.route.nozzle.kpa)
+  rating = "its rated {rated.with_commas()} kPa"
+  (state, warning) = if shown < F64(rated) {
+    ("weak", "WARNING: The nozzle is below {rating}, so the jet will be weak.\n")
+  } else if shown > 1.25 * F64(rated) {
+    ("overdriven", "WARNING: The nozzle is well above {rating}, so it will be hard to hold.\n")
+  } else {
+    ("sound", "")
+  }
+
+  expect card.count("WARNING: The nozzle") == Int(state != "sound")
+  expect card.contains("Closest limit: {between(card, "Closest limit: ", "\n")}\n{warning}")
+  state
+}
+
 fn expect_shut_warning(plan: Plan, card: Str) -> Text {
   room = least_room(checks(plan.gear, plan.route, plan.legs, 0.0).filter(check => check.is_rating))
   if not card.contains("WARNING: Shutting the nozzle can burst the line.\n") {
@@ -142,11 +161,12 @@ test "the foot of any drawn card agrees with the model" {
     expect_losses(plan, card)
     seen.increment(expect_bottleneck(plan, card))
     seen.increment(expect_closest_limit(plan, card))
+    seen.increment(expect_nozzle_warning(plan, card))
     seen.increment(expect_shut_warning(plan, card))
   }
 
-  // There are three kinds of bottleneck, three of limit, and two ends to shutting the nozzle.
-  expect seen.size == 8 and seen.all((_, count) => count >= 20)
+  // There are three kinds of bottleneck, of limit and of nozzle, and two ends to shutting it.
+  expect seen.size == 11 and seen.all((_, count) => count >= 20)
 }
 
 test "a shut line that's exactly at its rating gets no warning" {
@@ -155,4 +175,22 @@ test "a shut line that's exactly at its rating gets no warning" {
   hose = Hose { ..samples.wide(), rating_kpa }
   plan = Plan(Gear { ..truck(), hoses: [hose] }, route, [Leg { pump: samples.twin(), hose }])
   expect warnings(plan).contains("can burst") == (rating_kpa == 899)
+}
+
+// Each millimetre of fall adds a hundredth of a kPa, so these pass through every way of rounding.
+test "the nozzle's warning starts at the right kPa, for any remainder of its rating" {
+  kpa = each(100, 501, 502, 503, 1000)
+  route = ground([(0, 0), (30, 0)], [])
+  gear = Gear { ..truck(), hoses: [Hose { ..samples.wide(), rating_kpa: 5000 }] }
+  var seen = Set<Text>()
+  for extra_mm in -300..300 {
+    water_level_m = Height.units(kpa * 1_250_000 / 9807 + extra_mm)
+    plan = Plan(gear, Route { ..route, water_level_m, nozzle: Nozzle { lpm: 10, kpa } }, [
+      Leg { pump: none, hose: gear.hoses[0] },
+    ])
+
+    seen.add(expect_nozzle_warning(plan, laying_card(plan)))
+  }
+
+  expect seen.keys() == ["sound", "overdriven"]
 }
