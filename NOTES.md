@@ -6,9 +6,6 @@
   the flow stops, and almost any relay would then be over a rating. Rejecting those would leave few
   plans, so the card warns instead, and names the hose that is most at risk. With the example's gear,
   50 of 54 hilly plans had that warning.
-- **Is there a most that a nozzle may take?** SPEC.md asks for the most water, so only the hose's
-  rating holds the pressure down. On 120 m of flat ground, the example's gear puts 1,308 kPa on a
-  nozzle that's rated for 500, with no warning about that.
 - **May a pump be throttled back?** The planner takes each curve as it's given, so a placement that
   is only safe at part throttle is rejected. To plan at part throttle, enter that curve.
 - **May a crew snake a hose, to bring a coupling onto a pump spot?** The planner assumes not. Every
@@ -47,7 +44,8 @@
   are judged in the same way. Ratings, the end of a curve and the card's flow, readings and closest
   limit are all at the plan's flow.
 - A pressure that's exactly at a limit is allowed.
-- A nozzle below its rated pressure gets a warning, and doesn't reject the plan.
+- A nozzle gets a warning if it's below its rated pressure, or more than a quarter above it, in whole
+  kPa as the card shows it. Neither changes the line that's chosen, or the exit code.
 - Any gain in flow wins, even if it takes another pump. Between sets of gear that tie to 0.01 L/min,
   the choice is arbitrary, but the same on every run.
 - The chosen gear is laid in the safe order with the fewest changes of hose. Among those, it's the

@@ -42,6 +42,9 @@ WARNING: Shutting the nozzle can burst the line.
   With it shut, 38 mm short at 1,120 m has 2,269 kPa, and is rated for 1,400.
 ```
 
+A card warns of a nozzle that's below its rated pressure or more than a quarter above it, and of a
+line that can burst when the nozzle is shut. A warning rejects no plan.
+
 Name several route files to get a card for each. Each is planned with all of the gear. A route that
 has no safe plan gets the reason instead, or a hint such as where pumps could stand to make one. A
 line that delivers less than 1 L/min is no plan.

@@ -45,6 +45,11 @@ fn is_nozzle_starved(plan: Plan) -> Bool {
   units.whole_kpa(plan.last_stage().end) < plan.route.nozzle.kpa
 }
 
+// It has more than a quarter above its rated pressure, again as the card shows it.
+fn is_nozzle_overdriven(plan: Plan) -> Bool {
+  4 * units.whole_kpa(plan.last_stage().end) > 5 * plan.route.nozzle.kpa
+}
+
 // The bottleneck is the largest loss. A nozzle that's short of pressure isn't what holds the water
 // back, so it only counts once it has its rated pressure.
 pub fn bottleneck(plan: Plan) -> Text {
@@ -87,9 +92,13 @@ pub fn closest_limit(plan: Plan) -> Text {
 
 pub fn warnings(plan: Plan) -> Text {
   var text = ""
+  rated = kpa_text(plan.route.nozzle.kpa * one_kpa)
   if is_nozzle_starved(plan) {
-    rated = kpa_text(plan.route.nozzle.kpa * one_kpa)
     text.add("WARNING: The nozzle is below its rated {rated} kPa, so the jet will be weak.\n")
+  } else if is_nozzle_overdriven(plan) {
+    text.add(
+      "WARNING: The nozzle is well above its rated {rated} kPa, so it will be hard to hold.\n"
+    )
   }
 
   shut = lay_out(plan.route, plan.legs, 0) catch _ { panic("a plan's hoses reach the nozzle") }

@@ -40,6 +40,7 @@ test "each warning comes only when it applies" {
 test "a gravity line can burst when it's shut, too" {
   plan = Plan(truck(), ground([(0, -6), (150, -150)], []), lay("nnnnn"))
   expect warnings(plan) == """
+    WARNING: The nozzle is well above its rated 500 kPa, so it will be hard to hold.
     WARNING: Shutting the nozzle can burst the line.
       With it shut, 38 mm at 150 m has 1,471 kPa, and is rated for 1,400.
 
