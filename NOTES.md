@@ -1,22 +1,5 @@
 # Notes
 
-## Open questions for the owner
-- **Does a hose's rating also have to hold with the nozzle shut?** SPEC.md judges a placement at the
-  flow where it balances, and so does the planner. But pumps in a relay add up their pressures when
-  the flow stops, and almost any relay would then be over a rating. Rejecting those would leave few
-  plans, so the card warns instead, and names the hose that is most at risk. With the example's gear,
-  50 of 54 hilly plans had that warning.
-- **May a pump be throttled back?** The planner takes each curve as it's given, so a placement that
-  is only safe at part throttle is rejected. To plan at part throttle, enter that curve.
-- **May a crew snake a hose, to bring a coupling onto a pump spot?** The planner assumes not. Every
-  hose is laid out in full, and only the last one has slack. So a spot that's 5 m short of a coupling
-  can mean no plan.
-- **May spare hoses be added at the nozzle, to hold a crest up?** The planner assumes not. One pump
-  over a 49 m crest on a 180 m route has no plan, where two more hoses would give a safe 158 L/min.
-- **Should the search stop after a while, with the best plan so far?** It has no time limit, so that
-  rule 6 holds, and it prints nothing for a route until it's done. That can take minutes (see
-  README.md). A limit would give a safe card sooner, but not always the best.
-
 ## Rules that must always hold
 1. A pump stands only at a coupling, on ground where we said that a pump can stand.
 2. A plan never needs more hoses or pumps than we own, and its hoses reach the nozzle.
@@ -34,9 +17,13 @@
 - The line ends with the first hose that reaches the nozzle. Its slack lies at the nozzle's height,
   and its friction counts. The foot of the card measures along the hose, so it may name a distance
   in that slack, past the end of the route.
+- Every other hose is laid out in full. None is snaked to bring a coupling onto a spot, and no spare
+  hose is added at the nozzle.
 - Any hose joins any other hose or pump. Adaptors aren't counted.
 - The ground and a pump's curve run straight between their points. A placement that would run a
   pump past the last point of its curve is rejected.
+- Pumps run on their curves as given, and aren't throttled back. To plan at part throttle, enter
+  that curve.
 - A line needs no pump at the source if the water is high enough above the ground there to give the
   hose its minimum pressure.
 - A plan's flow is rounded down to 0.01 L/min. The hose's minimum and each intake's have to hold both
@@ -46,6 +33,9 @@
 - A pressure that's exactly at a limit is allowed.
 - A nozzle gets a warning if it's below its rated pressure, or more than a quarter above it, in whole
   kPa as the card shows it. Neither changes the line that's chosen, or the exit code.
+- If shutting the nozzle would put a hose over its rating, the card warns of it and names the hose
+  that is most at risk. That rejects no plan.
+- The search has no time limit, and prints nothing for a route until it's done.
 - Any gain in flow wins, even if it takes another pump. Between sets of gear that tie to 0.01 L/min,
   the choice is arbitrary, but the same on every run.
 - The chosen gear is laid in the safe order with the fewest changes of hose. Among those, it's the
