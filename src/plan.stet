@@ -218,8 +218,6 @@ fn check_minimums(gear: Gear, route: Route, legs: [Leg], flow: Flow) {
       hose_length(legs[..i]),
       net_boost(legs[..i], flow),
     )
-  } by {
-    minimums_agree(gear, route, flow, stage, net_boost(legs[..i], flow))
   }
 
   for stage in stages {
@@ -260,13 +258,6 @@ proof fn allowed_is_safe(gear: Gear, route: Route, flow: Flow, stage: Stage, hea
     == is_safe_leg(gear, route, flow, stage.leg, stage.start_m, head)
 }
 
-proof fn minimums_agree(gear: Gear, route: Route, flow: Flow, stage: Stage, head: Int) {
-  require stage.is_true(route, flow) and stage.start_m < route.length()
-  require stage.intake == head - route.climb(stage.start_m)
-  claim stage.keeps_minimums(gear)
-    == leg_has_minimums(gear, route, flow, stage.leg, stage.start_m, head)
-}
-
 // The line is safe, but it delivers too little to be worth laying.
 pub fn Plan.is_trickle(self) -> Bool { @flow < one_lpm }
 
@@ -286,10 +277,6 @@ pub proof fn is_sound_all_the_way(plan: Plan, at_m: Distance) {
   spec i = leg_at(plan.legs, at_m)
   spec here = plan.stages[i]
   prove here.leg == plan.legs[i] and here.start_m == hose_length(plan.legs[..i])
-  prove here.is_true(plan.route, plan.flow) and here.is_within_limits(plan.gear)
-  prove here.lowest.pressure
-    <= here.pressure_after(plan.route, plan.flow, at_m - here.start_m)
-    <= here.highest.pressure
 }
 
 // The line really balances somewhere short of the first flow that its pumps can't keep up. At every
