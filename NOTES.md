@@ -17,8 +17,7 @@
 - The line ends with the first hose that reaches the nozzle. Its slack lies at the nozzle's height,
   and its friction counts. The foot of the card measures along the hose, so it may name a distance
   in that slack, past the end of the route.
-- Every other hose is laid out in full. None is snaked to bring a coupling onto a spot, and no spare
-  hose is added at the nozzle.
+- Hose isn't snaked to bring a coupling onto a spot, and no spare hose is added at the nozzle.
 - Any hose joins any other hose or pump. Adaptors aren't counted.
 - The ground and a pump's curve run straight between their points. A placement that would run a
   pump past the last point of its curve is rejected.

@@ -75,9 +75,10 @@ to the millimetre. Pressures are gauge pressures, up to 5,000 kPa.
 | `pump_spots` | The stretches where a pump can stand, each with a `name`, `from_m` and `to_m`. One has to include 0 m, unless the line is fed by gravity |
 | `nozzle` | The `lpm` that it passes at its rated `kpa` |
 
-The readings are only as good as these figures, so check a card against real gauges at a drill. They're
-those at the plan's flow, which is rounded down to 0.01 L/min. So where a pump's curve has a cliff, a
-gauge can read up to 50 kPa less for each such pump, though never less than its minimum.
+The readings are only as good as these figures, so check a card against real gauges at a drill.
+They're taken at the plan's flow, which is rounded down to 0.01 L/min. The real ones are usually a
+fraction of a kPa lower. It can be tens of kPa where a pump's curve has a cliff, or where a few
+litres a minute go through kilometres of very narrow hose. The minimums allow for that.
 
 ## How long it takes
 The search is exact, and its time grows quickly with the number of *kinds* of gear. These times are
@@ -127,7 +128,8 @@ same flow. If it didn't, the program would stop with an error and print no card 
 
 **Where the proofs stop.** They're about answers, so they don't show that the program always gives
 one, without a panic and in reasonable time and memory. They end at the plan, before the card is
-written. They take the formulas for friction, climb and the nozzle as given, with their rounding.
+written. They take the formulas for friction, climb and the nozzle as given. Rounding the friction
+and the ground can overstate a pressure by about 0.1 kPa on the longest route.
 
 **Only tested,** mostly on drawn jobs. Some are small enough to list every line, with ordinary gear
 or odd gear, such as counts of 0, any shape of curve, cliffs and hoses of 1 m to 1 km. Others have 30
@@ -135,7 +137,7 @@ to 60 hoses and up to six pumps.
 - The formulas are compared with figures worked out separately, and with a second model in floating
   point. Friction is rounded down to a millipascal a metre, which is at most 0.1 kPa on any route.
   With 100 km of the widest hose and 1 m of fall, that adds 0.7 L/min.
-- In that model, a plan keeps its minimums at the flow where it balances, with no rounding of that flow.
+- In that model, a plan keeps its minimums at the unrounded flow where it balances.
 - The search gives an answer, which matches the list of every line or, at a brigade's size, a plain
   search with no pruning.
 - Cards are read back as a crew would. Their rows and counts have to give the line that was checked,
@@ -144,7 +146,7 @@ to 60 hoses and up to six pumps.
   of nearby orders at a brigade's size.
 - On small jobs, the reason for having no plan is true, a hint is given just when its change would
   deliver at least 1 L/min, and doing as an "If ..." hint says delivers what it says.
-- Reading the files, their ranges, and refusing names that print alike.
+- The exit codes, reading the files, their ranges, and refusing names that print alike.
 - Each of 31 plain climbs with five kinds of hose is answered in under 10 s.
 - One tight route with five kinds of hose is planned in under 80 MB. That needs GNU time, and is
   skipped without it.
