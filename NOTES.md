@@ -1,15 +1,25 @@
 # Notes
 
+## Open question
+- Should a pump's setting be rounded up on the card? It's rounded to the nearest kPa like any other
+  reading, as the ticket asks. But a setting is the lowest that will do, so a pump that's set to
+  exactly the printed figure can leave a crest, an intake or the nozzle up to 0.5 kPa short. Rounding
+  up could ask a pump that's flat out for more than its curve gives. Rules 7 and 8 are about the
+  settings before they're rounded.
+
 ## Rules that must always hold
 1. A pump stands only at a coupling, on ground where we said that a pump can stand.
 2. A plan never needs more hoses or pumps than we own, and its hoses reach the nozzle.
 3. While the water flows, no part of any hose is over its rating.
 4. No crest and no pump's intake is below its minimum pressure at the flow where the line really
    balances, whatever the shape of a pump's curve.
-5. The flow on the card is the one at which the pumps balance the climb, the friction and the
-   nozzle, and the gauge readings are the pressures at that flow.
-6. We get the best line that keeps these rules whenever it delivers at least 1 L/min, and never a
-   card for less.
+5. The flow on the card is the one at which the pumps, as they're set, balance the climb, the
+   friction, the nozzle and its valve, and the gauge readings are the pressures at that flow.
+6. Without `--flow`, we get the best line that keeps these rules whenever it delivers at least
+   1 L/min, and never a card for less.
+7. With `--flow`, at the card's settings the nozzle gets the flow that we asked for, no pump is asked
+   for more than its curve gives, and no rating or minimum is broken.
+8. If any safe line can deliver that flow, we get a card, and no safe line does it with fewer pumps.
 
 ## Other rules
 - The start of the first hose counts as a coupling. A coupling takes one pump at most, and none
@@ -21,8 +31,7 @@
 - Any hose joins any other hose or pump. Adaptors aren't counted.
 - The ground and a pump's curve run straight between their points. A placement that would run a
   pump past the last point of its curve is rejected.
-- Pumps run on their curves as given, and aren't throttled back. To plan at part throttle, enter
-  that curve.
+- Without `--flow`, pumps run on their curves as given, and aren't throttled back.
 - A line needs no pump at the source if the water is high enough above the ground there to give the
   hose its minimum pressure.
 - A plan's flow is rounded down to 0.01 L/min. The hose's minimum and each intake's have to hold both
@@ -56,3 +65,24 @@
   of each item, hoses of 1 to 1,000 m and 12 to 300 mm, friction factors of 0.001 to 0.02, lifts to
   10 m, curves to 20,000 L/min, and nozzles of 1 to 2,000 L/min at 100 kPa or more.
 - Gear with 2⁶³ or more combinations of counts is refused as "too many kinds of gear".
+
+## Other rules with `--flow`
+These replace the rules above on rounding the flow, choosing and ordering the gear, and hints.
+- The flow is `rated`, or is written in digits alone. The line runs at exactly that flow, and every
+  limit is judged there, with no check at 0.01 L/min more.
+- A pump adds anything from nothing up to its curve. Its setting is its outlet pressure, and is the
+  lowest that lets the rest of the line keep its minimums and feed the nozzle. So it only helps a
+  later pump that's flat out.
+- The hose has to bring at least the nozzle's pressure for the flow. Any excess is gated off at the
+  nozzle's valve, which the card mentions if it rounds to 1 kPa or more.
+- Ties that are left after the fewest pumps, the most in hand, the fewest changes of hose and the
+  lowest peak setting are arbitrary, but the same on every run. A change of hose counts at a pump too.
+- The laying table shows the pressure before the valve. The heading, the bottleneck and the warnings
+  about the nozzle's rating use the pressure after it. The valve is never the bottleneck.
+- Of limits that tie for closest, before rounding, the card names the one nearest the source. The end
+  of a hose comes before the intake that it feeds.
+- With the nozzle shut, a pump adds what it was set to add, plus the rise in its curve back to
+  0 L/min. That only warns.
+- Too little hose, the source and the high point are still the first reasons for having no plan.
+  Otherwise we're told the greatest whole flow below ours that would get a card, if there is one.
+  Less flow isn't always safer, so some flows under that one may get none.
