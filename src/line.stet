@@ -6,10 +6,14 @@ import ./route { Route }
 import ./units { Flow, Pressure, max_flow }
 
 // One length of hose, and the pump, if any, that stands at the coupling where it starts.
-pub data Leg { pump: Pump?, hose: Hose }
+pub data Leg {
+  pump: Pump?,
+  hose: Hose,
+  throttle: Pressure = 0,  // how far below its curve the pump runs, at any flow
+}
 
 pub fn Leg.boost(self, flow: Flow) -> Pressure {
-  if @pump is some(pump) { pump.boost(flow) } else { 0 }
+  if @pump is some(pump) { pump.boost(flow) - @throttle } else { 0 }
 }
 
 pub fn Leg.friction(self, flow: Flow) -> Pressure {
@@ -66,7 +70,7 @@ pub proof fn balances_once(route: Route, legs: [Leg], flow: Flow, other: Flow) {
   }
 }
 
-fn can_drive(route: Route, legs: [Leg], flow: Flow) -> Bool {
+pub fn can_drive(route: Route, legs: [Leg], flow: Flow) -> Bool {
   claim result == (surplus(route, legs, flow) >= 0)
 
   var pressure = -route.climb(route.length())

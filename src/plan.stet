@@ -3,7 +3,8 @@
 
 import ./gear { Gear, Hose, Pump, friction_rises }
 import ./line {
-  Leg, balance, balances_once, is_balanced, leg_costs_more, net_boost, net_boost_falls, surplus,
+  Leg, balance, balances_once, can_drive, is_balanced, leg_costs_more, net_boost, net_boost_falls,
+  surplus,
 }
 import ./route { Distance, Route }
 import ./stage { Margin, Stage, min_intake }
@@ -96,17 +97,35 @@ pub spec fn line_has_minimums(gear: Gear, route: Route, legs: [Leg], flow: Flow)
   }
 }
 
-// The line keeps rules 1 to 5 of NOTES.md at this flow. This is said of the legs alone, so that a
-// claim can speak of lines that the program never looks at. The flow is rounded down, so the
-// minimums have to hold at the next one too.
+// The line keeps rules 1 to 5 of NOTES.md at this flow, with its pumps flat out. This is said of
+// the legs alone, so that a claim can speak of lines that the program never looks at. The flow is
+// rounded down, so the minimums have to hold at the next one too.
 pub spec fn is_safe(gear: Gear, route: Route, legs: [Leg], flow: Flow) -> Bool {
   is_owned(gear, legs)
+    and (every leg in legs { leg.throttle == 0 })
     and hose_length(legs) >= route.length()
     and is_balanced(route, legs, flow)
     and (every i, leg in legs {
       is_safe_leg(gear, route, flow, leg, hose_length(legs[..i]), net_boost(legs[..i], flow))
     })
     and line_has_minimums(gear, route, legs, flow + 1)
+}
+
+// The pump adds anything from nothing up to its curve.
+pub spec fn is_in_range(leg: Leg, flow: Flow) -> Bool {
+  if leg.pump is some(pump) { 0 <= leg.throttle <= pump.boost(flow) }
+}
+
+// The line keeps rules 1 to 5 and 7 at exactly this flow, with its pumps as they're set. The
+// nozzle's valve takes any surplus.
+pub spec fn is_safe_as_set(gear: Gear, route: Route, legs: [Leg], flow: Flow) -> Bool {
+  is_owned(gear, legs)
+    and (every leg in legs { is_in_range(leg, flow) })
+    and hose_length(legs) >= route.length()
+    and surplus(route, legs, flow) >= 0
+    and every i, leg in legs {
+      is_safe_leg(gear, route, flow, leg, hose_length(legs[..i]), net_boost(legs[..i], flow))
+    }
 }
 
 // The stages are these legs laid end to end from the source, with their pressures at this flow.
@@ -134,13 +153,16 @@ pub type Plan {
   pub readonly legs: List<Leg>,
   pub readonly flow: Flow,
   pub readonly stages: List<Stage>,
+  // The flow was asked for, and the pumps and the nozzle's valve are set to give it.
+  pub readonly is_set: Bool,
 }
   claim is_owned(@gear, @legs)
   claim hose_length(@legs) >= @route.length()
-  claim is_balanced(@route, @legs, @flow)
+  claim @is_set or is_balanced(@route, @legs, @flow)
   claim @stages.size == @legs.size and are_laid(@route, @legs, @flow, @stages)
   claim every stage in @stages { is_allowed(@gear, @route, @flow, stage) }
-  claim is_safe(@gear, @route, @legs, @flow)
+  claim @is_set or is_safe(@gear, @route, @legs, @flow)
+  claim is_safe_as_set(@gear, @route, @legs, @flow)
 
 // Why a line can't be laid.
 pub type Fault =
@@ -148,6 +170,8 @@ pub type Fault =
   | too_short
   | too_long  // A hose starts at the nozzle or beyond it.
   | no_balance
+  | bad_throttle
+  | weak_nozzle  // The hose brings less than the nozzle takes.
   | off_spot(Stage)
   | off_curve(Stage)
   | past_limit(Stage, Margin)
@@ -225,19 +249,19 @@ fn check_minimums(gear: Gear, route: Route, legs: [Leg], flow: Flow) {
   }
 }
 
-// Fails with the first rule that the line breaks.
-pub fn Plan.new(gear: Gear, route: Route, legs: [Leg]) -> Plan {
+// Returns the stages of a line, and fails unless each keeps its limits at this flow.
+fn check_stages(gear: Gear, route: Route, legs: [Leg], flow: Flow) -> List<Stage> {
   claim if succeeds {
-    result.gear == gear and result.route == route and result.legs == legs
+    result.size == legs.size
+      and are_laid(route, legs, flow, result)
+      and every stage in result { is_allowed(gear, route, flow, stage) }
   }
 
-  // No safe line is refused.
-  claim every flow: Flow {
-    if is_safe(gear, route, legs, flow) { succeeds and result.flow == flow }
-  }
+  claim succeeds
+    == (hose_length(legs) >= route.length() and every i, leg in legs {
+      is_safe_leg(gear, route, flow, leg, hose_length(legs[..i]), net_boost(legs[..i], flow))
+    })
 
-  if not owns(gear, legs) { fail Fault.not_owned }
-  flow = balance(route, legs) else fail Fault.no_balance
   stages = lay_out(route, legs, flow)
   prove every i, stage in stages {
     is_allowed(gear, route, flow, stage)
@@ -247,8 +271,45 @@ pub fn Plan.new(gear: Gear, route: Route, legs: [Leg]) -> Plan {
   }
 
   for stage in stages { check_stage(gear, route, flow, stage) }
+  stages
+}
+
+// Runs the pumps flat out, and fails with the first rule that the line breaks.
+pub fn Plan.new(gear: Gear, route: Route, legs: [Leg]) -> Plan {
+  claim if succeeds {
+    result.gear == gear and result.route == route and result.legs == legs and not result.is_set
+  }
+
+  // No safe line is refused.
+  claim every flow: Flow {
+    if is_safe(gear, route, legs, flow) { succeeds and result.flow == flow }
+  }
+
+  if not owns(gear, legs) { fail Fault.not_owned }
+  if legs.any(leg => leg.throttle != 0) { fail Fault.bad_throttle }
+  flow = balance(route, legs) else fail Fault.no_balance
+  stages = check_stages(gear, route, legs, flow)
   check_minimums(gear, route, legs, flow + 1)
-  Plan { gear, route, legs, flow, stages }
+  Plan { gear, route, legs, flow, stages, is_set: false }
+}
+
+// Runs the line at exactly this flow, with its pumps as they're set, and fails with the first rule
+// that it breaks.
+pub fn Plan.at_flow(gear: Gear, route: Route, legs: [Leg], flow: Flow) -> Plan {
+  claim succeeds == is_safe_as_set(gear, route, legs, flow)
+  claim if succeeds { result.is_set_for(gear, route, flow) and result.legs == legs }
+
+  if not owns(gear, legs) { fail Fault.not_owned }
+  if legs.any(leg => leg.pump is some(pump) and not (0 <= leg.throttle <= pump.boost(flow))) {
+    fail Fault.bad_throttle
+  }
+
+  if not can_drive(route, legs, flow) { fail Fault.weak_nozzle }
+  Plan { gear, route, legs, flow, stages: check_stages(gear, route, legs, flow), is_set: true }
+}
+
+pub spec fn Plan.is_set_for(self, gear: Gear, route: Route, flow: Int) -> Bool {
+  @is_set and @gear == gear and @route == route and @flow == flow
 }
 
 proof fn allowed_is_safe(gear: Gear, route: Route, flow: Flow, stage: Stage, head: Int) {
@@ -279,9 +340,10 @@ pub proof fn is_sound_all_the_way(plan: Plan, at_m: Distance) {
   prove here.leg == plan.legs[i] and here.start_m == hose_length(plan.legs[..i])
 }
 
-// The line really balances somewhere short of the first flow that its pumps can't keep up. At every
-// flow up to and including that one, no pump is starved and no metre of hose goes flat.
+// Flat out, a line really balances somewhere short of the first flow that its pumps can't keep up.
+// At every flow up to and including that one, no pump is starved and no metre of hose goes flat.
 pub proof fn keeps_its_minimums(plan: Plan, flow: Flow, i: Size) {
+  require not plan.is_set
   require flow > 0 and surplus(plan.route, plan.legs, flow - 1) >= 0 and i < plan.legs.size
 
   spec leg = plan.legs[i]

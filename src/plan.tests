@@ -1,4 +1,4 @@
-import ./gear { CurvePoint, Hose, Pump }
+import ./gear { CurvePoint, Hose, Nozzle, Pump }
 import ./jobs { Kind, job }
 import ./model { all_lines, checks, least_room, solve }
 import ./samples { ground, lay, metres, narrow, truck, twin }
@@ -119,4 +119,55 @@ test "no plan is below a minimum where it really balances, in any drawn job" (
 test "on a cliff, rounding the flow often hides a flat hose or a starved pump" {
   hidden = List.filled_by(800, seed => expect_real_minimums(:cliff, seed))
   for limit in ["a hose", "an intake"] { expect hidden.count(limits => limits.has(limit)) >= 10 }
+}
+
+// Throttles the line's first pump, which adds 700 kPa at 100 L/min when it's flat out.
+fn at_100_lpm(route: Route, line: Str, throttle: Int) -> Plan {
+  var legs = lay(line)
+  legs[0].throttle = throttle
+  Plan.at_flow(truck(), route, legs, 100 * one_lpm)
+}
+
+test "a throttled line has to bring the nozzle its pressure, and may bring more" {
+  // The hose loses 51.114 kPa, and the nozzle takes 222.222.
+  plan = at_100_lpm(flat(), "Pnnn", 426 * one_kpa)
+  expect plan.stages[0].outlet == 274 * one_kpa and plan.flow == 10_000
+  expect at_100_lpm(flat(), "Pnnn", 0).last_stage().end / one_kpa == 648
+
+  excess = plan.last_stage().end - flat().nozzle.pressure(plan.flow)
+  expect at_100_lpm(flat(), "Pnnn", 426 * one_kpa + excess).is_set
+  expect at_100_lpm(flat(), "Pnnn", 426 * one_kpa + excess + 1) fails :weak_nozzle
+}
+
+test "a pump adds no more than its curve, and no less than nothing" {
+  downhill = ground([(0, -10), (90, -50)], [(0, 0)])
+  expect at_100_lpm(downhill, "Pnnn", each(0, 700 * one_kpa)).is_set
+  expect at_100_lpm(downhill, "Pnnn", each(-1, 700 * one_kpa + 1)) fails :bad_throttle
+}
+
+test "a throttled line keeps the other rules at its flow" {
+  expect at_100_lpm(flat(), "Pwww", 0) fails :not_owned
+  expect at_100_lpm(flat(), "Pnn", 0) fails :too_short
+  expect at_100_lpm(ground([(0, 0), (90, 0)], []), "Pnnn", 0) fails :off_spot(_)
+
+  gully = ground([(0, 0), (60, -40)], [(0, 0)])
+  expect at_100_lpm(gully, "Pww", 100 * one_kpa).is_set
+  expect at_100_lpm(gully, "Pww", 0) fails :past_limit(_, Margin { limit: :hose_rating, .. })
+
+  crest = ground([(0, 0), (45, 40), (90, 0)], [(0, 0)])
+  expect at_100_lpm(crest, "Pnnn", 230 * one_kpa).is_set
+  expect at_100_lpm(crest, "Pnnn", 240 * one_kpa) fails :past_limit(_, Margin {
+    limit: :hose_minimum,
+    ..,
+  })
+}
+
+test "a pump may run at the very end of its curve" {
+  route = Route { ..ground([(0, 0), (30, 0)], [(0, 0)]), nozzle: Nozzle { lpm: 2000, kpa: 100 } }
+  expect Plan.at_flow(truck(), route, lay("Pw"), 400 * one_lpm).is_set
+  expect Plan.at_flow(truck(), route, lay("Pw"), 401 * one_lpm) fails :off_curve(_)
+}
+
+test "pumps aren't throttled unless a flow is asked for" {
+  expect Plan(truck(), flat(), at_100_lpm(flat(), "Pnnn", 1).legs) fails :bad_throttle
 }
