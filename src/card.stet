@@ -8,9 +8,16 @@ import ./units { distance_text, flow_text, height_text, kpa_text }
 
 pub fn laying_card(plan: Plan) -> Text {
   foot = findings.bottleneck(plan) + findings.closest_limit(plan) + findings.warnings(plan)
-  [heading(plan), gear_table(plan), laying_table(plan), findings.pressure_table(plan), foot].join(
-    "\n"
-  )
+  paragraphs = [
+    heading(plan),
+    gear_table(plan),
+    laying_table(plan),
+    if plan.is_set { settings(plan) } else { "" },
+    findings.pressure_table(plan),
+    foot,
+  ]
+
+  paragraphs.filter(paragraph => not paragraph.is_empty()).join("\n")
 }
 
 fn heading(plan: Plan) -> Text {
@@ -19,7 +26,7 @@ fn heading(plan: Plan) -> Text {
   side = if rise < 0 { "below" } else { "above" }
   """
     LAYING CARD: {route.name}
-    Delivers {flow_text(plan.flow)} at {kpa_text(plan.last_stage().end)} kPa.
+    Delivers {flow_text(plan.flow)} at {kpa_text(plan.nozzle_pressure())} kPa.
     The nozzle is {distance_text(route.length())} away, and {height_text(rise.abs())} m {side} the water.
 
     """
@@ -92,4 +99,20 @@ fn laying_table(plan: Plan) -> Text {
   slack = last.start_m + last.leg.hose.length_m - length
   unicode.format_table(rows, [:right, :right, :left, :right, :right])
     + if slack > 0 { "The last hose has {distance_text(slack)} of slack.\n" } else { "" }
+}
+
+fn settings(plan: Plan) -> Text {
+  var text = ""
+  for stage in plan.stages {
+    pump = stage.leg.pump else continue
+    (added, possible) = (stage.leg.boost(plan.flow), pump.boost(plan.flow))
+    text.add("Set the pump at {distance_text(stage.start_m)} to {kpa_text(stage.outlet)} kPa.")
+    text.add(" It adds {kpa_text(added)} of a possible {kpa_text(possible)}.\n")
+  }
+
+  if findings.gated_pressure(plan) is some(excess) {
+    text.add("Gate the nozzle back by {kpa_text(excess)} kPa.\n")
+  }
+
+  text
 }

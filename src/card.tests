@@ -2,7 +2,10 @@ import ./crew { Row, between, cells, decimal, laid_line, paragraph, promised_lpm
 import ./drawn { many_plans }
 import ./line { Leg }
 import ./model { boost, gauge, height, is_nearest }
+import ./route { Height, Route }
 import ./samples { ground, lay, truck }
+import ./settings { set_pumps }
+import ./units { one_lpm }
 
 // The figures here were worked out apart from the program.
 test "a card has a row for each pump, each change of hose and the nozzle" {
@@ -43,6 +46,51 @@ test "a line with no pump starts with a gravity feed" {
   expect card.contains("40.0 m below the water")
   expect card.contains("   0    -6.0  Gravity feed               59  2 × 65 mm\n")
   expect not card.contains("slack")
+}
+
+// At 100 L/min a pump can add 700 kPa, a narrow hose loses 17.038 and the nozzle takes 222.222.
+test "a card for a working flow says how to set each pump and the nozzle's valve" {
+  route = ground([(0, 0), (30, 0), (120, 80), (210, 0)], [(0, 30)])
+  expect laying_card(set_pumps(truck(), route, lay("PnPnnnnnn"), 100 * one_lpm)) == """
+    LAYING CARD: Test
+    Delivers 100.0 L/min at 222 kPa.
+    The nozzle is 210 m away, and 0.0 m above the water.
+
+    Gear   Use  Spare
+    Twin     2      0
+    38 mm    7      3
+    65 mm    0      2
+
+    At m  Height  What          In kPa  Out kPa  Then lay
+       0     0.0  Twin at spot       0      203  1 × 38 mm
+      30     0.0  Twin at spot     186      886  6 × 38 mm
+     210     0.0  Nozzle           783
+
+    Set the pump at 0 m to 203 kPa. It adds 203 of a possible 700.
+    Set the pump at 30 m to 886 kPa. It adds 700 of a possible 700.
+    Gate the nozzle back by 561 kPa.
+
+    The pumps add         903  kPa, which goes to:
+      the climb             0
+      friction in 38 mm   119
+      the nozzle's valve  561
+      the nozzle          222
+
+    Bottleneck: friction in 38 mm, which takes 119 kPa.
+    Closest limit: 38 mm at 120 m has 50 kPa, and needs 50.
+    WARNING: The nozzle is below its rated 500 kPa, so the jet will be weak.
+
+    """
+}
+
+// The hose and the nozzle take 24.397 m of water, and 0.051 m more is half a kPa.
+test "the valve is left out, and so is an empty paragraph, until its excess rounds to 1 kPa" {
+  (level_mm, is_gated) = each((24_447, false), (24_448, true))
+  route = Route { ..ground([(0, 0), (30, 0)], []), water_level_m: Height.units(level_mm) }
+  card = laying_card(set_pumps(truck(), route, lay("n"), 100 * one_lpm))
+  expect card.contains("\n\nGate the nozzle back by 1 kPa.\n\n") == is_gated
+  expect card.contains("valve") == is_gated
+  expect card.count("\n\n") == 4 + Int(is_gated) and not card.contains("\n\n\n")
 }
 
 fn expect_heading(plan: Plan, card: Str) {

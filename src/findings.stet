@@ -7,9 +7,15 @@ import ./stage { Margin, Stage }
 import ./units { Pressure, distance_text, kpa_text, one_kpa }
 
 // Something that uses up the pumps' pressure.
-type Drain = climb | friction(Hose) | nozzle
+type Drain = climb | friction(Hose) | valve | nozzle
 
 data Loss { drain: Drain, pressure: Pressure }
+
+// Returns what the nozzle's valve takes, or none if that's too little to show.
+pub fn gated_pressure(plan: Plan) -> Pressure? {
+  excess = plan.last_stage().end - plan.nozzle_pressure()
+  if units.whole_kpa(excess) >= 1 { excess } else { none }
+}
 
 fn losses(plan: Plan) -> List<Loss> {
   var found: List<Loss> = [Loss { drain: :climb, pressure: plan.route.climb(plan.route.length()) }]
@@ -19,13 +25,15 @@ fn losses(plan: Plan) -> List<Loss> {
     found.push(Loss { drain: :friction(hose), pressure: legs.sum(leg => leg.friction(plan.flow)) })
   }
 
-  found + [Loss { drain: :nozzle, pressure: plan.last_stage().end }]
+  if gated_pressure(plan) is some(pressure) { found.push(Loss { drain: :valve, pressure }) }
+  found + [Loss { drain: :nozzle, pressure: plan.nozzle_pressure() }]
 }
 
 fn Drain.label(self) -> Text {
   match self {
     :climb => "the climb"
     :friction(hose) => "friction in {hose.name}"
+    :valve => "the nozzle's valve"
     :nozzle => "the nozzle"
   }
 }
@@ -42,18 +50,19 @@ pub fn pressure_table(plan: Plan) -> Text {
 
 // Pressures are compared as the card shows them, so that it can't call 700 kPa less than 700 kPa.
 fn is_nozzle_starved(plan: Plan) -> Bool {
-  units.whole_kpa(plan.last_stage().end) < plan.route.nozzle.kpa
+  units.whole_kpa(plan.nozzle_pressure()) < plan.route.nozzle.kpa
 }
 
 // It has more than a quarter above its rated pressure, again as the card shows it.
 fn is_nozzle_overdriven(plan: Plan) -> Bool {
-  4 * units.whole_kpa(plan.last_stage().end) > 5 * plan.route.nozzle.kpa
+  4 * units.whole_kpa(plan.nozzle_pressure()) > 5 * plan.route.nozzle.kpa
 }
 
 // The bottleneck is the largest loss. A nozzle that's short of pressure isn't what holds the water
-// back, so it only counts once it has its rated pressure.
+// back, so it only counts once it has its rated pressure. Its valve only takes what's left over.
 pub fn bottleneck(plan: Plan) -> Text {
   largest = losses(plan)
+      .filter(loss => loss.drain is not :valve)
       .filter(loss => loss.drain is not :nozzle or not is_nozzle_starved(plan))
       .max_by(loss => loss.pressure)
     else panic("there's always a climb")
@@ -71,16 +80,20 @@ pub fn describe(stage: Stage, margin: Margin) -> Text {
   }
 }
 
-// Describes the tightest of the margins that pass the test, and returns its room too.
+// Describes the tightest of the margins that pass the test, and returns its room too. Settings
+// leave several limits with no room at all, and then the one that's nearest the source is named.
 fn tightest(plan: Plan, stages: [Stage], counts: fn(Margin) -> Bool) -> (Pressure, Text) {
-  var found = List<(Pressure, Text)>()
+  var found = List<(Margin, Text)>()
   for stage in stages {
     for margin in stage.margins(plan.gear) {
-      if counts(margin) { found.push((margin.room(), describe(stage, margin))) }
+      if counts(margin) { found.push((margin, describe(stage, margin))) }
     }
   }
 
-  found.min_by(((room, _)) => room) else panic("every stage has a rating")
+  if plan.is_set { found.sort_by(((margin, _)) => margin.reading.at_m) }
+  (closest, place) =
+    found.min_by(((margin, _)) => margin.room()) else panic("every stage has a rating")
+  (closest.room(), place)
 }
 
 // The lift at the source is left out. It never has much room, and it doesn't move with the flow.

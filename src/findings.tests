@@ -6,6 +6,8 @@ import ./line { Leg }
 import ./model { Check, boost, checks, climb, friction, gauge, is_nearest, least_room }
 import ./route { Height, Route }
 import ./samples { ground, lay, truck }
+import ./settings { set_pumps }
+import ./units { one_lpm }
 
 fn one_pump(points: [(Int, Int)], line: Str) -> Plan {
   Plan(truck(), ground(points, [(0, 0)]), lay(line))
@@ -45,6 +47,32 @@ test "a gravity line can burst when it's shut, too" {
       With it shut, 38 mm at 150 m has 1,471 kPa, and is rated for 1,400.
 
     """
+}
+
+test "of the limits that settings leave no room, the one nearest the source is named" {
+  route = ground([(0, 0), (60, 0), (105, 40), (150, 0)], [(0, 60)])
+  expect closest_limit(set_pumps(truck(), route, lay("PnnPnnn"), 100 * one_lpm))
+    == "Closest limit: the intake at 60 m has 100 kPa, and needs 100.\n"
+}
+
+// The hose loses 1 kPa a metre, so it's at its rating where it starts, and at the minimum 30 m on.
+test "a rating that ties with a minimum further along the same hose is named" {
+  hose = Hose { ..samples.narrow(), diameter_mm: 30, friction_factor: 0.0027, rating_kpa: 330 }
+  gear = Gear { ..truck(), min_hose_kpa: 300, hoses: [hose] }
+  legs = [Leg { pump: samples.twin(), hose }]
+  expect closest_limit(set_pumps(gear, ground([(0, 0), (30, 0)], [(0, 0)]), legs, 100 * one_lpm))
+    == "Closest limit: 38 mm at 0 m has 330 kPa, and is rated for 330.\n"
+}
+
+// The pump adds 227 kPa as it's set, and 200 more with no flow. The dip adds 9.8 for each metre.
+test "with the nozzle shut, a throttled pump only gains the rise in its curve" {
+  depth = each(58, 59)
+  route = ground([(0, 0), (60, -depth), (120, 0)], [(0, 0)])
+  gear = Gear { ..truck(), hoses: [Hose { ..samples.wide(), count: 4 }] }
+  legs = lay("Pwwww").map(leg => Leg { ..leg, hose: gear.hoses[0] })
+  expect warnings(set_pumps(gear, route, legs, 100 * one_lpm))
+      .ends_with("With it shut, 65 mm at 60 m has 1,005 kPa, and is rated for 1,000.\n")
+    == (depth == 59)
 }
 
 // The planner rounds the ground's height to a millimetre, which is just under this much water.

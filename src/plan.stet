@@ -8,7 +8,7 @@ import ./line {
 }
 import ./route { Distance, Route }
 import ./stage { Margin, Stage, min_intake }
-import ./units { Flow, one_kpa, one_lpm }
+import ./units { Flow, Pressure, one_kpa, one_lpm }
 
 pub spec fn hose_length(legs: [Leg]) -> Int { legs.sum(leg => leg.hose.length_m) }
 
@@ -323,6 +323,11 @@ proof fn allowed_is_safe(gear: Gear, route: Route, flow: Flow, stage: Stage, hea
 pub fn Plan.is_trickle(self) -> Bool { @flow < one_lpm }
 
 pub fn Plan.last_stage(self) -> read Stage { @stages[@stages.size - 1] }
+
+// Returns what the nozzle itself has, after its valve.
+pub fn Plan.nozzle_pressure(self) -> Pressure {
+  if @is_set { @route.nozzle.pressure(@flow) } else { @last_stage().end }
+}
 
 // Wherever you stand between the source and the nozzle, there is hose at your feet, and it neither
 // bursts nor goes flat.
