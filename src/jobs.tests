@@ -212,3 +212,9 @@ pub fn brigade_job(seed: Int) -> (Gear, Route) {
 
   (Gear { min_hose_kpa: 50, hoses, pumps }, route)
 }
+
+// Returns a working flow in L/min for a job, of which most are under its nozzle's rating.
+pub fn working_lpm(route: Route, seed: Int) -> Int {
+  var rng = random.new(seed)
+  leaning(edit rng, 1, min(route.nozzle.lpm * rng.between(3, 12) / 10 + 1, 2000))
+}

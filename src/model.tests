@@ -54,6 +54,7 @@ pub fn climb(route: Route, at_m: Int) -> F64 {
 pub fn boost(leg: Leg, lpm: F64) -> F64 {
   pump = leg.pump else return 0.0
   interpolate(pump.curve.map(point => (F64(point.lpm), F64(point.kpa))), lpm)
+    - F64(leg.throttle) / 1e6
 }
 
 pub fn friction(hose: Hose, metres: Int, lpm: F64) -> F64 {
@@ -76,6 +77,10 @@ pub fn is_nearest(printed: Int?, kpa: F64) -> Bool {
   printed is some(whole) and (F64(whole) - kpa).abs() < 0.52
 }
 
+pub fn nozzle_kpa(route: Route, lpm: F64) -> F64 {
+  F64(route.nozzle.kpa) * (lpm / F64(route.nozzle.lpm)).powi(2)
+}
+
 // Returns the flow at which the line balances, if it's given this much more pressure, or 0 if no
 // water reaches the nozzle.
 pub fn solve(route: Route, legs: [Leg], extra_kpa: F64 = 0.0) -> F64 {
@@ -83,7 +88,7 @@ pub fn solve(route: Route, legs: [Leg], extra_kpa: F64 = 0.0) -> F64 {
   var low = 0.0, high = 20_000.0
   for _ in 0..32 {
     lpm = (low + high) / 2.0
-    var left = extra_kpa - rise - F64(route.nozzle.kpa) * (lpm / F64(route.nozzle.lpm)).powi(2)
+    var left = extra_kpa - rise - nozzle_kpa(route, lpm)
     for leg in legs {
       left += boost(leg, lpm) - friction(leg.hose, leg.hose.length_m, lpm)
     }
@@ -159,6 +164,35 @@ pub fn judge(gear: Gear, route: Route, legs: [Leg], lpm: F64) -> Verdict {
     }
 
     outlets.push(gauge(route, legs[..i], lpm) + boost(leg, lpm))
+  }
+
+  Verdict { room, outlets }
+}
+
+// Judges a line at a working flow, at the lowest settings. Each minimum is followed back to the
+// source by itself, to find how far the pumps before each point may be throttled in all.
+pub fn judge_set(gear: Gear, route: Route, legs: [Leg], lpm: F64) -> Verdict {
+  // A minimum has the number of legs whose pumps are before it, and its room when they're flat out.
+  flat_out = checks(gear, route, legs, lpm)
+  minimums = flat_out
+      .filter(check => not check.is_rating)
+      .map(check => (check.leg + Int(check.what != "the intake"), check.room()))
+    + [(legs.size, gauge(route, legs, lpm) - nozzle_kpa(route, lpm))]
+
+  var room = 1e9, outlets = List<F64>(), cut = 0.0
+  for (_, spare) in minimums { room = min(room, spare) }
+  for i, leg in legs {
+    cut += boost(leg, lpm)
+    for (after, spare) in minimums {
+      if after > i { cut = min(cut, spare) }
+    }
+
+    outlets.push(gauge(route, legs[..i], lpm) + boost(leg, lpm) - cut)
+    for check in flat_out {
+      if check.leg == i and check.is_rating { room = min(room, check.room() + cut) }
+    }
+
+    if leg.pump is some(pump) and lpm > F64(pump.curve[pump.curve.size - 1].lpm) { room = -1e9 }
   }
 
   Verdict { room, outlets }

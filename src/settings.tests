@@ -1,3 +1,5 @@
+import ./jobs { Kind, job, working_lpm }
+import ./model { all_lines, judge_set }
 import ./samples { ground, lay, truck }
 import ./units { one_lpm, whole_kpa }
 
@@ -25,4 +27,46 @@ test "a pump that isn't needed adds nothing" {
 
 test "a hill that's too high asks too much of the pump" {
   expect at_100_lpm([(0, 0), (90, 50)], "Pnnn") fails :bad_throttle
+}
+
+// The planner rounds the ground's height to a millimetre, which is just under this much water.
+const kpa_tolerance = 0.02
+
+// Returns what became of each of the job's lines.
+fn compare_with_model(kind: Kind, seed: Int) -> Set<Text> {
+  (gear, route) = job(kind, seed)
+  lpm = working_lpm(route, seed)
+  var seen = Set<Text>()
+  for legs in all_lines(gear, route) {
+    verdict = judge_set(gear, route, legs, F64(lpm))
+    plan = set_pumps(gear, route, legs, lpm * one_lpm) catch fault {
+      expect verdict.room < kpa_tolerance
+      seen.add(if fault is :past_limit(_, _) { "past a limit" } else { "too weak" })
+      continue
+    }
+
+    expect verdict.room > -kpa_tolerance
+    for i, stage in plan.stages {
+      expect (F64(stage.outlet) / 1e6 - verdict.outlets[i]).abs() < kpa_tolerance
+      if stage.leg.pump is none { continue }
+      if stage.outlet == stage.intake { seen.add("idle") }
+      seen.add(if stage.leg.throttle == 0 { "flat out" } else { "throttled" })
+    }
+  }
+
+  seen
+}
+
+test "any drawn line is set as the model sets it, and is only refused if it has to be" (
+  kind: Kind,
+  seed: u32,
+) {
+  _ = compare_with_model(kind, seed)
+}
+
+test "drawn lines often end in each way" {
+  seen = Kind.all.flat_map(kind => List.filled_by(300, seed => compare_with_model(kind, seed)))
+  for outcome in ["past a limit", "too weak", "idle", "flat out", "throttled"] {
+    expect seen.count(outcomes => outcomes.has(outcome)) >= 30
+  }
 }
