@@ -8,9 +8,16 @@ import ./model { all_lines }
 import ./plan { Plan }
 import ./route { Route }
 import ./search { best_plan }
+import ./settings { set_pumps }
+import ./units { one_lpm }
 
 pub fn safe_plans(gear: Gear, route: Route) -> List<Plan> {
   all_lines(gear, route).filter_map(legs => Plan(gear, route, legs) catch _ { none })
+}
+
+pub fn set_plans(gear: Gear, route: Route, lpm: Int) -> List<Plan> {
+  all_lines(gear, route)
+    .filter_map(legs => set_pumps(gear, route, legs, lpm * one_lpm) catch _ { none })
 }
 
 // Returns a few safe lines of many small jobs, in whatever order they were listed, and the plans

@@ -268,7 +268,7 @@ fn Outlook.include(self, edit widest: Window?, window: Window) {
 }
 
 // Says, for each distance short of the nozzle, whether some of the brigade's hoses add up to it.
-fn reachable(gear: Gear, route: Route) -> List<Bool> {
+pub fn reachable(gear: Gear, route: Route) -> List<Bool> {
   claim result.size == route.length()
   claim every key in 0..key_count(gear) {
     if 0 <= reach(gear, key) < route.length() { result[reach(gear, key)] }

@@ -12,6 +12,8 @@ pub data TooManyKinds {}
 pub data Pile { count: Int, left: Int, place_value: Int }
 
 // Hoses and pumps are known by their positions in the gear's lists.
+pub type Item = pump(Size) | hose(Size)
+
 pub type Stock {
   pub readonly hoses: List<Pile>,
   pub readonly pumps: List<Pile>,
@@ -84,6 +86,20 @@ pub fn Stock.lay_hose(edit self, hose: Size, count: Int = 1) {
 pub fn Stock.lay_pump(edit self, pump: Size, count: Int = 1) {
   @pumps[pump].left -= count
   @key += @pumps[pump].place_value * count
+}
+
+pub fn Stock.lay(edit self, item: Item, count: Int = 1) {
+  match item {
+    :pump(index) => @lay_pump(index, count)
+    :hose(index) => @lay_hose(index, count)
+  }
+}
+
+pub fn Stock.pile(self, item: Item) -> Pile {
+  match item {
+    :pump(index) => @pumps[index]
+    :hose(index) => @hoses[index]
+  }
 }
 
 // A set of keys, with one bit for each, since a search may meet millions that are close together.

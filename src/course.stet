@@ -1,0 +1,67 @@
+// What could be laid at each coupling of a route, and what it would do at the flows in a band.
+
+import ./band { Band }
+import ./gear { Gear }
+import ./outlook { reachable }
+import ./passage { Passage }
+import ./route { Distance, Route }
+import ./stock { Item }
+import ./units { Pressure, max_kpa, one_kpa }
+
+pub data Step {
+  item: Item,
+  length_m: Size,
+  loss: Pressure,  // a hose's friction, or the opposite of a pump's curve, at the band's low flow
+  passage: Passage,
+}
+
+pub type Course {
+  pub readonly gear: Gear,
+  pub readonly length_m: Distance,
+  pub readonly nozzle: Pressure,             // what it takes at the band's low flow
+  pub readonly steps: Map<Int, List<Step>>,  // by the distance of their coupling
+}
+
+pub fn Course.new(gear: Gear, route: Route, band: Band) -> Course {
+  var steps = Map<Int, List<Step>>()
+  for at_m, is_reached in reachable(gear, route) {
+    if is_reached { steps[at_m] = steps_at(gear, route, band, at_m) }
+  }
+
+  Course { gear, length_m: route.length(), nozzle: route.nozzle.pressure(band.low), steps }
+}
+
+// The likeliest come first: the pumps from the strongest down, and then the freest hose.
+fn steps_at(gear: Gear, route: Route, band: Band, at_m: Distance) -> List<Step> {
+  var steps = List<Step>()
+  if route.spot_at(at_m) is not none {
+    for index, pump in gear.pumps {
+      if pump.count == 0 or pump.top_flow() < band.low { continue }
+      passage = Passage.of_pump(pump, band, at_m, max_kpa * one_kpa)
+      steps.push(Step { item: :pump(index), length_m: 0, loss: -pump.boost(band.low), passage })
+    }
+  }
+
+  for index, hose in gear.hoses {
+    if hose.count == 0 { continue }
+    steps.push(Step {
+      item: :hose(index),
+      length_m: hose.length_m,
+      loss: hose.friction_per_metre(band.low) * hose.length_m,
+      passage: Passage.of_hose(gear, route, band, hose, at_m),
+    })
+  }
+
+  steps.sorted_by(step => step.loss / max(step.length_m, 1))
+}
+
+// How far a line has got. The ways in which it can go on depend only on this and its pressure.
+pub data Place {
+  key: Int = 0,  // the stock's
+  at_m: Size = 0,
+  has_pump: Bool = false,  // at this coupling, which can't take a second
+}
+
+pub fn Place.after(self, step: Step, key: Int) -> Place {
+  Place { key, at_m: @at_m + step.length_m, has_pump: step.item is :pump(_) }
+}

@@ -1,0 +1,76 @@
+// Looks for a line that might be safe, with its pumps throttled, at some flow in a band. When the
+// band is a single flow, the line that's found is safe at its lowest settings.
+//
+// The pressure at a coupling depends on settings that can't be chosen until the rest of the line is
+// known. So the probe carries the whole span of pressures that settings could give. When a place
+// turns out to be a dead end, it keeps the widest span for which it has shown that, so that the
+// same gear in another order is seldom tried again.
+
+import ./band { Band }
+import ./course { Course, Place }
+import ./gear { Gear, Pump }
+import ./line { Leg }
+import ./passage { Span }
+import ./route { Route }
+import ./stock { Item, Stock }
+import ./units { max_kpa, one_kpa }
+
+type Probe { stock: Stock, dead_ends: Map<Place, List<Span>> = Map() }
+
+// The rest of the line, starting from the nozzle, or pressures from which there's no way on.
+type Outcome = found(List<Item>) | dead(Span)
+
+// Returns such a line with its pumps not yet set, or none if no line is safe in the band.
+pub fn probe_line(gear: Gear, route: Route, band: Band) -> List<Leg>? {
+  var probe = Probe { stock: Stock(gear) }
+  course = Course(gear, route, band)
+  source = Span { low: -route.climb(0), high: -route.climb(0) }
+  :found(backward) = probe.explore(course, Place {}, source) else return none
+  legs_of(gear, backward.reversed())
+}
+
+fn legs_of(gear: Gear, items: [Item]) -> List<Leg> {
+  var legs = List<Leg>(), pump: Pump? = none
+  for item in items {
+    match item {
+      :pump(index) => pump = gear.pumps[index]
+      :hose(index) => legs.push(Leg { pump: pump.take(), hose: gear.hoses[index] })
+    }
+  }
+
+  legs
+}
+
+fn Probe.explore(edit self, course: Course, place: Place, span: Span) -> Outcome {
+  if @known_dead_end(course, place, span) is some(known) { return :dead(known) }
+  if place.at_m >= course.length_m { return :found([]) }
+
+  var dead = Span.all()
+  for step in course.steps[place.at_m] {
+    if @stock.pile(step.item).left == 0 or (place.has_pump and step.item is :pump(_)) { continue }
+    if span.outside(step.passage.entry) is some(refused) {
+      dead = dead.overlap(refused)
+      continue
+    }
+
+    @stock.lay(step.item)
+    outcome = @explore(course, place.after(step, @stock.key), step.passage.after(span))
+    @stock.lay(step.item, -1)
+    match take outcome {
+      :found(items) => return :found(items + [step.item])
+      :dead(beyond) => dead = dead.overlap(step.passage.before(beyond))
+    }
+  }
+
+  @dead_ends.get_or_insert(place, []).push(dead)
+  :dead(dead)
+}
+
+// Returns a dead span that covers this one, if it takes no search to find one.
+fn Probe.known_dead_end(self, course: Course, place: Place, span: Span) -> Span? {
+  if place.at_m >= course.length_m {
+    return span.outside(Span { low: course.nozzle, high: max_kpa * one_kpa })
+  }
+
+  (try @dead_ends.get(place)).first_where(dead => dead.covers(span))
+}
