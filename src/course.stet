@@ -2,6 +2,7 @@
 
 import ./band { Band }
 import ./gear { Gear }
+import ./goal { Goal }
 import ./outlook { reachable }
 import ./passage { Passage }
 import ./route { Distance, Route }
@@ -17,27 +18,29 @@ pub data Step {
 
 pub type Course {
   pub readonly gear: Gear,
+  pub readonly goal: Goal,
   pub readonly length_m: Distance,
   pub readonly nozzle: Pressure,             // what it takes at the band's low flow
   pub readonly steps: Map<Int, List<Step>>,  // by the distance of their coupling
 }
 
-pub fn Course.new(gear: Gear, route: Route, band: Band) -> Course {
+pub fn Course.new(gear: Gear, route: Route, band: Band, goal: Goal) -> Course {
+  peak = goal.peak else max_kpa * one_kpa
   var steps = Map<Int, List<Step>>()
   for at_m, is_reached in reachable(gear, route) {
-    if is_reached { steps[at_m] = steps_at(gear, route, band, at_m) }
+    if is_reached { steps[at_m] = steps_at(gear, route, band, peak, at_m) }
   }
 
-  Course { gear, length_m: route.length(), nozzle: route.nozzle.pressure(band.low), steps }
+  Course { gear, goal, length_m: route.length(), nozzle: route.nozzle.pressure(band.low), steps }
 }
 
 // The likeliest come first: the pumps from the strongest down, and then the freest hose.
-fn steps_at(gear: Gear, route: Route, band: Band, at_m: Distance) -> List<Step> {
+fn steps_at(gear: Gear, route: Route, band: Band, peak: Pressure, at_m: Distance) -> List<Step> {
   var steps = List<Step>()
   if route.spot_at(at_m) is not none {
     for index, pump in gear.pumps {
       if pump.count == 0 or pump.top_flow() < band.low { continue }
-      passage = Passage.of_pump(pump, band, at_m, max_kpa * one_kpa)
+      passage = Passage.of_pump(pump, band, at_m, peak)
       steps.push(Step { item: :pump(index), length_m: 0, loss: -pump.boost(band.low), passage })
     }
   }
@@ -60,8 +63,28 @@ pub data Place {
   key: Int = 0,  // the stock's
   at_m: Size = 0,
   has_pump: Bool = false,  // at this coupling, which can't take a second
+  pumps: Int = 0,
+  loss: Pressure = 0,
+  // These would split one place into many, so they're only kept if the goal limits the changes.
+  last_hose: Size? = none,
+  changes: Int = 0,
 }
 
-pub fn Place.after(self, step: Step, key: Int) -> Place {
-  Place { key, at_m: @at_m + step.length_m, has_pump: step.item is :pump(_) }
+pub fn Place.after(self, step: Step, key: Int, goal: Goal) -> Place {
+  has_pump = step.item is :pump(_)
+  var next = Place {
+    ..self,
+    key,
+    at_m: @at_m + step.length_m,
+    has_pump,
+    pumps: @pumps + Int(has_pump),
+    loss: @loss + step.loss,
+  }
+
+  if goal.changes is not none and step.item is :hose(hose) {
+    next.changes += Int(@last_hose is some(last) and last != hose)
+    next.last_hose = hose
+  }
+
+  next
 }

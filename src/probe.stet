@@ -9,6 +9,7 @@
 import ./band { Band }
 import ./course { Course, Place }
 import ./gear { Gear, Pump }
+import ./goal { Goal, is_over }
 import ./line { Leg }
 import ./passage { Span }
 import ./route { Route }
@@ -20,10 +21,14 @@ type Probe { stock: Stock, dead_ends: Map<Place, List<Span>> = Map() }
 // The rest of the line, starting from the nozzle, or pressures from which there's no way on.
 type Outcome = found(List<Item>) | dead(Span)
 
-// Returns such a line with its pumps not yet set, or none if no line is safe in the band.
-pub fn probe_line(gear: Gear, route: Route, band: Band) -> List<Leg>? {
+// Returns such a line with its pumps not yet set, or none if no line that meets the goal is safe
+// in the band. Its loss is judged at the band's low flow.
+pub fn probe_line(gear: Gear, route: Route, band: Band, goal: Goal = Goal {}) -> List<Leg>? {
+  // Even a line with no pump has a peak of 0.
+  if is_over(0, goal.peak) { return none }
+
   var probe = Probe { stock: Stock(gear) }
-  course = Course(gear, route, band)
+  course = Course(gear, route, band, goal)
   source = Span { low: -route.climb(0), high: -route.climb(0) }
   :found(backward) = probe.explore(course, Place {}, source) else return none
   legs_of(gear, backward.reversed())
@@ -54,7 +59,8 @@ fn Probe.explore(edit self, course: Course, place: Place, span: Span) -> Outcome
     }
 
     @stock.lay(step.item)
-    outcome = @explore(course, place.after(step, @stock.key), step.passage.after(span))
+    next = place.after(step, @stock.key, course.goal)
+    outcome = @explore(course, next, step.passage.after(span))
     @stock.lay(step.item, -1)
     match take outcome {
       :found(items) => return :found(items + [step.item])
@@ -68,7 +74,10 @@ fn Probe.explore(edit self, course: Course, place: Place, span: Span) -> Outcome
 
 // Returns a dead span that covers this one, if it takes no search to find one.
 fn Probe.known_dead_end(self, course: Course, place: Place, span: Span) -> Span? {
+  goal = course.goal
+  if is_over(place.pumps, goal.pumps) or is_over(place.changes, goal.changes) { return Span.all() }
   if place.at_m >= course.length_m {
+    if is_over(place.loss, goal.loss) { return Span.all() }
     return span.outside(Span { low: course.nozzle, high: max_kpa * one_kpa })
   }
 

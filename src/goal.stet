@@ -1,0 +1,57 @@
+// What makes one line better than another at a working flow.
+
+import ./plan { Plan }
+import ./units { Pressure }
+
+// These are in order of importance, and less is better for each.
+pub type Criterion = pumps | loss | changes | peak
+
+// What a line costs by each criterion.
+pub data Costs {
+  pumps: Int,
+  loss: Pressure,  // the opposite of what's in hand: its friction, less what its pumps could add
+  changes: Int,    // of hose, at a pump or not
+  peak: Pressure,  // the highest setting, or 0 with no pump
+}
+
+pub fn Costs.of(plan: Plan) -> Costs {
+  var costs = Costs { pumps: 0, loss: 0, changes: 0, peak: 0 }
+  for i, leg in plan.legs {
+    costs.loss += leg.friction(plan.flow)
+    if i > 0 and leg.hose != plan.legs[i - 1].hose { costs.changes += 1 }
+    if leg.pump is some(pump) {
+      costs.pumps += 1
+      costs.loss -= pump.boost(plan.flow)
+      costs.peak = max(costs.peak, plan.stages[i].outlet)
+    }
+  }
+
+  costs
+}
+
+// The most that a line may cost, where none is no limit.
+pub data Goal {
+  pumps: Int? = none,
+  loss: Pressure? = none,
+  changes: Int? = none,
+  peak: Pressure? = none,
+}
+
+// Returns the goal of doing better by this criterion, and no worse by those that come before it.
+pub fn Costs.to_beat(self, criterion: Criterion) -> Goal {
+  match criterion {
+    :pumps => Goal { pumps: @pumps - 1 }
+    :loss => Goal { pumps: @pumps, loss: @loss - 1 }
+    :changes => Goal { pumps: @pumps, loss: @loss, changes: @changes - 1 }
+    :peak => Goal { pumps: @pumps, loss: @loss, changes: @changes, peak: @peak - 1 }
+  }
+}
+
+pub fn is_over(cost: Int, limit: Int?) -> Bool { limit is some(most) and cost > most }
+
+pub fn Costs.misses(self, goal: Goal) -> Bool {
+  is_over(@pumps, goal.pumps)
+    or is_over(@loss, goal.loss)
+    or is_over(@changes, goal.changes)
+    or is_over(@peak, goal.peak)
+}

@@ -1,0 +1,37 @@
+// Finds the best safe line for a working flow.
+
+import ./band { Band }
+import ./gear { Gear }
+import ./goal { Costs, Criterion, Goal }
+import ./plan { Plan }
+import ./probe { probe_line }
+import ./route { Route }
+import ./settings { set_pumps }
+import ./units { one_lpm }
+
+pub type WorkingLpm = Int where 1 <= it <= 2000
+
+// Returns any plan that meets the goal.
+fn find_plan(gear: Gear, route: Route, lpm: WorkingLpm, goal: Goal) -> Plan? {
+  flow = lpm * one_lpm
+  legs = try probe_line(gear, route, Band { low: flow, high: flow }, goal)
+  plan = set_pumps(gear, route, legs, flow) catch _ {
+    panic("a probe of a single flow only finds safe lines")
+  }
+
+  if Costs.of(plan).misses(goal) { panic("a probe only finds lines that meet its goal") }
+  plan
+}
+
+// Starts with any safe line, and beats it by each criterion in turn for as long as that can be
+// done.
+pub fn working_plan(gear: Gear, route: Route, lpm: WorkingLpm) -> Plan? {
+  var best = try find_plan(gear, route, lpm, Goal {})
+  for criterion in Criterion.all {
+    while find_plan(gear, route, lpm, Costs.of(best).to_beat(criterion)) is some(better) {
+      best = better
+    }
+  }
+
+  best
+}
