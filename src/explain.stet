@@ -7,12 +7,23 @@ import ./route { Route, Spot }
 import ./search { best_plan }
 import ./stage { min_intake }
 import ./units { distance_text, flow_text, height_text, kpa_text, one_kpa }
+import ./working { WorkingLpm }
 
 // Call this only for a route that has no safe line, or whose best is a trickle.
 pub fn no_plan_card(gear: Gear, route: Route, has_trickle: Bool) -> Text {
-  reason =
-    hose_shortage(gear, route) else source_problem(gear, route) else height_problem(gear, route)
-  "NO PLAN: {route.name}\n{reason else what_would_help(gear, route, has_trickle)}\n"
+  reason = plain_reason(gear, route) else what_would_help(gear, route, has_trickle)
+  "NO PLAN: {route.name}\n{reason}\n"
+}
+
+// Call this only for a route that has no safe line at this flow.
+pub fn no_working_plan_card(gear: Gear, route: Route, lpm: WorkingLpm) -> Text {
+  reason = plain_reason(gear, route) else "No safe line delivers {lpm.with_commas()} L/min."
+  "NO PLAN: {route.name}\n{reason}\n"
+}
+
+// These rule out every line, at any flow.
+fn plain_reason(gear: Gear, route: Route) -> Text? {
+  hose_shortage(gear, route) else source_problem(gear, route) else height_problem(gear, route)
 }
 
 fn hose_shortage(gear: Gear, route: Route) -> Text? {

@@ -1,4 +1,4 @@
-// hose-relay GEAR ROUTE...
+// hose-relay [--flow N] GEAR ROUTE...
 //
 // Prints a laying card for each route. Every file is read before anything is printed.
 
@@ -8,7 +8,7 @@ import json { Json }
 import system
 import ./arrange { arrange }
 import ./card { laying_card }
-import ./explain { no_plan_card }
+import ./explain { no_plan_card, no_working_plan_card }
 import ./gear { Gear }
 import ./line { Leg }
 import ./plan { is_safe }
@@ -16,13 +16,18 @@ import ./route { Route }
 import ./search { best_plan }
 import ./stock
 import ./units { Flow, one_lpm }
+import ./working { WorkingFlow, WorkingLpm, working_plan }
 
 // No card and no hint promises less than 1 L/min.
 claim before laying_card(plan) { plan.flow >= one_lpm }
 claim before units.flow_text(flow) { flow >= one_lpm }
 
-// A card is for the best safe line, and a route only goes without if none delivers 1 L/min.
-claim before laying_card(plan) { delivers_at_most(plan.gear, plan.route, plan.flow) }
+// Flat out, a card is for the best safe line, and a route only goes without if none delivers 1
+// L/min.
+claim before laying_card(plan) {
+  plan.is_set or delivers_at_most(plan.gear, plan.route, plan.flow)
+}
+
 claim before no_plan_card(gear, route, _) { delivers_at_most(gear, route, one_lpm - 1) }
 
 spec fn delivers_at_most(gear: Gear, route: Route, most: Int) -> Bool {
@@ -33,11 +38,16 @@ spec fn delivers_at_most(gear: Gear, route: Route, most: Int) -> Bool {
 
 // Places pumps along each ROUTE to deliver the most water with the hoses and pumps in GEAR, and
 // prints a laying card. Both are JSON files.
-data Options { gear: cli.File, routes: Files }
+data Options {
+  gear: cli.File,
+  routes: Files,
+  // deliver just N L/min from the fewest pumps; "rated" takes N from the nozzle
+  flow: WorkingFlow?,
+}
 
 type Files = List<cli.File> where it.size > 0
 
-Options is cli.Cli { gear as "GEAR", routes as "ROUTE" }
+Options is cli.Cli { gear as "GEAR", routes as "ROUTE", flow as "--flow N" }
 
 const exit_no_plan: u8 = 1
 const exit_bad_input: u8 = 2
@@ -51,18 +61,40 @@ fn read_json<T: Json + Owned>(file: cli.File) -> T {
   json.decode_strict<T>(text) catch e { fail BadInput { message: "{name}: {e}" } }
 }
 
+// Returns false if there's no plan.
+fn print_flat_out_card(gear: Gear, route: Route) -> Bool {
+  best = best_plan(gear, route)
+  if best is some(plan) and not plan.is_trickle() {
+    io.write_stdout(laying_card(arrange(plan)))
+    return true
+  }
+
+  io.write_stdout(no_plan_card(gear, route, has_trickle: best is not none))
+  false
+}
+
+// Returns false if there's no plan.
+fn print_working_card(gear: Gear, route: Route, lpm: WorkingLpm) -> Bool {
+  if working_plan(gear, route, lpm) is some(plan) {
+    io.write_stdout(laying_card(plan))
+    return true
+  }
+
+  io.write_stdout(no_working_plan_card(gear, route, lpm))
+  false
+}
+
 // Returns false if any route has no plan.
-fn print_cards(gear: Gear, routes: [Route]) -> Bool {
+fn print_cards(gear: Gear, routes: [Route], flow: WorkingFlow?) -> Bool {
   var has_every_plan = true
   for index, route in routes {
     if index > 0 { io.write_stdout("\n\n") }
-    best = best_plan(gear, route)
-    if best is some(plan) and not plan.is_trickle() {
-      io.write_stdout(laying_card(arrange(plan)))
-    } else {
-      has_every_plan = false
-      io.write_stdout(no_plan_card(gear, route, has_trickle: best is not none))
+    has_plan = match flow {
+      none => print_flat_out_card(gear, route)
+      some(asked) => print_working_card(gear, route, asked.lpm(route))
     }
+
+    if not has_plan { has_every_plan = false }
   }
 
   has_every_plan
@@ -71,7 +103,7 @@ fn print_cards(gear: Gear, routes: [Route]) -> Bool {
 fn run(options: Options) -> u8 {
   gear = read_json<Gear>(options.gear)
   routes = options.routes.map(file => read_json<Route>(file))
-  if print_cards(gear, routes) { 0 } else { exit_no_plan }
+  if print_cards(gear, routes, options.flow) { 0 } else { exit_no_plan }
 }
 
 fn main() -> u8 {

@@ -11,6 +11,34 @@ import ./units { one_lpm }
 
 pub type WorkingLpm = Int where 1 <= it <= 2000
 
+// The flow that a crew asks for.
+pub type WorkingFlow = rated | exactly(WorkingLpm)
+
+pub WorkingFlow is Shown {
+  fn text(self) -> Text {
+    match self {
+      :rated => "rated"
+      :exactly(lpm) => "{lpm}"
+    }
+  }
+}
+
+pub WorkingFlow is FromText {
+  misfit = "must be a whole number of L/min from 1 to 2,000, or rated"
+
+  fn read(text: Str) -> WorkingFlow? {
+    if text == "rated" { return :rated }
+    :exactly(try WorkingLpm.of(try text.parse_digits(10)))
+  }
+}
+
+pub fn WorkingFlow.lpm(self, route: Route) -> WorkingLpm {
+  match self {
+    :rated => route.nozzle.lpm
+    :exactly(lpm) => lpm
+  }
+}
+
 // Returns any plan that meets the goal.
 fn find_plan(gear: Gear, route: Route, lpm: WorkingLpm, goal: Goal) -> Plan? {
   flow = lpm * one_lpm
