@@ -7,7 +7,7 @@ import ./route { Route, Spot }
 import ./search { best_plan }
 import ./stage { min_intake }
 import ./units { distance_text, flow_text, height_text, kpa_text, one_kpa }
-import ./working { WorkingLpm }
+import ./working { WorkingLpm, greatest_lpm }
 
 // Call this only for a route that has no safe line, or whose best is a trickle.
 pub fn no_plan_card(gear: Gear, route: Route, has_trickle: Bool) -> Text {
@@ -17,7 +17,7 @@ pub fn no_plan_card(gear: Gear, route: Route, has_trickle: Bool) -> Text {
 
 // Call this only for a route that has no safe line at this flow.
 pub fn no_working_plan_card(gear: Gear, route: Route, lpm: WorkingLpm) -> Text {
-  reason = plain_reason(gear, route) else "No safe line delivers {lpm.with_commas()} L/min."
+  reason = plain_reason(gear, route) else what_would_flow(gear, route, lpm)
   "NO PLAN: {route.name}\n{reason}\n"
 }
 
@@ -55,6 +55,12 @@ fn height_problem(gear: Gear, route: Route) -> Text? {
   if available >= needed { return none }
   "It takes {kpa_text(needed)} kPa to fill the hose at the high point, {distance_text(top.at_m)} along."
     + " All the pumps together add at most {kpa_text(available)}."
+}
+
+fn what_would_flow(gear: Gear, route: Route, lpm: WorkingLpm) -> Text {
+  reason = "No safe line delivers {lpm.with_commas()} L/min."
+  most = greatest_lpm(gear, route, 1, lpm - 1) else return reason
+  "{reason}\nThe most below that is {most.with_commas()} L/min."
 }
 
 // Searches again with one limit lifted at a time.

@@ -1,9 +1,11 @@
 import ./crew { between, decimal, whole }
-import ./drawn { safe_plans }
-import ./jobs { Kind, job }
+import ./drawn { safe_plans, set_plans }
+import ./jobs { Kind, job, working_lpm }
 import ./line { Leg, balance }
 import ./model { all_lines, climb, height, is_nearest, pressure_room }
 import ./samples { ground, metres, narrow, truck, twin }
+import ./probe { probe_line }
+import ./band { Band }
 
 fn reason(gear: Gear, route: Route) -> List<Text> {
   expect best_plan(gear, route) is none
@@ -175,4 +177,45 @@ test "for any drawn job with no plan, the reason is true and the hints work" {
 
   // There are five plain reasons, three hints, and a trickle with hints and without.
   expect seen.size == 10 and seen.all((_, count) => count >= 5)
+}
+
+// Expects the card to be true, and returns what kind of answer it is.
+fn expect_true_working_reason(gear: Gear, route: Route, lpm: Int) -> Text {
+  lines = no_working_plan_card(gear, route, lpm).lines().map(line => "{line}")
+  expect lines[0] == "NO PLAN: {route.name}"
+
+  // Each flow is tried by itself, with no bands.
+  flows = List.filled_by(lpm - 1, i => i + 1).filter(less => {
+    probe_line(gear, route, Band { low: less * 100, high: less * 100 }) is not none
+  })
+
+  if plain_reason(gear, route) is some(plain) {
+    expect lines[1..] == [plain] and flows.is_empty()
+    return "plain"
+  }
+
+  expect lines[1] == "No safe line delivers {lpm.with_commas()} L/min."
+  expect lines[2..]
+    == flows.last_items(1).map(most => "The most below that is {most.with_commas()} L/min.")
+  most = flows.last() else return "nothing"
+  expect not set_plans(gear, route, most).is_empty()
+  if flows.size < most { "not every flow below" } else { "every flow below" }
+}
+
+test "for any drawn job with no plan at its working flow, the most below it is right" {
+  set_time_limit(120s)
+  var seen = Map<Text, Int>()
+  for kind in Kind.all {
+    for seed in 0..300 {
+      (gear, route) = job(kind, seed)
+      lpm = min(2 * working_lpm(route, seed), 400)
+      if set_plans(gear, route, lpm).is_empty() {
+        seen.increment(expect_true_working_reason(gear, route, lpm))
+      } else {
+        expect plain_reason(gear, route) is none
+      }
+    }
+  }
+
+  expect seen.size == 4 and seen.all((_, count) => count >= 5)
 }

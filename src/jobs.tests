@@ -5,7 +5,7 @@ import ./gear { CurvePoint, FrictionFactor, Gear, Hose, Lift, Nozzle, Pump }
 import ./route { Height, Route, Spot, SurveyPoint }
 
 // All are small enough that every line can be listed.
-pub type Kind = small | odd | cliff | trickle
+pub type Kind = small | odd | cliff | trickle | gully
 
 pub fn job(kind: Kind, seed: Int) -> (Gear, Route) {
   var rng = random.new(seed)
@@ -14,6 +14,7 @@ pub fn job(kind: Kind, seed: Int) -> (Gear, Route) {
     :odd => odd_job(edit rng)
     :cliff => cliff_job(edit rng)
     :trickle => trickle_job(edit rng)
+    :gully => gully_job(edit rng)
   }
 }
 
@@ -86,6 +87,27 @@ fn cliff_job(edit rng: random.Rng) -> (Gear, Route) {
 fn trickle_job(edit rng: random.Rng) -> (Gear, Route) {
   (gear, route) = small_job(edit rng)
   (gear, Route { ..route, nozzle: Nozzle { lpm: 1, kpa: rng.between(300, 1200) } })
+}
+
+// Makes a small job with a gully about as deep as its first hose can stand. Friction on the way
+// down protects the hose, so a line may be safe at one flow and burst at a lower one.
+fn gully_job(edit rng: random.Rng) -> (Gear, Route) {
+  (gear, route) = small_job(edit rng)
+  hoses = gear.hoses.map(hose => Hose { ..hose, rating_kpa: hose.rating_kpa / 2 })
+  depth_mm = hoses[0].rating_kpa * rng.between(70, 120)
+  bottom_m = depth_mm / 1000 + rng.between(1, 20)
+  beyond_m = rng.between(10, 40)
+  profile: List<SurveyPoint> = [
+    SurveyPoint { at_m: 0, height_m: 0 },
+    SurveyPoint { at_m: bottom_m, height_m: Height.units(-depth_mm) },
+    SurveyPoint {
+      at_m: bottom_m + beyond_m,
+      height_m: Height.units(beyond_m * rng.between(0, 1000) - depth_mm),
+    },
+  ]
+
+  track = Spot { name: "track", from_m: 0, to_m: rng.between(0, bottom_m + beyond_m) }
+  (Gear { ..gear, hoses }, Route { ..route, profile, pump_spots: [track] })
 }
 
 // Returns a number in the range, which is often one of its ends.

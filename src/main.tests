@@ -585,6 +585,47 @@ test "throttling a pump makes old hose safe, until the nozzle is shut" with scen
     """)
 }
 
+test "a route with no plan is told the most that it could have, if anything" with scenarios {
+  routes = [
+    from_dam("Far paddock", 99, (230, 700), [(0, 100), (180, 115)]),
+    from_dam("Deep gully", 199, (230, 700), [(0, 200), (140, 70), (180, 90)]),
+    from_dam("Creek crossing", 199, (230, 700), [(0, 200), (120, 82), (180, 140)]),
+    from_dam("Back block", 99, (230, 700), [(0, 100), (400, 115)]),
+  ]
+
+  stdout = """
+    NO PLAN: Far paddock
+    No safe line delivers 230 L/min.
+    The most below that is 151 L/min.
+
+
+    NO PLAN: Deep gully
+    No safe line delivers 230 L/min.
+    The most below that is 227 L/min.
+
+
+    NO PLAN: Creek crossing
+    No safe line delivers 230 L/min.
+
+
+    NO PLAN: Back block
+    The nozzle is 400 m away, and there's only 180 m of hose.
+
+    """
+
+  with_tool(() => {
+    write_file("truck", json.encode(twin_gear(6, 1, rating_kpa: 1000)))
+    for i, route in routes { write_file("route{i}", json.encode(route)) }
+    expect run_command("--flow 230 truck route0 route1 route2 route3")
+      == CommandResult { exit_code: 1, stdout }
+
+    // With less flow, there's too little friction to protect the hose in the gully.
+    expect run_command("--flow 227 truck route1").exit_code == 0
+    expect run_command("--flow 100 truck route1").stdout
+      == "NO PLAN: Deep gully\nNo safe line delivers 100 L/min.\n"
+  })
+}
+
 test "a rated flow is taken from each route's own nozzle" with scenarios {
   with_tool(() => {
     write_file("fine", ridge_file.replace(`"lpm": 230`, `"lpm": 100`))

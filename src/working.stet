@@ -63,3 +63,16 @@ pub fn working_plan(gear: Gear, route: Route, lpm: WorkingLpm) -> Plan? {
 
   best
 }
+
+// Returns the greatest whole flow from `low` to `high` that has a plan. Less flow isn't always
+// safer, so a half is only passed over if no line might be safe anywhere in it.
+pub fn greatest_lpm(gear: Gear, route: Route, low: WorkingLpm, high: Int) -> WorkingLpm? {
+  if low > high { return none }
+  if low == high {
+    return if find_plan(gear, route, low, Goal {}) is none { none } else { low }
+  }
+
+  _ = try probe_line(gear, route, Band { low: low * one_lpm, high: high * one_lpm })
+  middle = (low + high) / 2
+  greatest_lpm(gear, route, middle + 1, high) else greatest_lpm(gear, route, low, middle)
+}
