@@ -1,7 +1,7 @@
 import ./crew { Row, between, cells, decimal, laid_line, paragraph, promised_lpm, rows, whole }
-import ./drawn { many_plans }
+import ./drawn { many_plans, many_set_plans }
 import ./line { Leg }
-import ./model { boost, gauge, height, is_nearest }
+import ./model { boost, checks, gauge, height, is_nearest, least_room, nozzle_kpa }
 import ./route { Height, Route }
 import ./samples { ground, lay, truck }
 import ./settings { set_pumps }
@@ -182,5 +182,53 @@ test "a crew that follows a card lays the line that was checked, and sees its re
     expect_heading(plan, card)
     expect_gear_counted(plan, card)
     expect_table(plan, card)
+  }
+}
+
+// Sets each pump to the figure on the card, and returns the legs with the throttle that it takes.
+fn set_as_printed(plan: Plan, card: Str) -> List<Leg> {
+  lpm = promised_lpm(card)
+  var legs = laid_line(plan.gear, card)
+  var lines = card.lines().filter(line => line.starts_with("Set the pump")).reversed()
+  for i in 0..legs.size {
+    if legs[i].pump is none { continue }
+    line = lines.pop() else panic("a pump has no setting")
+    at_m = whole(between(line, " at ", " m to "))
+    expect at_m == legs[..i].sum(leg => Int(leg.hose.length_m))
+
+    (setting, possible) = (whole(between(line, " m to ", " kPa.")), boost(legs[i], lpm))
+    expect rows(card).any(row => row.at_m == at_m and row.out_kpa == setting)
+    expect is_nearest(whole(between(line, "a possible ", ".")), possible)
+    expect is_nearest(whole(between(line, "It adds ", " of")), boost(plan.legs[i], lpm))
+
+    // Its own setting and the one before it may each have been rounded by half a kPa.
+    added = F64(setting) - gauge(plan.route, legs[..i], lpm)
+    expect -1.02 < added < possible + 1.02
+    legs[i].throttle = ((possible - added) * 1e6).to_int() else panic("{added}")
+  }
+
+  expect lines.is_empty()
+  legs
+}
+
+test "a crew that sets its pumps from a card gets its flow and keeps its limits, but for rounding" {
+  set_time_limit(120s)
+  plans = many_set_plans()
+  expect plans.size >= 800
+  for plan in plans {
+    card = laying_card(plan)
+    expect laid_line(plan.gear, card) == plan.legs.map(leg => Leg { ..leg, throttle: 0 })
+    expect_gear_counted(plan, card)
+
+    (legs, lpm) = (set_as_printed(plan, card), promised_lpm(card))
+    expect lpm * 100.0 == F64(plan.flow)
+    expect least_room(checks(plan.gear, plan.route, legs, lpm)) > -0.52
+    expect gauge(plan.route, legs, lpm) > nozzle_kpa(plan.route, lpm) - 0.52
+
+    (brought, needed) = (gauge(plan.route, plan.legs, lpm), nozzle_kpa(plan.route, lpm))
+    gated = if card.contains("Gate") { whole(between(card, " back by ", " kPa.")) } else { 0 }
+    expect is_nearest(rows(card).last()?.in_kpa else 0, brought)
+    expect is_nearest(whole(between(card, " L/min at ", " kPa.")), needed)
+    expect is_nearest(gated, brought - needed)
   }
 }

@@ -3,7 +3,7 @@
 import random
 import ./arrange { arrange }
 import ./gear { Gear }
-import ./jobs { Kind, brigade_job, job }
+import ./jobs { Kind, brigade_job, job, working_lpm }
 import ./model { all_lines }
 import ./plan { Plan }
 import ./route { Route }
@@ -35,6 +35,23 @@ pub fn many_plans() -> List<Plan> {
   for seed in 0..30 {
     (gear, route) = brigade_job(seed)
     plans.push(arrange(best_plan(gear, route) else continue))
+  }
+
+  plans
+}
+
+// Returns a few lines of many small jobs that are safe at a working flow.
+pub fn many_set_plans() -> List<Plan> {
+  var plans = List<Plan>()
+  for kind in Kind.all {
+    for seed in 0..300 {
+      (gear, route) = job(kind, seed)
+      var rng = random.new(seed)
+      overdriving = route.nozzle.lpm * 6 / 5
+      for lpm in [working_lpm(route, seed), overdriving] {
+        plans.append(rng.sample(set_plans(gear, route, lpm), 3))
+      }
+    }
   }
 
   plans

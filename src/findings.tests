@@ -1,9 +1,9 @@
 import ./card { laying_card }
 import ./crew { between, cells, paragraph, whole }
-import ./drawn { many_plans }
+import ./drawn { many_plans, many_set_plans }
 import ./gear { Gear, Nozzle }
 import ./line { Leg }
-import ./model { Check, boost, checks, climb, friction, gauge, is_nearest, least_room }
+import ./model { Check, boost, checks, climb, friction, gauge, is_nearest, least_room, nozzle_kpa }
 import ./route { Height, Route }
 import ./samples { ground, lay, truck }
 import ./settings { set_pumps }
@@ -85,6 +85,12 @@ fn model_losses(plan: Plan) -> Map<Text, F64> {
   var found = Map<Text, F64>()
   found["the climb"] = climb(plan.route, plan.route.length())
   found["the nozzle"] = gauge(plan.route, plan.legs, lpm_of(plan))
+  if plan.is_set {
+    excess = found["the nozzle"] - nozzle_kpa(plan.route, lpm_of(plan))
+    found["the nozzle"] -= excess
+    if excess >= 0.5 { found["the nozzle's valve"] = excess }
+  }
+
   for leg in plan.legs {
     found.get_or_insert("friction in {leg.hose.name}", 0.0) += friction(
       leg.hose,
@@ -116,6 +122,7 @@ fn expect_bottleneck(plan: Plan, card: Str) -> Text {
   }
 
   var candidates = model_losses(plan)
+  candidates.retain((name, _) => name != "the nozzle's valve")
   if is_weak { candidates.retain((name, _) => name != "the nozzle") }
   named = between(card, "Bottleneck: ", ", which takes")
   expect candidates.has(named)
@@ -185,7 +192,7 @@ fn expect_shut_warning(plan: Plan, card: Str) -> Text {
 test "the foot of any drawn card agrees with the model" {
   set_time_limit(120s)
   var seen = Map<Text, Int>()
-  for plan in many_plans() {
+  for plan in if each(false, true) { many_set_plans() } else { many_plans() } {
     card = laying_card(plan)
     expect_losses(plan, card)
     seen.increment(expect_bottleneck(plan, card))
