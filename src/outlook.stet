@@ -10,6 +10,7 @@ part proofs/outlook
 
 import ./band { Band, Crossing, Pressures, are_crossings }
 import ./gear { Gear, Hose }
+import ./pricing { Prices, lowering_prices, raising_prices }
 import ./route { Distance, Route }
 import ./stage { min_intake }
 import ./stock { Stock }
@@ -17,77 +18,6 @@ import ./tally { counts, head, key_count, reach }
 import ./ways { is_dead_end }
 import ./digits { left_worth }
 import ./units { Flow, Pressure, one_kpa }
-
-// A higher price would rule out no more, and could overflow a credit.
-const max_price = 1_000_000 * one_kpa
-
-data Prices { hoses: List<Pressure>, pumps: List<Pressure> }
-
-fn Prices.credit(self, stock: Stock) -> Pressure {
-  claim every gear: Gear {
-    if stock.is_of(gear) and @are_for(gear) { result == @credit_at(gear, stock.key) }
-  }
-
-  var total = 0
-  for index, price in @hoses {
-    invariant every gear: Gear {
-      if stock.is_of(gear) and @are_for(gear) {
-        total == left_worth(counts(gear), stock.key, gear.pumps.size, @hoses[..index])
-      }
-    }
-
-    total += price * stock.hoses[index].left
-  }
-
-  for index, price in @pumps {
-    invariant every gear: Gear {
-      if stock.is_of(gear) and @are_for(gear) {
-        total
-          == left_worth(counts(gear), stock.key, gear.pumps.size, @hoses)
-            + left_worth(counts(gear), stock.key, 0, @pumps[..index])
-      }
-    }
-
-    total += price * stock.pumps[index].left
-  }
-
-  total
-}
-
-// Charges each hose what it saves over the base hose or, with a sign of -1, what it loses over it.
-fn hose_prices(gear: Gear, base: Hose, flow: Flow, sign: Int) -> List<Pressure> {
-  claim result.size == gear.hoses.size and every price in result { price >= 0 }
-
-  gear.hoses.map(hose => {
-    saving = (base.friction_per_metre(flow) - hose.friction_per_metre(flow)) * hose.length_m
-    (sign * saving).clamp(0, max_price)
-  })
-}
-
-// Makes a set of prices for each pair of a base hose and a base pump, or no pump.
-fn raising_prices(gear: Gear, band: Band) -> List<Prices> {
-  claim every prices in result {
-    prices.are_for(gear) and prices.pumps.size == gear.pumps.size
-  }
-
-  boosts = gear.pumps.map(pump => pump.boost(band.low))
-  bases = boosts + [0]
-  var found = List<Prices>()
-  for base_hose in gear.hoses {
-    hoses = hose_prices(gear, base_hose, band.low, 1)
-    for base in bases {
-      found.push(Prices { hoses, pumps: boosts.map(boost => max(boost - base, 0)) })
-    }
-  }
-
-  found
-}
-
-fn lowering_prices(gear: Gear, band: Band) -> List<Prices> {
-  claim every prices in result { prices.are_for(gear) and prices.pumps.size == 0 }
-
-  gear.hoses.map(base => Prices { hoses: hose_prices(gear, base, band.high, -1), pumps: [] })
-}
 
 // The pressures that could do at some point. `least` has a bound for each of the prices on gear
 // that keeps the pressure up, and `most` for each of those on gear that brings it down.

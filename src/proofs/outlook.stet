@@ -9,53 +9,12 @@ import /src/digits { digit, laid_worth, step_worth, worth_bounds }
 import /src/gear {
   Pump, boost_falls, boost_falls_slowly, friction_rises, friction_steepens, nozzle_pressure_rises,
 }
+import /src/pricing { credit_after_hose, credit_after_pump, credit_bounds }
 import /src/tally {
   after_hose, after_pump, boosts, frictions, has_hose, has_pump, head_after_hose, head_after_pump,
   head_falls, hose_place, hoses_laid, lengths, pump_place,
 }
 import /src/ways { balances, can_arrive, can_depart, can_depart_by, pump_fits }
-
-spec fn Prices.are_for(self, gear: Gear) -> Bool {
-  @hoses.size == gear.hoses.size
-    and @pumps.size <= gear.pumps.size
-    and (every price in @hoses { price >= 0 })
-    and every price in @pumps { price >= 0 }
-}
-
-spec fn Prices.credit_at(self, gear: Gear, key: Int) -> Int {
-  opaque
-
-  left_worth(counts(gear), key, gear.pumps.size, @hoses) + left_worth(counts(gear), key, 0, @pumps)
-}
-
-proof fn credit_bounds(prices: Prices, gear: Gear, key: Int) {
-  require prices.are_for(gear)
-  claim 0 <= prices.credit_at(gear, key) <= prices.credit_at(gear, 0)
-}
-
-proof fn credit_after_hose(prices: Prices, gear: Gear, key: Int, hose: Int) {
-  require prices.are_for(gear) and has_hose(gear, key, hose)
-
-  spec next = key + hose_place(gear, hose)
-  claim 0 <= prices.credit_at(gear, next) == prices.credit_at(gear, key) - prices.hoses[hose]
-
-  credit_bounds(prices, gear, next)
-  step_worth(counts(gear), key, gear.pumps.size + hose, next, gear.pumps.size, prices.hoses)
-  step_worth(counts(gear), key, gear.pumps.size + hose, next, 0, prices.pumps)
-}
-
-proof fn credit_after_pump(prices: Prices, gear: Gear, key: Int, pump: Int) {
-  require prices.are_for(gear) and has_pump(gear, key, pump)
-
-  spec next = key + pump_place(gear, pump)
-  claim 0
-    <= prices.credit_at(gear, next)
-    == prices.credit_at(gear, key) - (prices.pumps.get(pump) else 0)
-
-  credit_bounds(prices, gear, next)
-  step_worth(counts(gear), key, pump, next, gear.pumps.size, prices.hoses)
-  step_worth(counts(gear), key, pump, next, 0, prices.pumps)
-}
 
 // All that stays the same while an outlook is worked out.
 data Terms { gear: Gear, route: Route, band: Band, raising: List<Prices>, lowering: List<Prices> }
