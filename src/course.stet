@@ -4,7 +4,7 @@ import ./band { Band }
 import ./gear { Gear }
 import ./goal { Goal }
 import ./outlook { reachable }
-import ./passage { Passage }
+import ./passage { Passage, Span }
 import ./route { Distance, Route }
 import ./stock { Item }
 import ./units { Pressure, max_kpa, one_kpa }
@@ -16,11 +16,13 @@ pub data Step {
   passage: Passage,
 }
 
+pub fn Step.is_pump(self) -> Bool { @item is :pump(_) }
+
 pub type Course {
   pub readonly gear: Gear,
   pub readonly goal: Goal,
   pub readonly length_m: Distance,
-  pub readonly nozzle: Pressure,             // what it takes at the band's low flow
+  pub readonly nozzle: Span,                 // what it can take at the band's low flow
   pub readonly steps: Map<Int, List<Step>>,  // by the distance of their coupling
 }
 
@@ -31,7 +33,8 @@ pub fn Course.new(gear: Gear, route: Route, band: Band, goal: Goal) -> Course {
     if is_reached { steps[at_m] = steps_at(gear, route, band, peak, at_m) }
   }
 
-  Course { gear, goal, length_m: route.length(), nozzle: route.nozzle.pressure(band.low), steps }
+  nozzle = Span { low: route.nozzle.pressure(band.low), high: max_kpa * one_kpa }
+  Course { gear, goal, length_m: route.length(), nozzle, steps }
 }
 
 // The likeliest come first: the pumps from the strongest down, and then the freest hose.
@@ -71,13 +74,12 @@ pub data Place {
 }
 
 pub fn Place.after(self, step: Step, key: Int, goal: Goal) -> Place {
-  has_pump = step.item is :pump(_)
   var next = Place {
     ..self,
     key,
     at_m: @at_m + step.length_m,
-    has_pump,
-    pumps: @pumps + Int(has_pump),
+    has_pump: step.is_pump(),
+    pumps: @pumps + Int(step.is_pump()),
     loss: @loss + step.loss,
   }
 

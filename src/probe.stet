@@ -8,15 +8,15 @@
 
 import ./band { Band }
 import ./course { Course, Place }
+import ./forecast { Forecast, forecasts }
 import ./gear { Gear, Pump }
 import ./goal { Goal, is_over }
 import ./line { Leg }
 import ./passage { Span }
 import ./route { Route }
 import ./stock { Item, Stock }
-import ./units { max_kpa, one_kpa }
 
-type Probe { stock: Stock, dead_ends: Map<Place, List<Span>> = Map() }
+type Probe { stock: Stock, forecasts: List<Forecast>, dead_ends: Map<Place, List<Span>> = Map() }
 
 // The rest of the line, starting from the nozzle, or pressures from which there's no way on.
 type Outcome = found(List<Item>) | dead(Span)
@@ -27,8 +27,9 @@ pub fn probe_line(gear: Gear, route: Route, band: Band, goal: Goal = Goal {}) ->
   // Even a line with no pump has a peak of 0.
   if is_over(0, goal.peak) { return none }
 
-  var probe = Probe { stock: Stock(gear) }
+  stock = Stock(gear)
   course = Course(gear, route, band, goal)
+  var probe = Probe { forecasts: forecasts(course, band, stock), stock }
   source = Span { low: -route.climb(0), high: -route.climb(0) }
   :found(backward) = probe.explore(course, Place {}, source) else return none
   legs_of(gear, backward.reversed())
@@ -52,7 +53,7 @@ fn Probe.explore(edit self, course: Course, place: Place, span: Span) -> Outcome
 
   var dead = Span.all()
   for step in course.steps[place.at_m] {
-    if @stock.pile(step.item).left == 0 or (place.has_pump and step.item is :pump(_)) { continue }
+    if @stock.pile(step.item).left == 0 or (place.has_pump and step.is_pump()) { continue }
     if span.outside(step.passage.entry) is some(refused) {
       dead = dead.overlap(refused)
       continue
@@ -78,8 +79,20 @@ fn Probe.known_dead_end(self, course: Course, place: Place, span: Span) -> Span?
   if is_over(place.pumps, goal.pumps) or is_over(place.changes, goal.changes) { return Span.all() }
   if place.at_m >= course.length_m {
     if is_over(place.loss, goal.loss) { return Span.all() }
-    return span.outside(Span { low: course.nozzle, high: max_kpa * one_kpa })
+    return span.outside(course.nozzle)
   }
 
-  (try @dead_ends.get(place)).first_where(dead => dead.covers(span))
+  if @dead_ends.get(place) is some(spans)
+      and spans.first_where(dead => dead.covers(span)) is some(dead) {
+    return dead
+  }
+
+  var window = Span.all()
+  for forecast in @forecasts {
+    prospect = forecast.prospect(course, place, @stock) else return Span.all()
+    if is_over(prospect.loss, goal.loss) { return Span.all() }
+    window = window.overlap(prospect.window)
+  }
+
+  span.outside(window)
 }

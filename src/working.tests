@@ -1,6 +1,7 @@
 import ./drawn { set_plans }
+import ./exhaustive { least_costs }
 import ./gear { CurvePoint, Hose, Pump }
-import ./jobs { Kind, job, working_lpm }
+import ./jobs { Kind, brigade_job, job, working_lpm }
 import ./line { Leg }
 import ./samples { ground, letters, narrow, truck, twin, wide }
 
@@ -78,4 +79,28 @@ test "each rule often decides a drawn job" {
   for rule in ["no plan", "pumps", "in hand", "changes", "peak"] {
     expect seen.count(rules => rules.has(rule)) >= 30
   }
+}
+
+// Checks the plan against the plain search, and returns how many changes of hose it has.
+fn compare_with_exhaustive(seed: Int) -> Int? {
+  (gear, route) = brigade_job(seed)
+  lpm = working_lpm(route, seed)
+  least = least_costs(gear, route, lpm * one_lpm, 5000 * units.one_kpa)
+  plan = working_plan(gear, route, lpm) else {
+    expect least is none
+    return none
+  }
+
+  (pumps, loss, runs, peak) = rank(plan)
+  expect least == (pumps, loss, runs - 1)
+  expect pumps == 0 or least_costs(gear, route, plan.flow, peak - 1) != least
+  runs - 1
+}
+
+test "at a brigade's size, the plan is as good as a search with no pruning finds" {
+  set_time_limit(180s)
+  changes = List.filled_by(100, compare_with_exhaustive)
+  expect changes.count(count => count is none) >= 5
+  expect changes.count(count => count is some(1)) >= 5
+  expect changes.count(count => count is some(n) and n >= 2) >= 5
 }
