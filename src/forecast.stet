@@ -59,7 +59,7 @@ fn Forecast.credit(self, course: Course, stock: Stock, pumps: Int) -> Pressure {
   @prices.credit(stock) + if course.goal.pumps is some(most) { @fee * (most - pumps) } else { 0 }
 }
 
-fn Forecast.price(self, item: Item) -> Pressure {
+pub fn Forecast.price(self, item: Item) -> Pressure {
   match item {
     :pump(index) => @prices.pumps[index] + @fee
     :hose(index) => @prices.hoses[index]

@@ -94,5 +94,27 @@ fn Probe.known_dead_end(self, course: Course, place: Place, span: Span) -> Span?
     window = window.overlap(prospect.window)
   }
 
+  if @needs_too_many_changes(course, place) { return Span.all() }
   span.outside(window)
+}
+
+// Each other kind of hose that the line can't do without means one more change. It can't do without
+// one if the rest wouldn't reach the nozzle, or if it would lose too much with no credit for that
+// one.
+fn Probe.needs_too_many_changes(self, course: Course, place: Place) -> Bool {
+  (some(most), some(last)) = (course.goal.changes, place.last_hose) else return false
+  spare_m = course.gear.hoses.sum(hose => hose.count * hose.length_m) - course.length_m
+  var changes = place.changes
+  for i, hose in course.gear.hoses {
+    left = @stock.hoses[i].left
+    if i == last or left == 0 { continue }
+    is_needed = left * hose.length_m > spare_m or @forecasts.any(forecast => {
+      prospect = forecast.prospect(course, place, @stock) else return true
+      is_over(prospect.loss + left * forecast.price(:hose(i)), course.goal.loss)
+    })
+
+    changes += Int(is_needed)
+  }
+
+  changes > most
 }
