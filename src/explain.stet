@@ -27,7 +27,7 @@ fn plain_reason(gear: Gear, route: Route) -> Text? {
 }
 
 fn hose_shortage(gear: Gear, route: Route) -> Text? {
-  owned = gear.hoses.sum(hose => hose.count * hose.length_m)
+  owned = gear.hose_length()
   if owned >= route.length() { return none }
   "The nozzle is {distance_text(route.length())} away, and there's only {distance_text(owned)} of hose."
 }

@@ -30,12 +30,19 @@ pub type Forecast {
 // Takes the stock before anything is laid.
 pub fn forecasts(course: Course, band: Band, full: Stock) -> List<Forecast> {
   var found = List<Forecast>()
-  for prices in raising_prices(course.gear, band) {
-    found.push(Forecast(course, prices, 0, full))
+  for usual in raising_prices(course.gear, band) {
+    // A pump that's past the end of its curve earns no credit. With the fee, no other pump adds
+    // more than it costs.
+    var prices = copy usual, fee = 0
+    for i, pump in course.gear.pumps {
+      if pump.top_flow() < band.low {
+        prices.pumps[i] = 0
+      } else {
+        fee = max(fee, pump.boost(band.low) - prices.pumps[i])
+      }
+    }
 
-    // With this fee, no pump adds more than it costs.
-    var fee = 0
-    for i, pump in course.gear.pumps { fee = max(fee, pump.boost(band.low) - prices.pumps[i]) }
+    found.push(Forecast(course, prices, 0, full))
     if fee > 0 and course.goal.pumps is not none { found.push(Forecast(course, prices, fee, full)) }
   }
 
@@ -99,6 +106,8 @@ fn Forecast.need_before(
   at_m: Size,
 ) -> Need? {
   beyond = try @need(course, at_m + step.length_m, step.is_pump())
+  if beyond.least - full_credit > step.passage.ceiling { return none }
+
   (entry, gain, price) = (step.passage.entry, step.passage.gain, @price(step.item))
   least = max(entry.low, beyond.least - gain.high) + price
   most = min(entry.high, beyond.most - gain.low)

@@ -143,6 +143,9 @@ pub data Gear {
 
 pub Gear is Json
 
+// Returns how far all of the hoses would reach.
+pub fn Gear.hose_length(self) -> Int { @hoses.sum(hose => hose.count * hose.length_m) }
+
 // A crew knows its gear only by the name on the card, so two names mustn't even look the same.
 fn are_distinct(names: [Name]) -> Bool {
   Set.of(names.map(name => unicode.name_key(as_seen(name)))).size == names.size

@@ -28,6 +28,8 @@ pub fn probe_line(gear: Gear, route: Route, band: Band, goal: Goal = Goal {}) ->
   if is_over(0, goal.peak) { return none }
 
   stock = Stock(gear)
+  if gear.hose_length() < route.length() { return none }
+
   course = Course(gear, route, band, goal)
   var probe = Probe { forecasts: forecasts(course, band, stock), stock }
   source = Span { low: -route.climb(0), high: -route.climb(0) }
@@ -103,7 +105,7 @@ fn Probe.known_dead_end(self, course: Course, place: Place, span: Span) -> Span?
 // one.
 fn Probe.needs_too_many_changes(self, course: Course, place: Place) -> Bool {
   (some(most), some(last)) = (course.goal.changes, place.last_hose) else return false
-  spare_m = course.gear.hoses.sum(hose => hose.count * hose.length_m) - course.length_m
+  spare_m = course.gear.hose_length() - course.length_m
   var changes = place.changes
   for i, hose in course.gear.hoses {
     left = @stock.hoses[i].left
