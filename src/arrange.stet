@@ -131,7 +131,7 @@ fn has_same_gear(gear: Gear, a: [Leg], b: [Leg]) -> Bool {
 // The order that's found is only a proposal. It's checked, so that a slip in the search above can't
 // put other gear or less water on the card.
 pub fn arrange(plan: Plan) -> Plan {
-  claim result.gear == plan.gear and result.route == plan.route
+  claim result.gear == plan.gear and result.route == plan.route and not result.is_set
   claim result.flow == plan.flow and has_same_gear(plan.gear, result.legs, plan.legs)
 
   arranged = Plan(plan.gear, plan.route, best_order(plan)) catch _ {

@@ -38,7 +38,7 @@ pub data Crossing {
 }
 
 // What the hose loses to friction and to the climb, this many metres from its start.
-spec fn loss(route: Route, hose: Hose, at_m: Distance, flow: Flow, metres: Size) -> Int {
+pub spec fn loss(route: Route, hose: Hose, at_m: Distance, flow: Flow, metres: Size) -> Int {
   hose.friction_per_metre(flow) * metres + route.climb(at_m + metres) - route.climb(at_m)
 }
 

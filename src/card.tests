@@ -204,7 +204,9 @@ fn set_as_printed(plan: Plan, card: Str) -> List<Leg> {
     // Its own setting and the one before it may each have been rounded by half a kPa.
     added = F64(setting) - gauge(plan.route, legs[..i], lpm)
     expect -1.02 < added < possible + 1.02
-    legs[i].throttle = ((possible - added) * 1e6).to_int() else panic("{added}")
+
+    // A pump that can't quite reach its figure runs flat out.
+    legs[i].throttle = (max(possible - added, 0.0) * 1e6).to_int() else panic("{added}")
   }
 
   expect lines.is_empty()

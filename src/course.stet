@@ -1,5 +1,7 @@
 // What could be laid at each coupling of a route, and what it would do at the flows in a band.
 
+part proofs/course
+
 import ./band { Band }
 import ./gear { Gear }
 import ./goal { Goal }
@@ -7,7 +9,7 @@ import ./outlook { reachable }
 import ./passage { Passage, Span }
 import ./route { Distance, Route }
 import ./stock { Item }
-import ./units { Pressure, max_kpa, one_kpa }
+import ./units { Flow, Pressure, max_kpa, one_kpa }
 
 pub data Step {
   item: Item,
@@ -27,9 +29,20 @@ pub type Course {
 }
 
 pub fn Course.new(gear: Gear, route: Route, band: Band, goal: Goal) -> Course {
+  claim result.is_for(gear, route, band, goal)
+
   peak = goal.peak else max_kpa * one_kpa
   var steps = Map<Int, List<Step>>()
-  for at_m, is_reached in reachable(gear, route) {
+  reached = reachable(gear, route)
+  for at_m, is_reached in reached {
+    invariant every done in 0..at_m {
+      if reached[done] { steps.has(done) }
+    }
+
+    invariant every done, found in steps {
+      0 <= done < route.length() and are_all_steps(found, gear, route, band, peak, done)
+    }
+
     if is_reached { steps[at_m] = steps_at(gear, route, band, peak, at_m) }
   }
 
@@ -39,9 +52,13 @@ pub fn Course.new(gear: Gear, route: Route, band: Band, goal: Goal) -> Course {
 
 // The likeliest come first: the pumps from the strongest down, and then the freest hose.
 fn steps_at(gear: Gear, route: Route, band: Band, peak: Pressure, at_m: Distance) -> List<Step> {
+  claim are_all_steps(result, gear, route, band, peak, at_m)
+
   var steps = List<Step>()
   if route.spot_at(at_m) is not none {
     for index, pump in gear.pumps {
+      invariant has_pump_steps(steps, gear, band, peak, at_m, index)
+
       if pump.count == 0 or pump.top_flow() < band.low { continue }
       passage = Passage.of_pump(pump, band, at_m, peak)
       steps.push(Step { item: :pump(index), length_m: 0, loss: -pump.boost(band.low), passage })
@@ -49,6 +66,11 @@ fn steps_at(gear: Gear, route: Route, band: Band, peak: Pressure, at_m: Distance
   }
 
   for index, hose in gear.hoses {
+    invariant has_hose_steps(steps, gear, route, band, at_m, index)
+    invariant if route.spot_at(at_m) is not none {
+      has_pump_steps(steps, gear, band, peak, at_m, gear.pumps.size)
+    }
+
     if hose.count == 0 { continue }
     steps.push(Step {
       item: :hose(index),

@@ -3,12 +3,26 @@
 // Like the Outlook, it works back from the nozzle as if the truck never ran out, and makes up for
 // that with prices. Any prices give a sound bound, so a probe consults several forecasts.
 
+part proofs/forecast
+
 import ./band { Band }
 import ./course { Course, Place, Step }
 import ./passage { Span }
 import ./pricing { Prices, raising_prices }
 import ./stock { Item, Stock }
 import ./units { Pressure }
+
+// The fee is a further price on a pump of any model, if the goal only allows so many.
+data Tariff { prices: Prices, fee: Pressure }
+
+// Returns the price of all that's left, once this many pumps have been laid.
+fn Tariff.credit(self, course: Course, stock: Stock, pumps: Int) -> Pressure {
+  claim if @is_for(course) and stock.is_of(course.gear) {
+    result == @credit_at(course, stock.key, pumps)
+  }
+
+  @prices.credit(stock) + if course.goal.pumps is some(most) { @fee * (most - pumps) } else { 0 }
+}
 
 // The pressures that could do at some point, and the least loss from there to the nozzle. `least`
 // and `loss` include the price of the gear that it takes.
@@ -21,20 +35,24 @@ fn Need.or_else(self, other: Need?) -> Need {
 }
 
 pub type Forecast {
-  prices: Prices,
-  fee: Pressure,  // a further price on a pump of any model, if the goal only allows so many
+  tariff: Tariff,
   // By distance, and whether there's a pump there already. One that's missing is a dead end.
   needs: Map<(Int, Bool), Need> = Map(),
 }
 
 // Takes the stock before anything is laid.
 pub fn forecasts(course: Course, band: Band, full: Stock) -> List<Forecast> {
+  proved require full.is_of(course.gear) and full.key == 0
+  claim every forecast in result { forecast.is_for(course) }
+
   var found = List<Forecast>()
   for usual in raising_prices(course.gear, band) {
     // A pump that's past the end of its curve earns no credit. With the fee, no other pump adds
     // more than it costs.
     var prices = copy usual, fee = 0
     for i, pump in course.gear.pumps {
+      invariant Tariff { prices, fee: 0 }.is_for(course)
+
       if pump.top_flow() < band.low {
         prices.pumps[i] = 0
       } else {
@@ -42,34 +60,43 @@ pub fn forecasts(course: Course, band: Band, full: Stock) -> List<Forecast> {
       }
     }
 
-    found.push(Forecast(course, prices, 0, full))
-    if fee > 0 and course.goal.pumps is not none { found.push(Forecast(course, prices, fee, full)) }
+    found.push(Forecast(course, Tariff { prices, fee: 0 }, full))
+    if fee > 0 and course.goal.pumps is not none {
+      found.push(Forecast(course, Tariff { prices, fee }, full))
+    }
   }
 
   found
 }
 
-fn Forecast.new(course: Course, prices: Prices, fee: Pressure, full: Stock) -> Forecast {
-  var forecast = Forecast { prices, fee }
-  credit = forecast.credit(course, full, 0)
+fn Forecast.new(course: Course, tariff: Tariff, full: Stock) -> Forecast {
+  proved require tariff.is_for(course) and full.is_of(course.gear) and full.key == 0
+  claim result.is_for(course)
+
+  var forecast = Forecast { tariff }
+  credit = tariff.credit(course, full, 0)
   for at_m in reverse 0..course.length_m {
-    steps = course.steps.get(at_m) else continue
-    forecast.work_back(course, credit, steps, at_m, true)
-    forecast.work_back(course, credit, steps, at_m, false)
+    invariant forecast.tariff == tariff and forecast.is_sound_from(course, at_m)
+    invariant every (done, _), _ in forecast.needs { done >= at_m }
+
+    if forecast.widest_need(course, credit, at_m, true) is some(need) {
+      forecast.needs[(at_m, true)] = need
+    }
+
+    if forecast.widest_need(course, credit, at_m, false) is some(need) {
+      forecast.needs[(at_m, false)] = need
+    }
   }
 
   forecast
 }
 
-// Returns the price of all that's left, once this many pumps have been laid.
-fn Forecast.credit(self, course: Course, stock: Stock, pumps: Int) -> Pressure {
-  @prices.credit(stock) + if course.goal.pumps is some(most) { @fee * (most - pumps) } else { 0 }
-}
-
 pub fn Forecast.price(self, item: Item) -> Pressure {
+  claim result == @tariff.price_of(item)
+
   match item {
-    :pump(index) => @prices.pumps[index] + @fee
-    :hose(index) => @prices.hoses[index]
+    :pump(index) => @tariff.prices.pumps[index] + @tariff.fee
+    :hose(index) => @tariff.prices.hoses[index]
   }
 }
 
@@ -78,22 +105,35 @@ fn Forecast.need(self, course: Course, at_m: Size, has_pump: Bool) -> Need? {
   Need { least: course.nozzle.low, most: course.nozzle.high, loss: 0 }
 }
 
-// Adds the need at this coupling, given those beyond it.
-fn Forecast.work_back(
-  edit self,
+// Returns the need for going on by any step, or none if there's no way on.
+fn Forecast.widest_need(
+  self,
   course: Course,
   full_credit: Pressure,
-  steps: [Step],
   at_m: Size,
   has_pump: Bool,
-) {
-  var widest: Need? = none
-  for step in steps {
-    if has_pump and step.is_pump() { continue }
-    if @need_before(course, full_credit, step, at_m) is some(need) { widest = need.or_else(widest) }
+) -> Need? {
+  proved require @is_ready(course, full_credit, at_m, has_pump)
+  claim @tariff.serves(course, result, at_m, has_pump) by {
+    coupling_is_served(@tariff, course, result, at_m, has_pump)
   }
 
-  if widest is some(need) { @needs[(at_m, has_pump)] = need }
+  var widest: Need? = none
+  steps = try course.steps.get(at_m)
+  for i, step in steps {
+    invariant every done in steps[..i] {
+      is_barred(done, has_pump) or @tariff.serves_step(course, widest, at_m, done)
+    }
+
+    if has_pump and step.is_pump() { continue }
+    need = @need_before(course, full_credit, step, at_m)
+    spec narrower = widest
+    if need is some(found) { widest = found.or_else(widest) }
+    proof wider_serves(@tariff, course, widest, narrower, at_m)
+    proof wider_serves(@tariff, course, widest, need, at_m)
+  }
+
+  widest
 }
 
 // Returns the need for going on by this step, or none if no pressure would do even with a full
@@ -105,6 +145,13 @@ fn Forecast.need_before(
   step: Step,
   at_m: Size,
 ) -> Need? {
+  proved require @is_ready(course, full_credit, at_m, not step.is_pump())
+  claim if not is_barred(step, false) { @tariff.serves_step(course, result, at_m, step) } by {
+    spec end_m = at_m + step.length_m
+    if end_m >= course.length_m { nozzle_is_served(@tariff, course, end_m, step.is_pump()) }
+    step_is_served(@tariff, course, result, at_m, step, @need(course, end_m, step.is_pump()))
+  }
+
   beyond = try @need(course, at_m + step.length_m, step.is_pump())
   if beyond.least - full_credit > step.passage.ceiling { return none }
 
@@ -120,8 +167,28 @@ pub data Prospect { window: Span, loss: Pressure }
 
 // Returns none if the place is a dead end.
 pub fn Forecast.prospect(self, course: Course, place: Place, stock: Stock) -> Prospect? {
+  claim every pressure: Int {
+    if @is_for(course)
+        and stock.is_of(course.gear)
+        and stock.key == place.key
+        and place.at_m < course.length_m
+        and course.can_finish(place.progress(), pressure) {
+      result is some(found)
+        and found.window.has(pressure)
+        and not exceeds(found.loss, course.goal.loss)
+    }
+  } by {
+    is_admitted(
+      @tariff,
+      course,
+      @needs.get((place.at_m, place.has_pump)),
+      place.progress(),
+      pressure,
+    )
+  }
+
   need = try @need(course, place.at_m, place.has_pump)
-  credit = @credit(course, stock, place.pumps)
+  credit = @tariff.credit(course, stock, place.pumps)
   Prospect {
     window: Span { low: need.least - credit, high: need.most },
     loss: place.loss + need.loss - credit,

@@ -1,7 +1,8 @@
 // What makes one line better than another at a working flow.
 
+import ./line { Leg }
 import ./plan { Plan }
-import ./units { Pressure }
+import ./units { Flow, Pressure }
 
 // These are in order of importance, and less is better for each.
 pub type Criterion = pumps | loss | changes | peak
@@ -14,9 +15,20 @@ pub data Costs {
   peak: Pressure,  // the highest setting, or 0 with no pump
 }
 
+pub spec fn pump_count(legs: [Leg]) -> Int { legs.count(leg => leg.pump is not none) }
+
+pub spec fn line_loss(legs: [Leg], flow: Flow) -> Int {
+  legs.sum(leg => leg.friction(flow) - (leg.pump?.boost(flow) else 0))
+}
+
 pub fn Costs.of(plan: Plan) -> Costs {
+  claim result.pumps == pump_count(plan.legs) and result.loss == line_loss(plan.legs, plan.flow)
+
   var costs = Costs { pumps: 0, loss: 0, changes: 0, peak: 0 }
   for i, leg in plan.legs {
+    invariant costs.pumps == pump_count(plan.legs[..i])
+    invariant costs.loss == line_loss(plan.legs[..i], plan.flow)
+
     costs.loss += leg.friction(plan.flow)
     if i > 0 and leg.hose != plan.legs[i - 1].hose { costs.changes += 1 }
     if leg.pump is some(pump) {
@@ -46,6 +58,8 @@ pub fn Costs.to_beat(self, criterion: Criterion) -> Goal {
     :peak => Goal { pumps: @pumps, loss: @loss, changes: @changes, peak: @peak - 1 }
   }
 }
+
+pub spec fn exceeds(cost: Int, limit: Int?) -> Bool { limit is some(most) and cost > most }
 
 pub fn is_over(cost: Int, limit: Int?) -> Bool { limit is some(most) and cost > most }
 

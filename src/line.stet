@@ -5,12 +5,11 @@ import ./gear { Hose, Pump, boost_falls, friction_rises, nozzle_pressure_rises }
 import ./route { Route }
 import ./units { Flow, Pressure, max_flow }
 
+// How far below its curve a pump runs, at any flow. It can never run above it.
+pub type Throttle = Pressure where 0 <= it
+
 // One length of hose, and the pump, if any, that stands at the coupling where it starts.
-pub data Leg {
-  pump: Pump?,
-  hose: Hose,
-  throttle: Pressure = 0,  // how far below its curve the pump runs, at any flow
-}
+pub data Leg { pump: Pump?, hose: Hose, throttle: Throttle = 0 }
 
 pub fn Leg.boost(self, flow: Flow) -> Pressure {
   if @pump is some(pump) { pump.boost(flow) - @throttle } else { 0 }

@@ -16,7 +16,9 @@ import ./route { Route }
 import ./search { best_plan }
 import ./stock
 import ./units { Flow, one_lpm }
-import ./working { WorkingFlow, WorkingLpm, working_plan }
+import ./working {
+  WorkingFlow, WorkingLpm, has_fewest_pumps, has_most_in_hand, is_out_of_reach, working_plan,
+}
 
 // No card and no hint promises less than 1 L/min.
 claim before laying_card(plan) { plan.flow >= one_lpm }
@@ -29,6 +31,14 @@ claim before laying_card(plan) {
 }
 
 claim before no_plan_card(gear, route, _) { delivers_at_most(gear, route, one_lpm - 1) }
+
+// At a working flow, a card is for the fewest pumps that can deliver it safely, with the most in
+// hand, and a route only goes without if no line can.
+claim before laying_card(plan) {
+  not plan.is_set or (has_fewest_pumps(plan) and has_most_in_hand(plan))
+}
+
+claim before no_working_plan_card(gear, route, lpm) { is_out_of_reach(gear, route, lpm) }
 
 spec fn delivers_at_most(gear: Gear, route: Route, most: Int) -> Bool {
   every legs: List<Leg>, flow: Flow {
@@ -86,6 +96,15 @@ fn print_working_card(gear: Gear, route: Route, lpm: WorkingLpm) -> Bool {
 
 // Returns false if any route has no plan.
 fn print_cards(gear: Gear, routes: [Route], flow: WorkingFlow?) -> Bool {
+  // A card is for the flow that was asked for, and its pumps are only throttled if there was one.
+  claim before laying_card(plan) {
+    plan.gear == gear and routes.has(plan.route) and match flow {
+      none => not plan.is_set
+      some(:rated) => plan.is_set and plan.flow == plan.route.nozzle.lpm * one_lpm
+      some(:exactly(lpm)) => plan.is_set and plan.flow == lpm * one_lpm
+    }
+  }
+
   var has_every_plan = true
   for index, route in routes {
     if index > 0 { io.write_stdout("\n\n") }

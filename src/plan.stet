@@ -113,7 +113,7 @@ pub spec fn is_safe(gear: Gear, route: Route, legs: [Leg], flow: Flow) -> Bool {
 
 // The pump adds anything from nothing up to its curve.
 pub spec fn is_in_range(leg: Leg, flow: Flow) -> Bool {
-  if leg.pump is some(pump) { 0 <= leg.throttle <= pump.boost(flow) }
+  if leg.pump is some(pump) { 0 <= leg.boost(flow) <= pump.boost(flow) }
 }
 
 // The line keeps rules 1 to 5 and 7 at exactly this flow, with its pumps as they're set. The
@@ -300,10 +300,7 @@ pub fn Plan.at_flow(gear: Gear, route: Route, legs: [Leg], flow: Flow) -> Plan {
   claim if succeeds { result.is_set_for(gear, route, flow) and result.legs == legs }
 
   if not owns(gear, legs) { fail Fault.not_owned }
-  if legs.any(leg => leg.pump is some(pump) and not (0 <= leg.throttle <= pump.boost(flow))) {
-    fail Fault.bad_throttle
-  }
-
+  if legs.any(leg => leg.boost(flow) < 0) { fail Fault.bad_throttle }
   if not can_drive(route, legs, flow) { fail Fault.weak_nozzle }
   Plan { gear, route, legs, flow, stages: check_stages(gear, route, legs, flow), is_set: true }
 }

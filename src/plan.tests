@@ -1,5 +1,6 @@
 import ./gear { CurvePoint, Hose, Nozzle, Pump }
 import ./jobs { Kind, job }
+import ./line { Throttle }
 import ./model { all_lines, checks, least_room, solve }
 import ./samples { ground, lay, metres, narrow, truck, twin }
 import ./stage { Reading }
@@ -142,7 +143,8 @@ test "a throttled line has to bring the nozzle its pressure, and may bring more"
 test "a pump adds no more than its curve, and no less than nothing" {
   downhill = ground([(0, -10), (90, -50)], [(0, 0)])
   expect at_100_lpm(downhill, "Pnnn", each(0, 700 * one_kpa)).is_set
-  expect at_100_lpm(downhill, "Pnnn", each(-1, 700 * one_kpa + 1)) fails :bad_throttle
+  expect at_100_lpm(downhill, "Pnnn", 700 * one_kpa + 1) fails :bad_throttle
+  expect Throttle.of(-1) is none
 }
 
 test "a throttled line keeps the other rules at its flow" {

@@ -6,6 +6,8 @@
 // turns out to be a dead end, it keeps the widest span for which it has shown that, so that the
 // same gear in another order is seldom tried again.
 
+part proofs/probe
+
 import ./band { Band }
 import ./course { Course, Place }
 import ./forecast { Forecast, forecasts }
@@ -24,13 +26,35 @@ type Outcome = found(List<Item>) | dead(Span)
 // Returns such a line with its pumps not yet set, or none if no line that meets the goal is safe
 // in the band. Its loss is judged at the band's low flow.
 pub fn probe_line(gear: Gear, route: Route, band: Band, goal: Goal = Goal {}) -> List<Leg>? {
+  claim every legs: List<Leg>, flow: Flow {
+    if succeeds and is_wanted(gear, route, band, goal, legs, flow) { result is not none }
+  }
+
+  claim if fails { key_count(gear) > Int.max_value() }
+
   // Even a line with no pump has a peak of 0.
   if is_over(0, goal.peak) { return none }
 
   stock = Stock(gear)
+  prove every legs: List<Leg> {
+    if is_owned(gear, legs) {
+      hose_length(legs) <= gear.hoses.sum(hose => hose.count * hose.length_m)
+    }
+  } by {
+    is_within_reach(gear, legs, 0, 0)
+  }
+
   if gear.hose_length() < route.length() { return none }
 
   course = Course(gear, route, band, goal)
+  prove every legs: List<Leg>, flow: Flow {
+    if is_wanted(gear, route, band, goal, legs, flow) {
+      course.can_finish(Place {}.progress(), -route.climb(0))
+    }
+  } by {
+    wanted_line_is_a_way(course, route, band, legs, flow)
+  }
+
   var probe = Probe { forecasts: forecasts(course, band, stock), stock }
   source = Span { low: -route.climb(0), high: -route.climb(0) }
   :found(backward) = probe.explore(course, Place {}, source) else return none
@@ -50,33 +74,69 @@ fn legs_of(gear: Gear, items: [Item]) -> List<Leg> {
 }
 
 fn Probe.explore(edit self, course: Course, place: Place, span: Span) -> Outcome {
+  proved require @is_at(course, place.key)
+  claim @is_at(course, place.key)
+  claim if result is :dead(dead) {
+    dead.covers(span) and is_dead(course, place.progress(), dead)
+  }
+
   if @known_dead_end(course, place, span) is some(known) { return :dead(known) }
   if place.at_m >= course.length_m { return :found([]) }
 
   var dead = Span.all()
-  for step in course.steps[place.at_m] {
-    if @stock.pile(step.item).left == 0 or (place.has_pump and step.is_pump()) { continue }
-    if span.outside(step.passage.entry) is some(refused) {
-      dead = dead.overlap(refused)
-      continue
-    }
+  steps = course.steps[place.at_m]
+  for i, step in steps {
+    invariant @is_at(course, place.key) and dead.covers(span)
+    invariant every done in steps[..i] { is_useless(course, place.progress(), dead, done) }
 
-    @stock.lay(step.item)
-    next = place.after(step, @stock.key, course.goal)
-    outcome = @explore(course, next, step.passage.after(span))
-    @stock.lay(step.item, -1)
-    match take outcome {
+    match @explore_by(course, place, span, step) {
       :found(items) => return :found(items + [step.item])
-      :dead(beyond) => dead = dead.overlap(step.passage.before(beyond))
+      :dead(useless) => {
+        proof narrower_is_useless(course, place.progress(), dead.overlap(useless), dead)
+        proof narrower_is_useless(course, place.progress(), dead.overlap(useless), useless)
+        dead = dead.overlap(useless)
+      }
     }
   }
 
+  proof all_steps_are_tried(course, place.progress(), dead)
   @dead_ends.get_or_insert(place, []).push(dead)
+  :dead(dead)
+}
+
+// Tries one step. A dead span is then one from which there's no way on by that step.
+fn Probe.explore_by(edit self, course: Course, place: Place, span: Span, step: Step) -> Outcome {
+  proved require @is_at(course, place.key)
+  claim @is_at(course, place.key)
+  claim if result is :dead(dead) {
+    dead.covers(span) and is_useless(course, place.progress(), dead, step)
+  }
+
+  if @stock.pile(step.item).left == 0 or (place.has_pump and step.is_pump()) {
+    return :dead(Span.all())
+  }
+
+  if span.outside(step.passage.entry) is some(refused) { return :dead(refused) }
+
+  proof if step.item is :pump(index) { after_pump(course.gear, place.key, index) }
+  proof if step.item is :hose(index) { after_hose(course.gear, place.key, index) }
+  @stock.lay(step.item)
+  next = place.after(step, @stock.key, course.goal)
+  outcome = @explore(course, next, step.passage.after(span))
+  @stock.lay(step.item, -1)
+  :dead(beyond) = outcome else return outcome
+  dead = step.passage.before(beyond)
+  proof dead_beyond_is_useless(course, place.progress(), step, beyond, dead)
   :dead(dead)
 }
 
 // Returns a dead span that covers this one, if it takes no search to find one.
 fn Probe.known_dead_end(self, course: Course, place: Place, span: Span) -> Span? {
+  proved require @is_at(course, place.key)
+  claim if result is some(dead) {
+    dead.covers(span) and is_dead(course, place.progress(), dead)
+  }
+
   goal = course.goal
   if is_over(place.pumps, goal.pumps) or is_over(place.changes, goal.changes) { return Span.all() }
   if place.at_m >= course.length_m {
@@ -91,6 +151,10 @@ fn Probe.known_dead_end(self, course: Course, place: Place, span: Span) -> Span?
 
   var window = Span.all()
   for forecast in @forecasts {
+    invariant every pressure: Int {
+      if course.can_finish(place.progress(), pressure) { window.has(pressure) }
+    }
+
     prospect = forecast.prospect(course, place, @stock) else return Span.all()
     if is_over(prospect.loss, goal.loss) { return Span.all() }
     window = window.overlap(prospect.window)
@@ -104,6 +168,8 @@ fn Probe.known_dead_end(self, course: Course, place: Place, span: Span) -> Span?
 // one if the rest wouldn't reach the nozzle, or if it would lose too much with no credit for that
 // one.
 fn Probe.needs_too_many_changes(self, course: Course, place: Place) -> Bool {
+  claim if result { course.goal.changes is not none }
+
   (some(most), some(last)) = (course.goal.changes, place.last_hose) else return false
   spare_m = course.gear.hose_length() - course.length_m
   var changes = place.changes

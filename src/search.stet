@@ -17,7 +17,9 @@ spec fn is_in(bands: [Band], flow: Int) -> Bool {
 // Starts with the band of all flows. A band with no line in it is dropped, and any other is split
 // in two, until no band is left above the best plan so far.
 pub fn best_plan(gear: Gear, route: Route) -> Plan? {
-  claim if succeeds and result is some(found) { found.gear == gear and found.route == route }
+  claim if succeeds and result is some(found) {
+    found.gear == gear and found.route == route and not found.is_set
+  }
 
   // If any line is safe, there's a plan, and it delivers at least as much.
   claim every legs: List<Leg>, flow: Flow {
@@ -34,7 +36,10 @@ pub fn best_plan(gear: Gear, route: Route) -> Plan? {
   var best: Plan? = none
   var bands: List<Band> = [Band { low: 1, high: max_flow - 1 }]
   while bands.pop() is some(band) {
-    invariant if best is some(found) { found.gear == gear and found.route == route }
+    invariant if best is some(found) {
+      found.gear == gear and found.route == route and not found.is_set
+    }
+
     invariant every flow in (best?.flow else 0) + 1..max_flow {
       if can_arrive(gear, route, flow, 0, 0) { is_in(bands, flow) }
     }

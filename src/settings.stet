@@ -1,8 +1,8 @@
 // Sets a line's pumps for a working flow.
 
 import ./gear { Gear }
-import ./line { Leg }
-import ./plan { Plan, lay_out }
+import ./line { Leg, Throttle }
+import ./plan { Fault, Plan, lay_out }
 import ./route { Route }
 import ./stage { Stage, min_intake }
 import ./units { Flow, Pressure, one_kpa }
@@ -35,7 +35,7 @@ pub fn set_pumps(gear: Gear, route: Route, legs: [Leg], flow: Flow) -> Plan {
   for i, edit leg in set {
     if leg.pump is some(pump) {
       added = max(outlets[i] - pressure, 0)
-      leg.throttle = pump.boost(flow) - added
+      leg.throttle = Throttle.of(pump.boost(flow) - added) else fail Fault.bad_throttle
       pressure += added
     }
 

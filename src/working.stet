@@ -2,12 +2,15 @@
 
 import ./band { Band }
 import ./gear { Gear }
-import ./goal { Costs, Criterion, Goal }
-import ./plan { Plan }
+import ./course { is_wanted }
+import ./goal { Costs, Criterion, Goal, exceeds, line_loss, pump_count }
+import ./line { Leg }
+import ./plan { Plan, is_safe_as_set }
 import ./probe { probe_line }
 import ./route { Route }
 import ./settings { set_pumps }
-import ./units { one_lpm }
+import ./tally { key_count }
+import ./units { Flow, one_lpm }
 
 pub type WorkingLpm = Int where 1 <= it <= 2000
 
@@ -39,8 +42,54 @@ pub fn WorkingFlow.lpm(self, route: Route) -> WorkingLpm {
   }
 }
 
+// No line is safe at this flow, however its pumps are set.
+pub spec fn is_out_of_reach(gear: Gear, route: Route, lpm: WorkingLpm) -> Bool {
+  every legs: List<Leg> { not is_safe_as_set(gear, route, legs, lpm * one_lpm) }
+}
+
+// No safe line delivers the plan's flow with fewer pumps.
+pub spec fn has_fewest_pumps(plan: Plan) -> Bool {
+  every legs: List<Leg> {
+    if is_safe_as_set(plan.gear, plan.route, legs, plan.flow) {
+      pump_count(legs) >= pump_count(plan.legs)
+    }
+  }
+}
+
+// No safe line with as few pumps has more in hand.
+pub spec fn has_most_in_hand(plan: Plan) -> Bool {
+  every legs: List<Leg> {
+    if is_safe_as_set(plan.gear, plan.route, legs, plan.flow)
+        and pump_count(legs) <= pump_count(plan.legs) {
+      line_loss(legs, plan.flow) >= line_loss(plan.legs, plan.flow)
+    }
+  }
+}
+
+spec fn is_best_by(plan: Plan, criteria: Int) -> Bool {
+  (criteria < 1 or has_fewest_pumps(plan)) and (criteria < 2 or has_most_in_hand(plan))
+}
+
 // Returns any plan that meets the goal.
 fn find_plan(gear: Gear, route: Route, lpm: WorkingLpm, goal: Goal) -> Plan? {
+  claim if succeeds and result is some(found) {
+    found.is_set_for(gear, route, lpm * one_lpm)
+      and not exceeds(pump_count(found.legs), goal.pumps)
+      and not exceeds(line_loss(found.legs, found.flow), goal.loss)
+  }
+
+  claim every legs: List<Leg> {
+    if succeeds
+        and result is none
+        and goal.changes is none
+        and goal.peak is none
+        and is_safe_as_set(gear, route, legs, lpm * one_lpm) {
+      exceeds(pump_count(legs), goal.pumps) or exceeds(line_loss(legs, lpm * one_lpm), goal.loss)
+    }
+  }
+
+  claim if fails { key_count(gear) >= 1 << 63 }
+
   flow = lpm * one_lpm
   legs = try probe_line(gear, route, Band { low: flow, high: flow }, goal)
   plan = set_pumps(gear, route, legs, flow) catch _ {
@@ -54,9 +103,23 @@ fn find_plan(gear: Gear, route: Route, lpm: WorkingLpm, goal: Goal) -> Plan? {
 // Starts with any safe line, and beats it by each criterion in turn for as long as that can be
 // done.
 pub fn working_plan(gear: Gear, route: Route, lpm: WorkingLpm) -> Plan? {
+  claim if succeeds and result is none { is_out_of_reach(gear, route, lpm) }
+  claim if succeeds and result is some(found) {
+    found.is_set_for(gear, route, lpm * one_lpm)
+      and has_fewest_pumps(found)
+      and has_most_in_hand(found)
+  }
+
+  // It only gives up if the gear has 2⁶³ or more combinations of counts.
+  claim if fails { key_count(gear) >= 1 << 63 }
+
   var best = try find_plan(gear, route, lpm, Goal {})
-  for criterion in Criterion.all {
+  for done, criterion in Criterion.all {
+    invariant best.is_set_for(gear, route, lpm * one_lpm) and is_best_by(best, done)
+
     while find_plan(gear, route, lpm, Costs.of(best).to_beat(criterion)) is some(better) {
+      invariant best.is_set_for(gear, route, lpm * one_lpm) and is_best_by(best, done)
+
       best = better
     }
   }
@@ -67,6 +130,16 @@ pub fn working_plan(gear: Gear, route: Route, lpm: WorkingLpm) -> Plan? {
 // Returns the greatest whole flow from `low` to `high` that has a plan. Less flow isn't always
 // safer, so a half is only passed over if no line might be safe anywhere in it.
 pub fn greatest_lpm(gear: Gear, route: Route, low: WorkingLpm, high: Int) -> WorkingLpm? {
+  claim if succeeds and result is some(most) {
+    low <= most <= high and not is_out_of_reach(gear, route, most)
+  }
+
+  claim every lpm: WorkingLpm {
+    if succeeds and low <= lpm <= high and lpm > (result else 0) {
+      is_out_of_reach(gear, route, lpm)
+    }
+  }
+
   if low > high { return none }
   if low == high {
     return if find_plan(gear, route, low, Goal {}) is none { none } else { low }
