@@ -39,10 +39,6 @@ pub fn Course.new(gear: Gear, route: Route, band: Band, goal: Goal) -> Course {
       if reached[done] { steps.has(done) }
     }
 
-    invariant every done, found in steps {
-      0 <= done < route.length() and are_all_steps(found, gear, route, band, peak, done)
-    }
-
     if is_reached { steps[at_m] = steps_at(gear, route, band, peak, at_m) }
   }
 

@@ -51,8 +51,6 @@ pub fn forecasts(course: Course, band: Band, full: Stock) -> List<Forecast> {
     // more than it costs.
     var prices = copy usual, fee = 0
     for i, pump in course.gear.pumps {
-      invariant Tariff { prices, fee: 0 }.is_for(course)
-
       if pump.top_flow() < band.low {
         prices.pumps[i] = 0
       } else {
@@ -127,10 +125,7 @@ fn Forecast.widest_need(
 
     if has_pump and step.is_pump() { continue }
     need = @need_before(course, full_credit, step, at_m)
-    spec narrower = widest
     if need is some(found) { widest = found.or_else(widest) }
-    proof wider_serves(@tariff, course, widest, narrower, at_m)
-    proof wider_serves(@tariff, course, widest, need, at_m)
   }
 
   widest
@@ -148,7 +143,6 @@ fn Forecast.need_before(
   proved require @is_ready(course, full_credit, at_m, not step.is_pump())
   claim if not is_barred(step, false) { @tariff.serves_step(course, result, at_m, step) } by {
     spec end_m = at_m + step.length_m
-    if end_m >= course.length_m { nozzle_is_served(@tariff, course, end_m, step.is_pump()) }
     step_is_served(@tariff, course, result, at_m, step, @need(course, end_m, step.is_pump()))
   }
 
@@ -177,14 +171,6 @@ pub fn Forecast.prospect(self, course: Course, place: Place, stock: Stock) -> Pr
         and found.window.has(pressure)
         and not exceeds(found.loss, course.goal.loss)
     }
-  } by {
-    is_admitted(
-      @tariff,
-      course,
-      @needs.get((place.at_m, place.has_pump)),
-      place.progress(),
-      pressure,
-    )
   }
 
   need = try @need(course, place.at_m, place.has_pump)

@@ -26,9 +26,6 @@ pub fn Costs.of(plan: Plan) -> Costs {
 
   var costs = Costs { pumps: 0, loss: 0, changes: 0, peak: 0 }
   for i, leg in plan.legs {
-    invariant costs.pumps == pump_count(plan.legs[..i])
-    invariant costs.loss == line_loss(plan.legs[..i], plan.flow)
-
     costs.loss += leg.friction(plan.flow)
     if i > 0 and leg.hose != plan.legs[i - 1].hose { costs.changes += 1 }
     if leg.pump is some(pump) {

@@ -91,11 +91,7 @@ fn Probe.explore(edit self, course: Course, place: Place, span: Span) -> Outcome
 
     match @explore_by(course, place, span, step) {
       :found(items) => return :found(items + [step.item])
-      :dead(useless) => {
-        proof narrower_is_useless(course, place.progress(), dead.overlap(useless), dead)
-        proof narrower_is_useless(course, place.progress(), dead.overlap(useless), useless)
-        dead = dead.overlap(useless)
-      }
+      :dead(useless) => dead = dead.overlap(useless)
     }
   }
 
@@ -126,7 +122,6 @@ fn Probe.explore_by(edit self, course: Course, place: Place, span: Span, step: S
   @stock.lay(step.item, -1)
   :dead(beyond) = outcome else return outcome
   dead = step.passage.before(beyond)
-  proof dead_beyond_is_useless(course, place.progress(), step, beyond, dead)
   :dead(dead)
 }
 

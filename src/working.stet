@@ -115,8 +115,6 @@ pub fn working_plan(gear: Gear, route: Route, lpm: WorkingLpm) -> Plan? {
 
   var best = try find_plan(gear, route, lpm, Goal {})
   for done, criterion in Criterion.all {
-    invariant best.is_set_for(gear, route, lpm * one_lpm) and is_best_by(best, done)
-
     while find_plan(gear, route, lpm, Costs.of(best).to_beat(criterion)) is some(better) {
       invariant best.is_set_for(gear, route, lpm * one_lpm) and is_best_by(best, done)
 

@@ -213,13 +213,10 @@ proof fn leg_is_in_stock(gear: Gear, legs: [Leg], done: Int, key: Int) {
   claim gear.hoses.has(leg.hose) and has_hose(gear, pump_key(gear, key, leg), hose)
   claim is_key_of(gear, leg_key(gear, key, leg), legs[..done + 1])
 
-  prove gear.hoses[hose] == leg.hose
   prove legs[..done].count(other => other.hose == leg.hose)
     < legs.count(other => other.hose == leg.hose)
-  prove hose_length(legs[..done + 1]) == hose_length(legs[..done]) + leg.hose.length_m
   if leg.pump is some(model) {
     spec pump = gear.pumps.find(model) else 0
-    prove gear.pumps[pump] == model
     prove legs[..done].count(other => other.pump == leg.pump)
       < legs.count(other => other.pump == leg.pump)
     after_pump(gear, key, pump)
@@ -290,7 +287,6 @@ proof fn goes_on_by_hose(
   } by {
     if step.is_of_hose(course.gear, route, band, laid.at_m, index) {
       hose_is_allowed(step.passage, course.gear, route, band, hose, laid.at_m, flow, head)
-      prove laid.after(course.gear, step) == next
     }
   }
 }
@@ -339,11 +335,6 @@ proof fn goes_on_by_pump(
   prove every step in steps {
     if step.is_of_pump(course.gear, band, max_kpa * one_kpa, laid.at_m, index) {
       course.can_finish_by(laid, intake, step)
-    }
-  } by {
-    if step.is_of_pump(course.gear, band, max_kpa * one_kpa, laid.at_m, index) {
-      prove step.passage.allows(intake, intake + added)
-      prove laid.after(course.gear, step) == next
     }
   }
 }

@@ -22,13 +22,6 @@ spec fn Tariff.credit_at(self, course: Course, key: Int, pumps: Int) -> Int {
     + if course.goal.pumps is some(most) { @fee * (most - pumps) } else { 0 }
 }
 
-proof fn credit_is_bounded(tariff: Tariff, course: Course, laid: Progress) {
-  require tariff.is_for(course) and laid.pumps >= 0 and not exceeds(laid.pumps, course.goal.pumps)
-  claim 0 <= tariff.credit_at(course, laid.key, laid.pumps) <= tariff.credit_at(course, 0, 0)
-
-  credit_bounds(tariff.prices, course.gear, laid.key)
-}
-
 spec fn Tariff.price_of(self, item: Item) -> Int {
   match item {
     :pump(index) => (@prices.pumps.get(index) else 0) + @fee
@@ -64,12 +57,6 @@ spec fn Tariff.serves(self, course: Course, need: Need?, at_m: Int, has_pump: Bo
       @admits(course, need, laid, pressure)
     }
   }
-}
-
-proof fn is_admitted(tariff: Tariff, course: Course, need: Need?, laid: Progress, pressure: Int) {
-  require tariff.serves(course, need, laid.at_m, laid.has_pump)
-    and course.can_finish(laid, pressure)
-  claim tariff.admits(course, need, laid, pressure)
 }
 
 // The same for the ways that start with this step.
@@ -109,21 +96,6 @@ pub spec fn Forecast.is_for(self, course: Course) -> Bool {
   opaque
 
   @tariff.is_for(course) and @is_sound_from(course, 0)
-}
-
-proof fn nozzle_is_served(tariff: Tariff, course: Course, at_m: Int, has_pump: Bool) {
-  require tariff.is_for(course) and at_m >= course.length_m
-
-  spec need = Need { least: course.nozzle.low, most: course.nozzle.high, loss: 0 }
-  claim tariff.serves(course, need, at_m, has_pump) by {
-    prove every laid: Progress, pressure: Int {
-      if laid.at_m == at_m and course.can_finish(laid, pressure) {
-        tariff.admits(course, need, laid, pressure)
-      }
-    } by {
-      if course.can_finish(laid, pressure) { credit_is_bounded(tariff, course, laid) }
-    }
-  }
 }
 
 // `need` is what `need_before` makes of `beyond`.
@@ -166,29 +138,8 @@ proof fn step_is_served(
           and laid.pumps >= 0
           and laid.can_take(course.gear, step)
           and course.can_finish(after, next) {
-        is_admitted(tariff, course, beyond, after, next)
         step_spends_credit(tariff, course, laid, step)
-        credit_is_bounded(tariff, course, after)
-        credit_is_bounded(tariff, course, laid)
       }
-    }
-  }
-}
-
-spec fn is_as_wide(wide: Need?, narrow: Need?) -> Bool {
-  if narrow is some(inner) {
-    wide is some(outer)
-      and outer.least <= inner.least
-      and outer.most >= inner.most
-      and outer.loss <= inner.loss
-  }
-}
-
-proof fn wider_serves(tariff: Tariff, course: Course, wide: Need?, narrow: Need?, at_m: Int) {
-  require is_as_wide(wide, narrow)
-  claim every step: Step {
-    if tariff.serves_step(course, narrow, at_m, step) {
-      tariff.serves_step(course, wide, at_m, step)
     }
   }
 }

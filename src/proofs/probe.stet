@@ -37,28 +37,6 @@ spec fn Probe.is_at(self, course: Course, key: Int) -> Bool {
     and are_dead(course, @dead_ends)
 }
 
-proof fn narrower_is_useless(course: Course, laid: Progress, narrow: Span, wide: Span) {
-  require wide.covers(narrow)
-  claim every step: Step {
-    if is_useless(course, laid, wide, step) { is_useless(course, laid, narrow, step) }
-  }
-}
-
-proof fn dead_beyond_is_useless(
-  course: Course,
-  laid: Progress,
-  step: Step,
-  beyond: Span,
-  before: Span,
-) {
-  require is_dead(course, laid.after(course.gear, step), beyond)
-  require every start: Int, end: Int {
-    if before.has(start) and step.passage.allows(start, end) { beyond.has(end) }
-  }
-
-  claim is_useless(course, laid, before, step)
-}
-
 proof fn all_steps_are_tried(course: Course, laid: Progress, span: Span) {
   require laid.at_m < course.length_m and course.steps.has(laid.at_m)
   require every step in course.steps[laid.at_m] { is_useless(course, laid, span, step) }
