@@ -24,8 +24,8 @@ import ./working {
 claim before laying_card(plan) { plan.flow >= one_lpm }
 claim before units.flow_text(flow) { flow >= one_lpm }
 
-// Flat out, a card is for the best safe line, and a route only goes without if none delivers 1
-// L/min.
+// Flat out, a card is for the best safe line, and a route only goes without if none delivers
+// 1 L/min.
 claim before laying_card(plan) {
   plan.is_set or delivers_at_most(plan.gear, plan.route, plan.flow)
 }

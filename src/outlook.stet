@@ -16,8 +16,7 @@ import ./stage { min_intake }
 import ./stock { Stock }
 import ./tally { counts, head, key_count, reach }
 import ./ways { is_dead_end }
-import ./digits { left_worth }
-import ./units { Flow, Pressure, one_kpa }
+import ./units { Flow, Pressure }
 
 // The pressures that could do at some point. `least` has a bound for each of the prices on gear
 // that keeps the pressure up, and `most` for each of those on gear that brings it down.

@@ -121,8 +121,7 @@ fn Probe.explore_by(edit self, course: Course, place: Place, span: Span, step: S
   outcome = @explore(course, next, step.passage.after(span))
   @stock.lay(step.item, -1)
   :dead(beyond) = outcome else return outcome
-  dead = step.passage.before(beyond)
-  :dead(dead)
+  :dead(step.passage.before(beyond))
 }
 
 // Returns a dead span that covers this one, if it takes no search to find one.

@@ -2,7 +2,6 @@
 
 import ./band { Band }
 import ./gear { Gear }
-import ./course { is_wanted }
 import ./goal { Costs, Criterion, Goal, exceeds, line_loss, pump_count }
 import ./line { Leg }
 import ./plan { Plan, is_safe_as_set }
@@ -10,7 +9,7 @@ import ./probe { probe_line }
 import ./route { Route }
 import ./settings { set_pumps }
 import ./tally { key_count }
-import ./units { Flow, one_lpm }
+import ./units { one_lpm }
 
 pub type WorkingLpm = Int where 1 <= it <= 2000
 

@@ -5,7 +5,7 @@
 part of course
 
 import /src/digits { left_worth, worth_bounds }
-import /src/gear { Hose, Pump, boost_falls, nozzle_pressure_rises }
+import /src/gear { boost_falls, nozzle_pressure_rises }
 import /src/goal { exceeds, line_loss, pump_count }
 import /src/line { Leg, net_boost }
 import /src/passage { hose_is_allowed }
