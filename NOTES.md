@@ -75,8 +75,8 @@ These replace the rules above on rounding the flow, choosing and ordering the ge
   later pump that's flat out.
 - The hose has to bring at least the nozzle's pressure for the flow. Any excess is gated off at the
   nozzle's valve, which the card mentions if it rounds to 1 kPa or more.
-- Ties that are left after the fewest pumps, the most in hand, the fewest changes of hose and the
-  lowest peak setting are arbitrary, but the same on every run. A change of hose counts at a pump too.
+- A change of hose counts at a pump too. Ties that README.md's four rules leave are arbitrary, but the
+  same on every run.
 - The laying table shows the pressure before the valve. The heading, the bottleneck and the warnings
   about the nozzle's rating use the pressure after it. The valve is never the bottleneck.
 - Of limits that tie for closest, before rounding, the card names the one nearest the source. The end

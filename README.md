@@ -52,6 +52,40 @@ line that delivers less than 1 L/min is no plan.
 It exits with 0 if every route has a plan, 1 if one hasn't, 2 for a bad file or command line, and 3
 if it couldn't write its output.
 
+## Planning for a working flow
+That card runs every pump flat out. To deliver just the flow that a crew wants, from the fewest
+pumps, add `--flow N` for a whole number of L/min from 1 to 2,000. `--flow rated` takes each route's
+N from its nozzle.
+
+    tmp/hose-relay --flow 120 examples/gear.json examples/ridge.json
+
+The card then says how to set each pump's outlet, and how far to gate back the nozzle's valve if the
+hose brings more than the nozzle takes:
+
+```text
+Set the pump at 0 m to 567 kPa. It adds 582 of a possible 736.
+Set the pump at 375 m to 613 kPa. It adds 513 of a possible 736.
+Set the pump at 555 m to 583 kPa. It adds 483 of a possible 523.
+Gate the nozzle back by 50 kPa.
+```
+
+Each setting is the lowest that will do, so it usually leaves a crest, an intake or the nozzle with
+nothing to spare. It's printed to the nearest kPa, which can be half a kPa too low.
+
+Of the safe lines, it chooses by these, in order:
+1. the fewest pumps
+2. the most in hand: what its pumps could add at that flow, less its friction
+3. the fewest changes of hose
+4. the lowest peak setting
+
+A route that can't have the flow is told the most that it can have below it, in place of the hints:
+
+```text
+NO PLAN: Top dam to Kelly's shed
+No safe line delivers 230 L/min.
+The most below that is 167 L/min.
+```
+
 ## The files
 Both are JSON, and examples/ has one of each to copy. Every field is needed but `friction_factor`,
 and a misspelled one is refused. Numbers are whole, apart from that and heights, which may go down
@@ -76,9 +110,10 @@ to the millimetre. Pressures are gauge pressures, up to 5,000 kPa.
 | `nozzle` | The `lpm` that it passes at its rated `kpa` |
 
 The readings are only as good as these figures, so check a card against real gauges at a drill.
-They're taken at the plan's flow, which is rounded down to 0.01 L/min. The real ones are usually a
-fraction of a kPa lower. It can be tens of kPa where a pump's curve has a cliff, or where a few
-litres a minute go through kilometres of very narrow hose. The minimums allow for that.
+Without `--flow`, they're taken at the plan's flow, which is rounded down to 0.01 L/min. The real
+ones are usually a fraction of a kPa lower. It can be tens of kPa where a pump's curve has a cliff,
+or where a few litres a minute go through kilometres of very narrow hose. The minimums allow for
+that.
 
 ## How long it takes
 The search is exact, and its time grows quickly with the number of *kinds* of gear. These times are
@@ -90,13 +125,22 @@ for 60 hilly routes each:
 | 100 hoses of four kinds, 8 pumps of three models | 2.9 km | 2 | 5 s |
 | 110 hoses of five kinds, 8 pumps of three models | 2.9 km | 7 | 90 s |
 
+With `--flow`, on other hilly routes, with or without a plan:
+
+| Gear | Routes | Over 2 s | Slowest |
+|-|-|-|-|
+| The example's | 6,000 of up to 1.25 km | none | 0.1 s |
+| The 100 hoses of four kinds | 120 of up to 2.9 km | 7 | 35 s, and one took 700 MB |
+| The 110 hoses of five kinds | 60 of up to 2.9 km | 17 | six were stopped at 45 s |
+
 The slow routes are mostly those where a rating or a crest limits the flow. More kinds can take far
-longer, and hundreds of megabytes. So list hoses or pumps that are alike as one kind with a count,
+longer, and hundreds of megabytes or more. So list hoses or pumps that are alike as one kind with a count,
 and not one by one.
 
 ## What's proved, and what's tested
 **Proved, and checked on every run.** The search only proposes a line. A separate check has to accept
-it before there can be a card. It's proved that the check accepts a line exactly when the line:
+it before there can be a card. It's proved that, without `--flow`, the check accepts a line exactly
+when the line:
 - has pumps only at couplings on permitted ground, and none past the end of its curve
 - uses no more hoses or pumps than the brigade owns, and reaches the nozzle with its last hose
 - has a flow at which the pumps balance the climb, the friction and the nozzle, rounded down to
@@ -109,22 +153,36 @@ The plan that it makes holds that flow, and the pressures that follow from it. T
 balances between the two flows, and more flow never raises a pressure. So no crest and no intake is
 below its minimum there, whatever the shape of a pump's curve.
 
-**Proved of the search,** for any gear and any route: no line that the check would accept delivers
+With `--flow`, it's proved that the check accepts a line and its settings exactly when they keep the
+first two of those rules and, at that flow:
+- each pump adds anything from nothing up to its curve
+- the hose brings at least the pressure that the nozzle takes
+- every metre of hose is between the minimum and its rating, and every intake has its minimum
+
+**Proved of the search without `--flow`,** for any gear and any route: no line that the check would accept delivers
 more than the one that's found, and the search only finds none if there's no such line. It only
 refuses gear that has 2⁶³ or more combinations of counts.
 
-**Proved of the whole program:** a card is only written for the best safe line, and only if that
-delivers at least 1 L/min. NO PLAN is only written if no safe line delivers that much. No hint names
-a flow of less.
+**Proved of the whole program,** for any gear and any route:
+- Without `--flow`, a card is only written for the best safe line, with no pump throttled, and only if
+  that delivers at least 1 L/min. NO PLAN is only written if no safe line delivers that much. No hint
+  names a flow of less.
+- With `--flow`, a card is only written for a safe line at the flow that was asked for. No safe line
+  delivers that with fewer pumps, however they're set, and none with as few has more in hand. NO PLAN
+  is only written for a flow that no safe line delivers.
 
 **Also proved:**
 - The ground passes through every survey point, and is within a millimetre of the straight line
   between them. A pump's boost follows its curve in the same way, to a millipascal.
 - More flow never means less friction, less nozzle pressure or more boost, so a line balances at one
-  flow only.
+  flow only when its pumps are flat out.
+- The search for "the most below that" finds the greatest whole flow in its range that has a safe line,
+  and finds none only if there's none. Giving it the range and printing its answer are only tested.
 
 **Checked on every run:** putting the gear in a tidier order keeps the same hoses and pumps, and the
-same flow. If it didn't, the program would stop with an error and print no card for that route.
+same flow. If it didn't, the program would stop with an error and print no card for that route. With
+`--flow`, it would also stop if the line that the search proposed failed the check at its lowest
+settings, or wasn't better than the one before.
 
 **Where the proofs stop.** They're about answers, so they don't show that the program always gives
 one, without a panic and in reasonable time and memory. They end at the plan, before the card is
@@ -146,7 +204,13 @@ to 60 hoses and up to six pumps.
   of nearby orders at a brigade's size.
 - On small jobs, the reason for having no plan is true, a hint is given just when its change would
   deliver at least 1 L/min, and doing as an "If ..." hint says delivers what it says.
-- The exit codes, reading the files, their ranges, and refusing names that print alike.
+- With `--flow`, each setting is the lowest, as the second model finds it. Of the lines with the
+  fewest pumps and the most in hand, the plan has the fewest changes and then the lowest peak. That's
+  compared with every line on small jobs, and with a search with no pruning at a brigade's size.
+- A crew that sets its pumps to the printed figures misses no limit, nor the nozzle's pressure, by
+  more than about half a kPa.
+- With `--flow` and the example's gear, each of 180 plans is answered in under 2 s.
+- The exit codes, reading `--flow` and the files, their ranges, and refusing names that print alike.
 - Each of 31 plain climbs with five kinds of hose is answered in under 10 s.
 - One tight route with five kinds of hose is planned in under 80 MB. That needs GNU time, and is
   skipped without it.
