@@ -134,8 +134,8 @@ With `--flow`, on other hilly routes, with or without a plan:
 | The 110 hoses of five kinds | 60 of up to 2.9 km | 17 | six were stopped at 45 s |
 
 The slow routes are mostly those where a rating or a crest limits the flow. More kinds can take far
-longer, and hundreds of megabytes or more. So list hoses or pumps that are alike as one kind with a count,
-and not one by one.
+longer, and hundreds of megabytes or more. So list hoses or pumps that are alike as one kind with a
+count, and not one by one.
 
 ## What's proved, and what's tested
 **Proved, and checked on every run.** The search only proposes a line. A separate check has to accept
@@ -159,25 +159,26 @@ first two of those rules and, at that flow:
 - the hose brings at least the pressure that the nozzle takes
 - every metre of hose is between the minimum and its rating, and every intake has its minimum
 
-**Proved of the search without `--flow`,** for any gear and any route: no line that the check would accept delivers
-more than the one that's found, and the search only finds none if there's no such line. It only
-refuses gear that has 2⁶³ or more combinations of counts.
+**Proved of the search without `--flow`,** for any gear and any route: no line that the check would
+accept delivers more than the one that's found, and the search only finds none if there's no such
+line. It only refuses gear that has 2⁶³ or more combinations of counts.
 
 **Proved of the whole program,** for any gear and any route:
-- Without `--flow`, a card is only written for the best safe line, with no pump throttled, and only if
-  that delivers at least 1 L/min. NO PLAN is only written if no safe line delivers that much. No hint
-  names a flow of less.
+- Without `--flow`, a card is only written for the best safe line, with no pump throttled, and only
+  if that delivers at least 1 L/min. NO PLAN is only written if no safe line delivers that much. No
+  hint names a flow of less.
 - With `--flow`, a card is only written for a safe line at the flow that was asked for. No safe line
-  delivers that with fewer pumps, however they're set, and none with as few has more in hand. NO PLAN
-  is only written for a flow that no safe line delivers.
+  delivers that with fewer pumps, however they're set, and none with as few has more in hand. NO
+  PLAN is only written for a flow that no safe line delivers.
 
 **Also proved:**
 - The ground passes through every survey point, and is within a millimetre of the straight line
   between them. A pump's boost follows its curve in the same way, to a millipascal.
 - More flow never means less friction, less nozzle pressure or more boost, so a line balances at one
   flow only when its pumps are flat out.
-- The search for "the most below that" finds the greatest whole flow in its range that has a safe line,
-  and finds none only if there's none. Giving it the range and printing its answer are only tested.
+- The search for "the most below that" finds the greatest whole flow in its range that has a safe
+  line, and finds none only if there's none. Giving it the range and printing its answer are only
+  tested.
 
 **Checked on every run:** putting the gear in a tidier order keeps the same hoses and pumps, and the
 same flow. If it didn't, the program would stop with an error and print no card for that route. With
