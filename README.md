@@ -169,13 +169,13 @@ line. It only refuses gear that has 2⁶³ or more combinations of counts.
   hint names a flow of less.
 - With `--flow`, a card is only written for a safe line at the flow that was asked for. No safe line
   delivers that with fewer pumps, however they're set, and none with as few has more in hand. NO
-  PLAN is only written for a flow that no safe line delivers.
+  PLAN is only written if no safe line delivers it.
 
 **Also proved:**
 - The ground passes through every survey point, and is within a millimetre of the straight line
   between them. A pump's boost follows its curve in the same way, to a millipascal.
 - More flow never means less friction, less nozzle pressure or more boost, so a line balances at one
-  flow only when its pumps are flat out.
+  flow only.
 - The search for "the most below that" finds the greatest whole flow in its range that has a safe
   line, and finds none only if there's none. Giving it the range and printing its answer are only
   tested.

@@ -94,16 +94,26 @@ fn print_working_card(gear: Gear, route: Route, lpm: WorkingLpm) -> Bool {
   false
 }
 
+spec fn is_asked(asked: WorkingFlow?, route: Route, flow: Int) -> Bool {
+  match asked {
+    none => false
+    some(:rated) => flow == route.nozzle.lpm * one_lpm
+    some(:exactly(lpm)) => flow == lpm * one_lpm
+  }
+}
+
 // Returns false if any route has no plan.
 fn print_cards(gear: Gear, routes: [Route], flow: WorkingFlow?) -> Bool {
-  // A card is for the flow that was asked for, and its pumps are only throttled if there was one.
+  // Each answer is for the flow that was asked for, and pumps are only throttled if there was one.
   claim before laying_card(plan) {
-    plan.gear == gear and routes.has(plan.route) and match flow {
-      none => not plan.is_set
-      some(:rated) => plan.is_set and plan.flow == plan.route.nozzle.lpm * one_lpm
-      some(:exactly(lpm)) => plan.is_set and plan.flow == lpm * one_lpm
-    }
+    plan.gear == gear
+      and routes.has(plan.route)
+      and plan.is_set == (flow is not none)
+      and if plan.is_set { is_asked(flow, plan.route, plan.flow) }
   }
+
+  claim before no_working_plan_card(_, route, lpm) { is_asked(flow, route, lpm * one_lpm) }
+  claim before no_plan_card(_, _, _) { flow is none }
 
   var has_every_plan = true
   for index, route in routes {
