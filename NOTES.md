@@ -1,11 +1,10 @@
 # Notes
 
 ## Open question
-- Should a pump's setting be rounded up on the card? It's rounded to the nearest kPa like any other
-  reading, as the ticket asks. But a setting is the lowest that will do, so a pump that's set to
-  exactly the printed figure can leave a crest, an intake or the nozzle up to 0.5 kPa short. Rounding
-  up could ask a pump that's flat out for more than its curve gives. Rules 7 and 8 are about the
-  settings before they're rounded.
+- What should `--gauge` do when a pump's mark would put a hose over its rating? The ticket only lets a
+  pump stay off its mark if it can't reach it, but rules 3 and 7 come first. So that pump keeps its
+  lowest setting too, and its line says "between marks" in the same words. Should the card also tell
+  the crew that the mark above is too much for the hose?
 
 ## Rules that must always hold
 1. A pump stands only at a coupling, on ground where we said that a pump can stand.
@@ -18,8 +17,11 @@
 6. Without `--flow`, we get the best line that keeps these rules whenever it delivers at least
    1 L/min, and never a card for less.
 7. With `--flow`, at the card's settings the nozzle gets the flow that we asked for, no pump is asked
-   for more than its curve gives, and no rating or minimum is broken.
+   for more than its curve gives, and no rating or minimum is broken. This is about the settings
+   before they're rounded to the nearest kPa for the card.
 8. If any safe line can deliver that flow, we get a card, and no safe line does it with fewer pumps.
+9. `--gauge` never changes the line or the flow, and never lowers a setting.
+10. The card's readings are the pressures at the settings that it gives.
 
 ## Other rules
 - The start of the first hose counts as a coupling. A coupling takes one pump at most, and none
@@ -70,9 +72,9 @@
 These replace the rules above on rounding the flow, choosing and ordering the gear, and hints.
 - The flow is `rated`, or is written in digits alone. The line runs at exactly that flow, and every
   limit is judged there, with no check at 0.01 L/min more.
-- A pump adds anything from nothing up to its curve. Its setting is its outlet pressure, and is the
-  lowest that lets the rest of the line keep its minimums and feed the nozzle. So it only helps a
-  later pump that's flat out.
+- A pump adds anything from nothing up to its curve. Its setting is its outlet pressure. Until
+  `--gauge` raises it, that's the lowest that lets the rest of the line keep its minimums and feed the
+  nozzle. So it only helps a later pump that's flat out.
 - The hose has to bring at least the nozzle's pressure for the flow. Any excess is gated off at the
   nozzle's valve, which the card mentions if it rounds to 1 kPa or more.
 - A change of hose counts at a pump too. Ties that README.md's four rules leave are arbitrary, but the
@@ -86,3 +88,14 @@ These replace the rules above on rounding the flow, choosing and ordering the ge
 - Too little hose, the source and the high point are still the first reasons for having no plan.
   Otherwise we're told the greatest whole flow below ours that would get a card, if there is one.
   Less flow isn't always safer, so some flows under that one may get none.
+
+## Other rules with `--gauge`
+- N is written in digits alone, as the flow is.
+- The line is chosen by its lowest settings, so its peak may not be the lowest once they're raised.
+- Settings are raised from the source on, each from its value before rounding. One that's exactly on a
+  mark stays. A pump whose intake has risen adds that much less.
+- A pump keeps its lowest setting if its mark is more than its curve can add to its new intake, or
+  would put any hose before the next pump over its rating. No earlier pump goes past its own mark to
+  help. A shut nozzle still only warns.
+- "Between marks" goes by the printed figure. So a kept setting of 549.7 or 550.2 reads as a plain
+  550 with marks every 50.
