@@ -2,17 +2,18 @@
 
 import unicode
 import ./findings
+import ./gauge { Gauge }
 import ./plan { Plan }
 import ./stage { Stage }
-import ./units { distance_text, flow_text, height_text, kpa_text }
+import ./units { distance_text, flow_text, height_text, kpa_text, whole_kpa }
 
-pub fn laying_card(plan: Plan) -> Text {
+pub fn laying_card(plan: Plan, gauge: Gauge? = none) -> Text {
   foot = findings.bottleneck(plan) + findings.closest_limit(plan) + findings.warnings(plan)
   paragraphs = [
     heading(plan),
     gear_table(plan),
     laying_table(plan),
-    if plan.is_set { settings(plan) } else { "" },
+    if plan.is_set { settings(plan, gauge) } else { "" },
     findings.pressure_table(plan),
     foot,
   ]
@@ -101,13 +102,17 @@ fn laying_table(plan: Plan) -> Text {
     + if slack > 0 { "The last hose has {distance_text(slack)} of slack.\n" } else { "" }
 }
 
-fn settings(plan: Plan) -> Text {
+fn settings(plan: Plan, gauge: Gauge?) -> Text {
   var text = ""
   for stage in plan.stages {
     pump = stage.leg.pump else continue
     (added, possible) = (stage.leg.boost(plan.flow), pump.boost(plan.flow))
-    text.add("Set the pump at {distance_text(stage.start_m)} to {kpa_text(stage.outlet)} kPa.")
-    text.add(" It adds {kpa_text(added)} of a possible {kpa_text(possible)}.\n")
+    text.add("Set the pump at {distance_text(stage.start_m)} to {kpa_text(stage.outlet)} kPa")
+    if gauge is some(marks) and not marks.has_mark(whole_kpa(stage.outlet)) {
+      text.add(", between marks")
+    }
+
+    text.add(". It adds {kpa_text(added)} of a possible {kpa_text(possible)}.\n")
   }
 
   if findings.gated_pressure(plan) is some(excess) {

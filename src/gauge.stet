@@ -8,6 +8,20 @@ pub type MarkStep = Int where 1 <= it <= 100
 // A gauge that has a mark at each multiple of `step_kpa`.
 pub data Gauge { step_kpa: MarkStep }
 
+pub Gauge is Shown {
+  fn text(self) -> Text { "{@step_kpa}" }
+}
+
+pub Gauge is FromText {
+  misfit = "must be a whole number of kPa from 1 to 100"
+
+  fn read(text: Str) -> Gauge? {
+    Gauge { step_kpa: try MarkStep.of(try text.parse_digits(10)) }
+  }
+}
+
+pub fn Gauge.has_mark(self, kpa: Int) -> Bool { kpa % @step_kpa == 0 }
+
 // Returns the first mark that isn't below this pressure.
 fn Gauge.next_mark(self, pressure: Pressure) -> Pressure { pressure.round_up(@step_kpa * one_kpa) }
 

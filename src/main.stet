@@ -1,4 +1,4 @@
-// hose-relay [--flow N] GEAR ROUTE...
+// hose-relay [--flow N [--gauge N]] GEAR ROUTE...
 //
 // Prints a laying card for each route. Every file is read before anything is printed.
 
@@ -9,6 +9,7 @@ import system
 import ./arrange { arrange }
 import ./card { laying_card }
 import ./explain { no_plan_card, no_working_plan_card }
+import ./gauge { Gauge, raise_to_marks }
 import ./gear { Gear }
 import ./line { Leg }
 import ./plan { is_safe }
@@ -21,12 +22,12 @@ import ./working {
 }
 
 // No card and no hint promises less than 1 L/min.
-claim before laying_card(plan) { plan.flow >= one_lpm }
+claim before laying_card(plan, _) { plan.flow >= one_lpm }
 claim before units.flow_text(flow) { flow >= one_lpm }
 
 // Flat out, a card is for the best safe line, and a route only goes without if none delivers
 // 1 L/min.
-claim before laying_card(plan) {
+claim before laying_card(plan, _) {
   plan.is_set or delivers_at_most(plan.gear, plan.route, plan.flow)
 }
 
@@ -34,7 +35,7 @@ claim before no_plan_card(gear, route, _) { delivers_at_most(gear, route, one_lp
 
 // At a working flow, a card is for the fewest pumps that can deliver it safely, with the most in
 // hand, and a route only goes without if no line can.
-claim before laying_card(plan) {
+claim before laying_card(plan, _) {
   not plan.is_set or (has_fewest_pumps(plan) and has_most_in_hand(plan))
 }
 
@@ -53,11 +54,15 @@ data Options {
   routes: Files,
   // deliver just N L/min from the fewest pumps; "rated" takes N from the nozzle
   flow: WorkingFlow?,
-}
+  // with --flow, raise each pump's setting to a mark on a gauge that's marked every N kPa
+  gauge: Gauge?,
+} where gauge is none or flow is not none, "--gauge needs --flow"
 
 type Files = List<cli.File> where it.size > 0
 
-Options is cli.Cli { gear as "GEAR", routes as "ROUTE", flow as "--flow N" }
+Options is cli.Cli {
+  gear as "GEAR", routes as "ROUTE", flow as "--flow N", gauge as "--gauge N"
+}
 
 const exit_no_plan: u8 = 1
 const exit_bad_input: u8 = 2
@@ -84,9 +89,10 @@ fn print_flat_out_card(gear: Gear, route: Route) -> Bool {
 }
 
 // Returns false if there's no plan.
-fn print_working_card(gear: Gear, route: Route, lpm: WorkingLpm) -> Bool {
-  if working_plan(gear, route, lpm) is some(plan) {
-    io.write_stdout(laying_card(plan))
+fn print_working_card(gear: Gear, route: Route, lpm: WorkingLpm, gauge: Gauge?) -> Bool {
+  if working_plan(gear, route, lpm) is some(lowest) {
+    plan = if gauge is some(marks) { raise_to_marks(lowest, marks) } else { lowest }
+    io.write_stdout(laying_card(plan, gauge))
     return true
   }
 
@@ -103,9 +109,9 @@ spec fn is_asked(asked: WorkingFlow?, route: Route, flow: Int) -> Bool {
 }
 
 // Returns false if any route has no plan.
-fn print_cards(gear: Gear, routes: [Route], flow: WorkingFlow?) -> Bool {
+fn print_cards(gear: Gear, routes: [Route], flow: WorkingFlow?, gauge: Gauge?) -> Bool {
   // Each answer is for the flow that was asked for, and pumps are only throttled if there was one.
-  claim before laying_card(plan) {
+  claim before laying_card(plan, _) {
     plan.gear == gear
       and routes.has(plan.route)
       and plan.is_set == (flow is not none)
@@ -120,7 +126,7 @@ fn print_cards(gear: Gear, routes: [Route], flow: WorkingFlow?) -> Bool {
     if index > 0 { io.write_stdout("\n\n") }
     has_plan = match flow {
       none => print_flat_out_card(gear, route)
-      some(asked) => print_working_card(gear, route, asked.lpm(route))
+      some(asked) => print_working_card(gear, route, asked.lpm(route), gauge)
     }
 
     if not has_plan { has_every_plan = false }
@@ -132,7 +138,7 @@ fn print_cards(gear: Gear, routes: [Route], flow: WorkingFlow?) -> Bool {
 fn run(options: Options) -> u8 {
   gear = read_json<Gear>(options.gear)
   routes = options.routes.map(file => read_json<Route>(file))
-  if print_cards(gear, routes, options.flow) { 0 } else { exit_no_plan }
+  if print_cards(gear, routes, options.flow, options.gauge) { 0 } else { exit_no_plan }
 }
 
 fn main() -> u8 {
