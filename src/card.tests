@@ -1,11 +1,11 @@
 import ./crew { Row, between, cells, decimal, laid_line, paragraph, promised_lpm, rows, whole }
-import ./drawn { many_plans, many_set_plans }
+import ./drawn { many_marked_plans, many_plans, many_set_plans }
 import ./line { Leg }
 import ./model { boost, checks, gauge, height, is_nearest, least_room, nozzle_kpa }
 import ./route { Height, Route }
 import ./samples { ground, lay, truck }
 import ./settings { set_pumps }
-import ./units { one_lpm }
+import ./units { one_kpa, one_lpm }
 
 // The figures here were worked out apart from the program.
 test "a card has a row for each pump, each change of hose and the nozzle" {
@@ -196,7 +196,7 @@ fn set_as_printed(plan: Plan, card: Str) -> List<Leg> {
     at_m = whole(between(line, " at ", " m to "))
     expect at_m == legs[..i].sum(leg => Int(leg.hose.length_m))
 
-    (setting, possible) = (whole(between(line, " m to ", " kPa.")), boost(legs[i], lpm))
+    (setting, possible) = (whole(between(line, " m to ", " kPa")), boost(legs[i], lpm))
     expect rows(card).any(row => row.at_m == at_m and row.out_kpa == setting)
     expect is_nearest(whole(between(line, "a possible ", ".")), possible)
     expect is_nearest(whole(between(line, "It adds ", " of")), boost(plan.legs[i], lpm))
@@ -213,24 +213,62 @@ fn set_as_printed(plan: Plan, card: Str) -> List<Leg> {
   legs
 }
 
+fn expect_set_safely(plan: Plan, card: Str) {
+  expect laid_line(plan.gear, card) == plan.legs.map(leg => Leg { ..leg, throttle: 0 })
+  expect_gear_counted(plan, card)
+
+  (legs, lpm) = (set_as_printed(plan, card), promised_lpm(card))
+  expect lpm * 100.0 == F64(plan.flow)
+  expect least_room(checks(plan.gear, plan.route, legs, lpm)) > -0.52
+  expect gauge(plan.route, legs, lpm) > nozzle_kpa(plan.route, lpm) - 0.52
+
+  (brought, needed) = (gauge(plan.route, plan.legs, lpm), nozzle_kpa(plan.route, lpm))
+  gated = if card.contains("Gate") { whole(between(card, " back by ", " kPa.")) } else { 0 }
+  expect is_nearest(rows(card).last()?.in_kpa else 0, brought)
+  expect is_nearest(whole(between(card, " L/min at ", " kPa.")), needed)
+  expect is_nearest(gated, brought - needed)
+}
+
 test "a crew that sets its pumps from a card gets its flow and keeps its limits, but for rounding" {
   set_time_limit(120s)
   plans = many_set_plans()
   expect plans.size >= 800
-  for plan in plans {
-    card = laying_card(plan)
-    expect laid_line(plan.gear, card) == plan.legs.map(leg => Leg { ..leg, throttle: 0 })
-    expect_gear_counted(plan, card)
+  for plan in plans { expect_set_safely(plan, laying_card(plan)) }
+}
 
+test "so does one with a gauge, which sees the card's readings and is told what's between marks" {
+  set_time_limit(120s)
+  var between_marks = 0, on_marks = 0
+  for (plan, marks) in many_marked_plans() {
+    card = laying_card(plan, marks)
+    expect_set_safely(plan, card)
+
+    lines = card.lines().filter(line => line.starts_with("Set the pump"))
+    for line in lines {
+      is_off = whole(between(line, " m to ", " kPa")) % marks.step_kpa != 0
+      expect line.contains(if is_off { " kPa, between marks. It adds " } else { " kPa. It adds " })
+      if is_off { between_marks += 1 } else { on_marks += 1 }
+    }
+
+    // A setting that was kept is rounded for the card, and so are the readings that follow from it.
     (legs, lpm) = (set_as_printed(plan, card), promised_lpm(card))
-    expect lpm * 100.0 == F64(plan.flow)
-    expect least_room(checks(plan.gear, plan.route, legs, lpm)) > -0.52
-    expect gauge(plan.route, legs, lpm) > nozzle_kpa(plan.route, lpm) - 0.52
+    tolerance = if plan.stages.all(stage => stage.leg.pump is none or stage.outlet % one_kpa == 0) {
+      0.52
+    } else {
+      1.02
+    }
 
-    (brought, needed) = (gauge(plan.route, plan.legs, lpm), nozzle_kpa(plan.route, lpm))
-    gated = if card.contains("Gate") { whole(between(card, " back by ", " kPa.")) } else { 0 }
-    expect is_nearest(rows(card).last()?.in_kpa else 0, brought)
-    expect is_nearest(whole(between(card, " L/min at ", " kPa.")), needed)
-    expect is_nearest(gated, brought - needed)
+    var laid = 0
+    for row in rows(card) {
+      arriving = gauge(plan.route, legs[..laid], lpm)
+      if row.in_kpa is some(kpa) { expect (F64(kpa) - arriving).abs() < tolerance }
+      if row.out_kpa is some(kpa) {
+        expect (F64(kpa) - arriving - boost(legs[laid], lpm)).abs() < tolerance
+      }
+
+      laid += row.legs(plan.gear).size
+    }
   }
+
+  expect between_marks >= 100 and on_marks >= 100
 }

@@ -2,6 +2,7 @@
 
 import random
 import ./arrange { arrange }
+import ./gauge { Gauge, raise_to_marks }
 import ./gear { Gear }
 import ./jobs { Kind, brigade_job, job, working_lpm }
 import ./model { all_lines }
@@ -55,4 +56,13 @@ pub fn many_set_plans() -> List<Plan> {
   }
 
   plans
+}
+
+// Returns those lines with their settings raised, each with its own gauge.
+pub fn many_marked_plans() -> List<(Plan, Gauge)> {
+  var rng = random.new(0)
+  many_set_plans().map(plan => {
+    gauge = Gauge { step_kpa: rng.between(1, 100) }
+    (raise_to_marks(plan, gauge), gauge)
+  })
 }

@@ -1,6 +1,6 @@
 import ./card { laying_card }
 import ./crew { between, cells, paragraph, whole }
-import ./drawn { many_plans, many_set_plans }
+import ./drawn { many_marked_plans, many_plans, many_set_plans }
 import ./gear { Gear, Nozzle }
 import ./line { Leg }
 import ./model { Check, boost, checks, climb, friction, gauge, is_nearest, least_room, nozzle_kpa }
@@ -88,7 +88,11 @@ fn model_losses(plan: Plan) -> Map<Text, F64> {
   if plan.is_set {
     excess = found["the nozzle"] - nozzle_kpa(plan.route, lpm_of(plan))
     found["the nozzle"] -= excess
-    if excess >= 0.5 { found["the nozzle's valve"] = excess }
+
+    // The model can't tell which way an excess of almost exactly half a kPa rounds.
+    is_close = (excess - 0.5).abs() < kpa_tolerance
+    exact = F64(plan.last_stage().end - plan.route.nozzle.pressure(plan.flow)) / 1e6
+    if (if is_close { exact } else { excess }) >= 0.5 { found["the nozzle's valve"] = excess }
   }
 
   for leg in plan.legs {
@@ -192,7 +196,13 @@ fn expect_shut_warning(plan: Plan, card: Str) -> Text {
 test "the foot of any drawn card agrees with the model" {
   set_time_limit(120s)
   var seen = Map<Text, Int>()
-  for plan in if each(false, true) { many_set_plans() } else { many_plans() } {
+  plans = match each("flat out", "lowest", "on marks") {
+    "flat out" => many_plans()
+    "lowest" => many_set_plans()
+    else => many_marked_plans().map(((plan, _)) => plan)
+  }
+
+  for plan in plans {
     card = laying_card(plan)
     expect_losses(plan, card)
     seen.increment(expect_bottleneck(plan, card))

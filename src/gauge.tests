@@ -1,9 +1,12 @@
 import ./gear { CurvePoint, Gear, Hose, Nozzle, Pump }
+import ./jobs { Kind, brigade_job, job, working_lpm }
 import ./line { Leg }
+import ./model { boost, room_to_rise }
 import ./route { Route }
 import ./samples { ground, narrow, twin }
 import ./settings { set_pumps }
 import ./units { one_lpm, whole_kpa }
+import ./working { working_plan }
 
 // At 100 L/min each hose loses exactly 30 kPa. Each leg is what its pump can add, or 0 for no pump,
 // and its hose's rating. Returns each pump's lowest setting, and its setting with marks every 50.
@@ -71,4 +74,63 @@ test "a weak hose only holds back the pump that feeds it" {
 test "a pump doesn't push the next one past its setting" {
   expect raised([(0, 0), (30, 0), (60, -2)], 100, [(500, 1400), (500, 1400)])
     == [(130, 130), (110, 150)]
+}
+
+// The planner rounds the ground's height to a millimetre, which is just under this much water.
+const kpa_tolerance = 0.02
+
+// Follows the ticket in the model, and returns what became of each pump of the job's best line.
+fn compare_with_model(gear: Gear, route: Route, seed: Int, step_kpa: MarkStep) -> List<Text> {
+  lpm = working_lpm(route, seed)
+  lowest = working_plan(gear, route, lpm) else return []
+  plan = raise_to_marks(lowest, Gauge { step_kpa })
+  expect plan.flow == lowest.flow
+  expect plan.legs.map(leg => (leg.pump, leg.hose)) == lowest.legs.map(leg => (leg.pump, leg.hose))
+
+  var seen = List<Text>()
+  for i, stage in lowest.stages {
+    if stage.leg.pump is none { continue }
+    var mark = 0
+    while mark < stage.outlet { mark += step_kpa * one_kpa }
+
+    // The pumps before this one have their new settings, and it still has its lowest.
+    var legs = plan.legs[..i] + lowest.legs[i..]
+    legs[i].throttle += plan.stages[i].intake - stage.intake
+    (by_curve, by_rating) = room_to_rise(gear, route, legs, F64(lpm), i)
+    (room, rise) = (min(by_curve, by_rating), F64(mark - stage.outlet) / 1e6)
+    if plan.stages[i].outlet == mark {
+      expect rise < room + kpa_tolerance
+      seen.push(if mark - stage.outlet > stage.leg.throttle { "helped" } else { "on a mark" })
+    } else {
+      expect plan.stages[i].outlet == stage.outlet and rise > room - kpa_tolerance
+      seen.push(if by_curve < by_rating { "out of reach" } else { "over a rating" })
+    }
+  }
+
+  seen
+}
+
+test "in any drawn job, only its curve or a rating keeps a pump off its mark" (
+  kind: Kind,
+  seed: u32,
+  step_kpa: MarkStep,
+) {
+  (gear, route) = job(kind, seed)
+  _ = compare_with_model(gear, route, seed, step_kpa)
+}
+
+test "drawn pumps often end in each way" {
+  set_time_limit(120s)
+  var seen = Map<Text, Int>()
+  for seed in 0..600 {
+    var drawn = Kind.all.map(kind => job(kind, seed))
+    if seed < 40 { drawn.push(brigade_job(seed)) }
+    for (gear, route) in drawn {
+      for outcome in compare_with_model(gear, route, seed, 100 - seed % 51) {
+        seen.increment(outcome)
+      }
+    }
+  }
+
+  expect seen.size == 4 and seen.all((_, count) => count >= 20)
 }

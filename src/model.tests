@@ -197,3 +197,11 @@ pub fn judge_set(gear: Gear, route: Route, legs: [Leg], lpm: F64) -> Verdict {
 
   Verdict { room, outlets }
 }
+
+// Returns how much higher the pump of this leg could be set, by its curve and by the ratings of the
+// hoses before the next pump.
+pub fn room_to_rise(gear: Gear, route: Route, legs: [Leg], lpm: F64, start: Size) -> (F64, F64) {
+  end = start + 1 + (legs[start + 1..].find_where(leg => leg.pump is not none) else legs.size)
+  fed = checks(gear, route, legs, lpm).filter(check => check.is_rating and start <= check.leg < end)
+  (boost(Leg { ..legs[start], throttle: 0 }, lpm) - boost(legs[start], lpm), least_room(fed))
+}
