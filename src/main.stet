@@ -121,6 +121,13 @@ fn print_cards(gear: Gear, routes: [Route], flow: WorkingFlow?, gauge: Gauge?) -
   claim before no_working_plan_card(_, route, lpm) { is_asked(flow, route, lpm * one_lpm) }
   claim before no_plan_card(_, _, _) { flow is none }
 
+  // With a gauge, a card for a working flow has the settings that were raised to its marks.
+  claim if gauge is none { raise_to_marks never called }
+  claim before raise_to_marks(_, marks) { gauge == marks }
+  claim before laying_card(plan, marks) {
+    if plan.is_set and gauge is not none { marks == gauge and last raise_to_marks returned plan }
+  }
+
   var has_every_plan = true
   for index, route in routes {
     if index > 0 { io.write_stdout("\n\n") }
