@@ -1,8 +1,10 @@
 // Raises the settings for a working flow to the marks on the pumps' gauges.
 
+part proofs/gauge
+
 import ./goal { line_loss, pump_count }
 import ./line { Leg, net_boost }
-import ./plan { Plan, hose_length }
+import ./plan { Plan, hose_length, is_safe_as_set }
 import ./units { Pressure, one_kpa }
 
 pub type MarkStep = Int where 1 <= it <= 100
@@ -94,12 +96,19 @@ spec fn due_gain(plan: Plan, gauge: Gauge, i: Int, extra: Int) -> Int {
   if rise <= stage.leg.throttle + extra and has_room(plan, i, rise) { rise } else { 0 }
 }
 
+spec fn are_raised(plan: Plan, gauge: Gauge, legs: [Leg]) -> Bool {
+  is_same_line(legs, plan.legs)
+    and (every i in 0..=legs.size { gain(plan, legs, i) >= 0 })
+    and every i in 0..legs.size {
+      gain(plan, legs, i + 1) == due_gain(plan, gauge, i, gain(plan, legs, i))
+    }
+}
+
 fn raised_legs(plan: Plan, gauge: Gauge) -> List<Leg> {
-  claim is_same_line(result, plan.legs)
-  claim every i in 0..=result.size { gain(plan, result, i) >= 0 }
-  claim every i in 0..result.size {
-    gain(plan, result, i + 1) == due_gain(plan, gauge, i, gain(plan, result, i))
-  }
+  claim are_raised(plan, gauge, result)
+
+  // So the check never refuses them, and a gauge never costs a route its card.
+  claim is_safe_as_set(plan.gear, plan.route, result, plan.flow)
 
   // `extra` is how much more pressure the hose has here than it had in the plan.
   var legs = List<Leg>(), extra = 0
@@ -128,6 +137,7 @@ fn raised_legs(plan: Plan, gauge: Gauge) -> List<Leg> {
     prove extra == due_gain(plan, gauge, i, gain(plan, before, i))
   }
 
+  proof stays_safe(plan, gauge, legs)
   legs
 }
 
