@@ -1,6 +1,6 @@
 #!/bin/sh
 # Times --flow with the example's gear on hilly routes of up to 1.25 km, and on larger jobs. Each
-# takes a fraction of a second, apart from the last.
+# takes a fraction of a second, apart from the last two.
 set -eu
 cp "$(dirname "$0")/../examples/gear.json" gear.json
 
@@ -71,3 +71,10 @@ gear "$(hose a 1000 100 65 1400)" "$(pump p 20 880 400)"
 route 100000 500 20 100
 plan 60 60
 grep -q '^Delivers 60.0' card
+
+# With a gauge, the same line has its pumps on marks.
+mv card lowest
+timeout 60 "$PROGRAM" --flow 60 --gauge 50 gear.json route.json > card
+[ "$(grep -c '^Set the pump' card)" = "$(grep -c '^Set the pump' lowest)" ]
+grep -q '^Set the pump.*[05]0 kPa\. ' card
+[ "$(grep '^Set the pump' card | grep -vc -e '[05]0 kPa\. ' -e ', between marks')" = 0 ]
