@@ -86,6 +86,27 @@ No safe line delivers 230 L/min.
 The most below that is 167 L/min.
 ```
 
+### Settings on a gauge's marks
+If your gauges are marked every N kPa, add `--gauge N` too, for a whole number from 1 to 100. It
+needs `--flow`.
+
+    tmp/hose-relay --flow 160 --gauge 50 examples/gear.json examples/ridge.json
+
+The line and the flow are the same as without it. Working from the source, each pump's setting is
+raised to the next mark, and any extra pressure is gated off at the nozzle. The rest of the card is
+worked out at those settings.
+
+```text
+Set the pump at 0 m to 450 kPa. It adds 465 of a possible 498.
+Set the pump at 375 m to 728 kPa, between marks. It adds 495 of a possible 498.
+Set the pump at 555 m to 750 kPa. It adds 650 of a possible 680.
+Set the pump at 735 m to 700 kPa. It adds 578 of a possible 680.
+Gate the nozzle back by 10 kPa.
+```
+
+A pump keeps its lowest setting if it can't reach its mark, or if the mark would put a hose over its
+rating. So don't round up a setting that's "between marks".
+
 ## The files
 Both are JSON, and examples/ has one of each to copy. Every field is needed but `friction_factor`,
 and a misspelled one is refused. Numbers are whole, apart from that and heights, which may go down
@@ -169,7 +190,14 @@ line. It only refuses gear that has 2⁶³ or more combinations of counts.
   hint names a flow of less.
 - With `--flow`, a card is only written for a safe line at the flow that was asked for. No safe line
   delivers that with fewer pumps, however they're set, and none with as few has more in hand. NO
-  PLAN is only written if no safe line delivers it.
+  PLAN is only written if no safe line delivers it. All of that holds with `--gauge` too.
+
+**Proved of `--gauge`,** for any safe line:
+- Raising the settings keeps the line and the flow, lowers no setting, and leaves the line safe.
+- A pump goes to its next mark exactly when it can reach it from its new intake, the hoses before the
+  next pump can stand it, and that pump's intake wouldn't rise past its lowest setting. Otherwise it
+  keeps its setting.
+- The plan that goes to the card has the raised settings, and the pressures that follow from them.
 
 **Also proved:**
 - The ground passes through every survey point, and is within a millimetre of the straight line
@@ -210,8 +238,12 @@ to 60 hoses and up to six pumps.
   compared with every line on small jobs, and with a search with no pruning at a brigade's size.
 - A crew that sets its pumps to the printed figures misses no limit, nor the nozzle's pressure, by
   more than about half a kPa.
+- With `--gauge`, only its curve or a rating keeps a pump of the chosen line off its mark. Cards are
+  read back for "between marks", and for the readings that a crew sees at the printed settings. Those
+  can be about 1 kPa out after a pump that kept its setting, since both figures are rounded.
 - With `--flow` and the example's gear, each of 180 plans is answered in under 2 s.
-- The exit codes, reading `--flow` and the files, their ranges, and refusing names that print alike.
+- The exit codes, reading the options and the files, their ranges, and refusing names that print
+  alike.
 - Each of 31 plain climbs with five kinds of hose is answered in under 10 s.
 - One tight route with five kinds of hose is planned in under 80 MB. That needs GNU time, and is
   skipped without it.
