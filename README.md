@@ -159,64 +159,74 @@ longer, and hundreds of megabytes or more. So list hoses or pumps that are alike
 count, and not one by one.
 
 ## What's proved, and what's tested
-**Proved, and checked on every run.** The search only proposes a line. A separate check has to accept
-it before there can be a card. It's proved that, without `--flow`, the check accepts a line exactly
-when the line:
+**What "safe" means here.** A safe line:
 - has pumps only at couplings on permitted ground, and none past the end of its curve
 - uses no more hoses or pumps than the brigade owns, and reaches the nozzle with its last hose
-- has a flow at which the pumps balance the climb, the friction and the nozzle, rounded down to
-  0.01 L/min
-- at that flow, keeps every metre of hose between the minimum pressure and its rating, and every
-  pump's intake at or above its minimum
-- keeps those minimums at 0.01 L/min more, too
+- while the water flows, keeps every metre of hose between the minimum pressure and its rating, and
+  every pump's intake at or above its minimum
 
-The plan that it makes holds that flow, and the pressures that follow from it. The line really
-balances between the two flows, and more flow never raises a pressure. So no crest and no intake is
-below its minimum there, whatever the shape of a pump's curve.
+Without `--flow`, every pump runs flat out. The flow is the one at which they balance the climb, the
+friction and the nozzle, rounded down to 0.01 L/min. The minimums have to hold at 0.01 L/min more,
+too.
 
-With `--flow`, it's proved that the check accepts a line and its settings exactly when they keep the
-first two of those rules and, at that flow:
-- each pump adds anything from nothing up to its curve
-- the hose brings at least the pressure that the nozzle takes
-- every metre of hose is between the minimum and its rating, and every intake has its minimum
+With `--flow`, the flow is the one that you asked for. Each pump adds anything from nothing up to its
+curve, and the hose has to bring at least the pressure that the nozzle takes.
 
-**Proved of the search without `--flow`,** for any gear and any route: no line that the check would
-accept delivers more than the one that's found, and the search only finds none if there's no such
-line. It only refuses gear that has 2⁶³ or more combinations of counts.
+A safe line can still burst when the nozzle is shut. The card warns of that, and the warning is only
+tested.
 
-**Proved of the whole program,** for any gear and any route:
-- Without `--flow`, a card is only written for the best safe line, with no pump throttled, and only
-  if that delivers at least 1 L/min. NO PLAN is only written if no safe line delivers that much. No
-  hint names a flow of less.
-- With `--flow`, a card is only written for a safe line at the flow that was asked for. No safe line
-  delivers that with fewer pumps, however they're set, and none with as few has more in hand. NO
-  PLAN is only written if no safe line delivers it. All of that holds with `--gauge` too.
+**Proved of every plan,** for any gear and any route:
+- The search only proposes a line, and a separate check has to accept it on every run. That check
+  accepts every safe line, and no other.
+- The plan's pressures are the ones that follow from its flow and its settings.
 
-**Proved of `--gauge`,** for any safe line:
-- Raising the settings keeps the line and the flow, lowers no setting, and leaves the line safe.
-- A pump goes to its next mark exactly when it can reach it from its new intake, the hoses before the
-  next pump can stand it, and that pump's intake wouldn't rise past its lowest setting. Otherwise it
-  keeps its setting.
-- The plan that goes to the card has the raised settings, and the pressures that follow from them.
+**Proved without `--flow`:**
+- A card is only written for a safe line that delivers at least 1 L/min, and no safe line delivers
+  more.
+- NO PLAN is only written if no safe line delivers 1 L/min. No hint names a flow of less.
+- No crest and no intake is below its minimum at the unrounded flow where the line really balances,
+  whatever the shape of a pump's curve.
+
+**Proved with `--flow`,** with or without `--gauge`:
+- A card is only written for a safe line at the flow that you asked for.
+- No safe line delivers that with fewer pumps, however they're set, and none with as few has more in
+  hand. The fewest changes of hose, the lowest peak and the lowest settings are only tested.
+- NO PLAN is only written if no safe line delivers that flow.
+- The search for "the most below that" finds the greatest whole flow in its range that has a safe
+  line, and finds none only if there's none. Giving it the range and printing its answer are only
+  tested.
+
+**Proved of `--gauge`:**
+- Raising the settings keeps the line and the flow, lowers no setting, and leaves the line safe. It
+  may make the line one that bursts when the nozzle is shut.
+- A pump goes to its next mark if it can reach it from its new intake, the hoses up to the next pump
+  can stand it, and the next pump's intake wouldn't rise past that pump's own lowest setting.
+  Otherwise it keeps its setting.
+- The plan that goes to the card has the raised settings.
 
 **Also proved:**
 - The ground passes through every survey point, and is within a millimetre of the straight line
   between them. A pump's boost follows its curve in the same way, to a millipascal.
 - More flow never means less friction, less nozzle pressure or more boost, so a line balances at one
   flow only.
-- The search for "the most below that" finds the greatest whole flow in its range that has a safe
-  line, and finds none only if there's none. Giving it the range and printing its answer are only
-  tested.
+- The search for a plan only refuses gear as "too many kinds" if it has 2⁶³ or more combinations of
+  counts.
 
 **Checked on every run:** putting the gear in a tidier order keeps the same hoses and pumps, and the
 same flow. If it didn't, the program would stop with an error and print no card for that route. With
 `--flow`, it would also stop if the line that the search proposed failed the check at its lowest
 settings, or wasn't better than the one before.
 
-**Where the proofs stop.** They're about answers, so they don't show that the program always gives
-one, without a panic and in reasonable time and memory. They end at the plan, before the card is
-written. They take the formulas for friction, climb and the nozzle as given. Rounding the friction
-and the ground can overstate a pressure by about 0.1 kPa on the longest route.
+**Where the proofs stop.**
+- NO PLAN doesn't mean that no crew could get water there. The proofs only cover hose that's laid
+  along the route, and never snaked to bring a coupling onto a spot. A route with no plan flat out
+  may have one with `--flow`, and a route with no plan at one flow may have one at a higher flow.
+- They're about the plan, and not the printed card. Reading the files, answering each route in turn,
+  and all of the card's text and rounding are only tested. So is the reason under NO PLAN.
+- They don't show that the program always gives an answer, without a panic and in reasonable time
+  and memory. With `--flow`, even three kinds of hose can take minutes (see REVIEWS.md).
+- They take the formulas for friction, climb and the nozzle as given. Rounding the friction and the
+  ground can overstate a pressure by about 0.1 kPa on the longest route.
 
 **Only tested,** mostly on drawn jobs. Some are small enough to list every line, with ordinary gear
 or odd gear, such as counts of 0, any shape of curve, cliffs and hoses of 1 m to 1 km. Others have 30
