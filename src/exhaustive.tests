@@ -4,6 +4,7 @@
 
 import ./gear { Gear }
 import ./line { Leg }
+import ./model { has_stronger_spare }
 import ./route { Route }
 import ./stage { Stage, min_intake }
 import ./units { Flow, Pressure, one_kpa }
@@ -70,9 +71,12 @@ fn with_hoses(gear: Gear, route: Route, flow: Flow, round: Round) -> Round {
   next
 }
 
-// Returns the least pumps, then loss, then changes, of the lines that need no setting over `peak`.
-pub fn least_costs(gear: Gear, route: Route, flow: Flow, peak: Pressure) -> (Int, Int, Int)? {
-  var round = Map<Laid, List<Order>>(), costs = List<(Int, Int, Int)>()
+// The pumps, the loss, whether a stronger hose stays spare, and the changes.
+type Ranking = (Int, Int, Bool, Int)
+
+// Returns the least costs of the lines that need no setting over `peak`.
+pub fn least_costs(gear: Gear, route: Route, flow: Flow, peak: Pressure) -> Ranking? {
+  var round = Map<Laid, List<Order>>(), costs = List<Ranking>()
   start = Laid { hoses: gear.hoses.map(_ => 0), pumps: gear.pumps.map(_ => 0) }
   keep(edit round, start, Order { low: -route.climb(0), high: -route.climb(0), changes: 0 })
   while not round.is_empty() {
@@ -80,7 +84,8 @@ pub fn least_costs(gear: Gear, route: Route, flow: Flow, peak: Pressure) -> (Int
     for laid, orders in round {
       for order in orders {
         if laid.at_m >= route.length() and order.high >= route.nozzle.pressure(flow) {
-          costs.push((laid.pumps.sum(), laid.loss, order.changes))
+          is_weak = has_stronger_spare(gear, laid.hoses)
+          costs.push((laid.pumps.sum(), laid.loss, is_weak, order.changes))
         }
       }
     }

@@ -5,7 +5,7 @@ import ./gear { CurvePoint, FrictionFactor, Gear, Hose, Lift, Nozzle, Pump }
 import ./route { Height, Route, Spot, SurveyPoint }
 
 // All are small enough that every line can be listed.
-pub type Kind = small | odd | cliff | trickle | gully
+pub type Kind = small | odd | cliff | trickle | gully | aged
 
 pub fn job(kind: Kind, seed: Int) -> (Gear, Route) {
   var rng = random.new(seed)
@@ -15,6 +15,7 @@ pub fn job(kind: Kind, seed: Int) -> (Gear, Route) {
     :cliff => cliff_job(edit rng)
     :trickle => trickle_job(edit rng)
     :gully => gully_job(edit rng)
+    :aged => aged_job(edit rng)
   }
 }
 
@@ -108,6 +109,27 @@ fn gully_job(edit rng: random.Rng) -> (Gear, Route) {
 
   track = Spot { name: "track", from_m: 0, to_m: rng.between(0, bottom_m + beyond_m) }
   (Gear { ..gear, hoses }, Route { ..route, profile, pump_spots: [track] })
+}
+
+// Makes a small job with two more kinds like its first hose, each at a rating of its own. The
+// second may differ from it in one other way.
+fn aged_job(edit rng: random.Rng) -> (Gear, Route) {
+  (gear, route) = small_job(edit rng)
+  var hoses = copy gear.hoses[..2]
+  for name in ["aged", "patched"] {
+    (count, rating_kpa) = (rng.between(1, 2), 100 * rng.between(5, 14))
+    hoses.push(Hose { ..hoses[0], name, count, rating_kpa })
+  }
+
+  match rng.below(6) {
+    0 => hoses[3].length_m += 1
+    1 => hoses[3].diameter_mm -= 1
+    2 => hoses[3].friction_factor = 0.0051
+    else => {}
+  }
+
+  rng.shuffle(edit hoses)
+  (Gear { ..gear, hoses }, route)
 }
 
 // Returns a number in the range, which is often one of its ends.
@@ -233,6 +255,18 @@ pub fn brigade_job(seed: Int) -> (Gear, Route) {
   }
 
   (Gear { min_hose_kpa: 50, hoses, pumps }, route)
+}
+
+// Makes a brigade's job in which some of its wide hose or its narrow has lost part of its rating.
+pub fn aged_brigade_job(seed: Int) -> (Gear, Route) {
+  (gear, route) = brigade_job(seed)
+  var rng = random.new(seed), hoses = gear.hoses
+  sound = hoses[seed % 2]
+  count = rng.between(1, sound.count - 1)
+  hoses[seed % 2].count -= count
+  hoses.push(Hose { ..sound, name: "aged", count, rating_kpa: sound.rating_kpa * 3 / 4 })
+  rng.shuffle(edit hoses)
+  (Gear { ..gear, hoses }, route)
 }
 
 // Returns a working flow in L/min for a job, of which most are under its nozzle's rating.

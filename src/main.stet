@@ -16,6 +16,7 @@ import ./plan { is_safe }
 import ./route { Route }
 import ./search { best_plan }
 import ./stock
+import ./strength { takes_strongest }
 import ./units { Flow, one_lpm }
 import ./working {
   WorkingFlow, WorkingLpm, has_fewest_pumps, has_most_in_hand, is_out_of_reach, working_plan,
@@ -24,6 +25,9 @@ import ./working {
 // No card and no hint promises less than 1 L/min.
 claim before laying_card(plan, _) { plan.flow >= one_lpm }
 claim before units.flow_text(flow) { flow >= one_lpm }
+
+// No card leaves a stronger hose on the truck.
+claim before laying_card(plan, _) { takes_strongest(plan.gear, plan.legs) }
 
 // Flat out, a card is for the best safe line, and a route only goes without if none delivers
 // 1 L/min.

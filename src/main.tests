@@ -2,7 +2,8 @@ import server/scenarios { CommandResult, run_command, write_file }
 import ./crew { laid_line, promised_lpm }
 import ./drawn { safe_plans }
 import ./gear { CurvePoint, Hose, Nozzle, Pump }
-import ./jobs { Kind, job }
+import ./jobs { Kind, job, working_lpm }
+import ./model { has_stronger_spare, hose_counts }
 import ./plan { Plan }
 import ./route { Height, Spot, SurveyPoint }
 import ./samples { ground, narrow, wide }
@@ -995,4 +996,23 @@ test "strong hose that runs short is all used, but not one with more friction" w
       With it shut, old at 90 m has 800 kPa, and is rated for 700.
 
     """)
+}
+
+test "no drawn card lays a hose while a stronger one like it stays spare" with scenarios {
+  set_time_limit(120s)
+  with_tool(() => {
+    var cards = 0
+    for seed in 0..100 {
+      (gear, route) = job(:aged, seed)
+      flow = "--flow {working_lpm(route, seed)}"
+      for options in ["", flow, "{flow} --gauge 50"] {
+        printed = run_job(gear, route, options)
+        if printed.exit_code == 1 { continue }
+        expect not has_stronger_spare(gear, hose_counts(gear, laid_line(gear, printed.stdout)))
+        cards += 1
+      }
+    }
+
+    expect cards >= 100
+  })
 }

@@ -33,6 +33,24 @@ pub fn all_lines(gear: Gear, route: Route, start: [Leg] = []) -> List<List<Leg>>
   lines
 }
 
+// Takes how many of each kind of hose are laid, and says whether one of them could be swapped for a
+// spare that differs only in its higher rating.
+pub fn has_stronger_spare(gear: Gear, laid: [Int]) -> Bool {
+  for i, used in gear.hoses {
+    for j, other in gear.hoses {
+      like_used = Hose { ..other, name: used.name, count: used.count, rating_kpa: used.rating_kpa }
+      is_stronger = like_used == used and other.rating_kpa > used.rating_kpa
+      if is_stronger and laid[i] > 0 and laid[j] < other.count { return true }
+    }
+  }
+
+  false
+}
+
+pub fn hose_counts(gear: Gear, legs: [Leg]) -> List<Int> {
+  gear.hoses.map(hose => legs.count(leg => leg.hose == hose))
+}
+
 fn interpolate(points: [(F64, F64)], x: F64) -> F64 {
   for i in 1..points.size {
     ((x0, y0), (x1, y1)) = (points[i - 1], points[i])

@@ -1,8 +1,9 @@
 import ./drawn { set_plans }
 import ./exhaustive { least_costs }
 import ./gear { CurvePoint, Hose, Pump }
-import ./jobs { Kind, brigade_job, job, working_lpm }
+import ./jobs { Kind, aged_brigade_job, brigade_job, job, working_lpm }
 import ./line { Leg }
+import ./model { has_stronger_spare, hose_counts }
 import ./samples { ground, letters, narrow, truck, twin, wide }
 
 fn best_letters(gear: Gear, route: Route) -> Text {
@@ -42,8 +43,8 @@ test "a gravity feed takes no pump" {
   expect best_letters(truck(), ground([(0, -6), (60, -40)], [(0, 60)])) == "ww"
 }
 
-// The ticket's four rules, in its order.
-fn rank(plan: Plan) -> (Int, Int, Int, Int) {
+// README.md's five rules, in its order.
+fn rank(plan: Plan) -> (Int, Int, Bool, Int, Int) {
   pumped = plan.stages.filter(stage => stage.leg.pump is not none)
   in_hand = plan.legs.sum(leg => {
     Leg { ..leg, throttle: 0 }.boost(plan.flow) - leg.friction(plan.flow)
@@ -51,7 +52,8 @@ fn rank(plan: Plan) -> (Int, Int, Int, Int) {
 
   var runs = plan.legs.map(leg => leg.hose)
   runs.dedup()
-  (pumped.size, -in_hand, runs.size, pumped.map(stage => stage.outlet).max() else 0)
+  is_weak = has_stronger_spare(plan.gear, hose_counts(plan.gear, plan.legs))
+  (pumped.size, -in_hand, is_weak, runs.size, pumped.map(stage => stage.outlet).max() else 0)
 }
 
 // Checks the plan against every line there is, and returns the rules that ruled out some safe line.
@@ -65,7 +67,8 @@ fn compare_with_every_line(kind: Kind, seed: Int) -> List<Text> {
   ranks.filter(other => other != best).map(other => {
     if other.0 != best.0 { return "pumps" }
     if other.1 != best.1 { return "in hand" }
-    if other.2 != best.2 { "changes" } else { "peak" }
+    if other.2 != best.2 { return "strength" }
+    if other.3 != best.3 { "changes" } else { "peak" }
   })
 }
 
@@ -76,14 +79,14 @@ test "the plan is the best of all lines, in any drawn job" (kind: Kind, seed: u3
 test "each rule often decides a drawn job" {
   set_time_limit(120s)
   seen = Kind.all.flat_map(kind => List.filled_by(400, seed => compare_with_every_line(kind, seed)))
-  for rule in ["no plan", "pumps", "in hand", "changes", "peak"] {
+  for rule in ["no plan", "pumps", "in hand", "strength", "changes", "peak"] {
     expect seen.count(rules => rules.has(rule)) >= 30
   }
 }
 
 // Checks the plan against the plain search, and returns how many changes of hose it has.
-fn compare_with_exhaustive(seed: Int) -> Int? {
-  (gear, route) = brigade_job(seed)
+fn compare_with_exhaustive(drawn: (Gear, Route), seed: Int) -> Int? {
+  (gear, route) = drawn
   lpm = working_lpm(route, seed)
   least = least_costs(gear, route, lpm * one_lpm, 5000 * units.one_kpa)
   plan = working_plan(gear, route, lpm) else {
@@ -91,16 +94,22 @@ fn compare_with_exhaustive(seed: Int) -> Int? {
     return none
   }
 
-  (pumps, loss, runs, peak) = rank(plan)
-  expect least == (pumps, loss, runs - 1)
+  (pumps, loss, is_weak, runs, peak) = rank(plan)
+  expect least == (pumps, loss, is_weak, runs - 1) and not is_weak
   expect pumps == 0 or least_costs(gear, route, plan.flow, peak - 1) != least
   runs - 1
 }
 
 test "at a brigade's size, the plan is as good as a search with no pruning finds" {
   set_time_limit(180s)
-  changes = List.filled_by(100, compare_with_exhaustive)
+  changes = List.filled_by(100, seed => compare_with_exhaustive(brigade_job(seed), seed))
   expect changes.count(count => count is none) >= 5
   expect changes.count(count => count is some(1)) >= 5
+  expect changes.count(count => count is some(n) and n >= 2) >= 5
+}
+
+test "so it is when some of a brigade's hose is weaker than the rest" {
+  set_time_limit(180s)
+  changes = List.filled_by(20, seed => compare_with_exhaustive(aged_brigade_job(seed), seed))
   expect changes.count(count => count is some(n) and n >= 2) >= 5
 }
