@@ -22,6 +22,8 @@
 8. If any safe line can deliver that flow, we get a card, and no safe line does it with fewer pumps.
 9. `--gauge` never changes the line or the flow, and never lowers a setting.
 10. The card's readings are the pressures at the settings that it gives.
+11. No card lays a hose while one with the same length, bore and friction factor, and a higher rating,
+    stays spare.
 
 ## Other rules
 - The start of the first hose counts as a coupling. A coupling takes one pump at most, and none
@@ -46,8 +48,8 @@
 - If shutting the nozzle would put a hose over its rating, the card warns of it and names the hose
   that is most at risk. That rejects no plan.
 - The search has no time limit, and prints nothing for a route until it's done.
-- Any gain in flow wins, even if it takes another pump. Between sets of gear that tie to 0.01 L/min,
-  the choice is arbitrary, but the same on every run.
+- Any gain in flow wins, even if it takes another pump. Between sets of gear that tie to 0.01 L/min
+  and keep rule 11, the choice is arbitrary, but the same on every run.
 - The chosen gear is laid in the safe order with the fewest changes of hose. Among those, it's the
   one that comes least within 200 kPa of its limits.
 - The bottleneck is whichever takes the most pressure: the climb, the friction in one kind of hose,
@@ -77,7 +79,7 @@ These replace the rules above on rounding the flow, choosing and ordering the ge
   nozzle. So it only helps a later pump that's flat out.
 - The hose has to bring at least the nozzle's pressure for the flow. Any excess is gated off at the
   nozzle's valve, which the card mentions if it rounds to 1 kPa or more.
-- A change of hose counts at a pump too. Ties that README.md's four rules leave are arbitrary, but the
+- A change of hose counts at a pump too. Ties that README.md's five rules leave are arbitrary, but the
   same on every run.
 - The laying table shows the pressure before the valve. The heading, the bottleneck and the warnings
   about the nozzle's rating use the pressure after it. The valve is never the bottleneck.

@@ -45,6 +45,9 @@ WARNING: Shutting the nozzle can burst the line.
 A card warns of a nozzle that's below its rated pressure or more than a quarter above it, and of a
 line that can burst when the nozzle is shut. A warning rejects no plan.
 
+No card lays a hose while one with the same length, bore and friction factor, and a higher rating,
+stays spare. If the strong ones run short, it uses them all. That costs no flow and no pump.
+
 Name several route files to get a card for each. Each is planned with all of the gear. A route that
 has no safe plan gets the reason instead, or a hint such as where pumps could stand to make one. A
 line that delivers less than 1 L/min is no plan.
@@ -75,8 +78,9 @@ nothing to spare. It's printed to the nearest kPa, which can be half a kPa too l
 Of the safe lines, it chooses by these, in order:
 1. the fewest pumps
 2. the most in hand: what its pumps could add at that flow, less its friction
-3. the fewest changes of hose
-4. the lowest peak setting
+3. no hose laid while a stronger one like it stays spare
+4. the fewest changes of hose
+5. the lowest peak setting
 
 A route that can't have the flow is told the most that it can have below it, in place of the hints:
 

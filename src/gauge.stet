@@ -147,6 +147,9 @@ pub fn raise_to_marks(plan: Plan, gauge: Gauge) -> Plan {
   claim result.is_set_for(plan.gear, plan.route, plan.flow) and is_same_line(result.legs, plan.legs)
   claim pump_count(result.legs) == pump_count(plan.legs)
   claim line_loss(result.legs, plan.flow) == line_loss(plan.legs, plan.flow)
+  claim every hose in plan.gear.hoses {
+    result.legs.count(leg => leg.hose == hose) == plan.legs.count(leg => leg.hose == hose)
+  }
 
   // No setting is lowered, and no intake has less than it had.
   claim every i, stage in plan.stages {

@@ -31,6 +31,14 @@ pub fn Hose.friction_per_metre(self, flow: Flow) -> Pressure {
   9000 * @friction_factor.units * flow * flow / (d * d * d * d * d)
 }
 
+// It has a higher rating than the other hose, and is otherwise the same to lay.
+pub fn Hose.outdoes(self, other: Hose) -> Bool {
+  @rating_kpa > other.rating_kpa
+    and @length_m == other.length_m
+    and @diameter_mm == other.diameter_mm
+    and @friction_factor == other.friction_factor
+}
+
 pub data CurvePoint { lpm: PumpLpm, kpa: Kpa }
 
 pub type Curve = List<CurvePoint>

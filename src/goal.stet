@@ -4,10 +4,10 @@ import ./line { Leg }
 import ./plan { Plan }
 import ./units { Flow, Pressure }
 
-// These are in order of importance, and less is better for each.
-pub type Criterion = pumps | loss | changes | peak
+// The costs that a search brings down a step at a time. The changes are counted up from 0 instead.
+pub type Criterion = pumps | loss | peak
 
-// What a line costs by each criterion.
+// These are in order of importance, and less is better for each.
 pub data Costs {
   pumps: Int,
   loss: Pressure,  // the opposite of what's in hand: its friction, less what its pumps could add
@@ -38,7 +38,8 @@ pub fn Costs.of(plan: Plan) -> Costs {
   costs
 }
 
-// The most that a line may cost, where none is no limit.
+// The most that a line may cost, where none is no limit. Taking the strongest hose comes before the
+// changes, so a goal that limits them asks for that too.
 pub data Goal {
   pumps: Int? = none,
   loss: Pressure? = none,
@@ -51,7 +52,6 @@ pub fn Costs.to_beat(self, criterion: Criterion) -> Goal {
   match criterion {
     :pumps => Goal { pumps: @pumps - 1 }
     :loss => Goal { pumps: @pumps, loss: @loss - 1 }
-    :changes => Goal { pumps: @pumps, loss: @loss, changes: @changes - 1 }
     :peak => Goal { pumps: @pumps, loss: @loss, changes: @changes, peak: @peak - 1 }
   }
 }

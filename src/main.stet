@@ -16,7 +16,7 @@ import ./plan { is_safe }
 import ./route { Route }
 import ./search { best_plan }
 import ./stock
-import ./strength { takes_strongest }
+import ./strength { strengthen, takes_strongest }
 import ./units { Flow, one_lpm }
 import ./working {
   WorkingFlow, WorkingLpm, has_fewest_pumps, has_most_in_hand, is_out_of_reach, working_plan,
@@ -84,7 +84,7 @@ fn read_json<T: Json + Owned>(file: cli.File) -> T {
 fn print_flat_out_card(gear: Gear, route: Route) -> Bool {
   best = best_plan(gear, route)
   if best is some(plan) and not plan.is_trickle() {
-    io.write_stdout(laying_card(arrange(plan)))
+    io.write_stdout(laying_card(arrange(strengthen(plan))))
     return true
   }
 

@@ -133,6 +133,7 @@ fn Probe.known_dead_end(self, course: Course, place: Place, span: Span) -> Span?
 
   goal = course.goal
   if is_over(place.pumps, goal.pumps) or is_over(place.changes, goal.changes) { return Span.all() }
+  if goal.changes is not none and @strands_stronger_hose(course, place) { return Span.all() }
   if place.at_m >= course.length_m {
     if is_over(place.loss, goal.loss) { return Span.all() }
     return span.outside(course.nozzle)
@@ -158,9 +159,31 @@ fn Probe.known_dead_end(self, course: Course, place: Place, span: Span) -> Span?
   span.outside(window)
 }
 
+// A weaker hose like this one has been laid, so all of this one has to be laid too.
+fn Probe.owes(self, course: Course, hose: Size) -> Bool {
+  for i, pile in @stock.hoses {
+    if pile.left < pile.count and course.gear.hoses[hose].outdoes(course.gear.hoses[i]) {
+      return true
+    }
+  }
+
+  false
+}
+
+// The line would reach the nozzle before it had laid all of a hose that it owes.
+fn Probe.strands_stronger_hose(self, course: Course, place: Place) -> Bool {
+  for i, hose in course.gear.hoses {
+    left = @stock.hoses[i].left
+    last_m = place.at_m + (left - 1) * hose.length_m
+    if left > 0 and last_m >= course.length_m and @owes(course, i) { return true }
+  }
+
+  false
+}
+
 // Each other kind of hose that the line can't do without means one more change. It can't do without
-// one if the rest wouldn't reach the nozzle, or if it would lose too much with no credit for that
-// one.
+// one that it owes, or if the rest wouldn't reach the nozzle, or if it would lose too much with no
+// credit for that one.
 fn Probe.needs_too_many_changes(self, course: Course, place: Place) -> Bool {
   claim if result { course.goal.changes is not none }
 
@@ -170,7 +193,7 @@ fn Probe.needs_too_many_changes(self, course: Course, place: Place) -> Bool {
   for i, hose in course.gear.hoses {
     left = @stock.hoses[i].left
     if i == last or left == 0 { continue }
-    is_needed = left * hose.length_m > spare_m or @forecasts.any(forecast => {
+    is_needed = @owes(course, i) or left * hose.length_m > spare_m or @forecasts.any(forecast => {
       prospect = forecast.prospect(course, place, @stock) else return true
       is_over(prospect.loss + left * forecast.price(:hose(i)), course.goal.loss)
     })

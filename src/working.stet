@@ -2,12 +2,13 @@
 
 import ./band { Band }
 import ./gear { Gear }
-import ./goal { Costs, Criterion, Goal, exceeds, line_loss, pump_count }
+import ./goal { Costs, Goal, exceeds, line_loss, pump_count }
 import ./line { Leg }
 import ./plan { Plan, is_safe_as_set }
 import ./probe { probe_line }
 import ./route { Route }
 import ./settings { set_pumps }
+import ./strength { next_swap, takes_strongest }
 import ./tally { key_count }
 import ./units { one_lpm }
 
@@ -65,16 +66,13 @@ pub spec fn has_most_in_hand(plan: Plan) -> Bool {
   }
 }
 
-spec fn is_best_by(plan: Plan, criteria: Int) -> Bool {
-  (criteria < 1 or has_fewest_pumps(plan)) and (criteria < 2 or has_most_in_hand(plan))
-}
-
 // Returns any plan that meets the goal.
 fn find_plan(gear: Gear, route: Route, lpm: WorkingLpm, goal: Goal) -> Plan? {
   claim if succeeds and result is some(found) {
     found.is_set_for(gear, route, lpm * one_lpm)
       and not exceeds(pump_count(found.legs), goal.pumps)
       and not exceeds(line_loss(found.legs, found.flow), goal.loss)
+      and (goal.changes is none or takes_strongest(gear, found.legs))
   }
 
   claim every legs: List<Leg> {
@@ -95,8 +93,21 @@ fn find_plan(gear: Gear, route: Route, lpm: WorkingLpm, goal: Goal) -> Plan? {
     panic("a probe of a single flow only finds safe lines")
   }
 
-  if Costs.of(plan).misses(goal) { panic("a probe only finds lines that meet its goal") }
+  is_weak = goal.changes is not none and next_swap(gear, plan.legs) is not none
+  if is_weak or Costs.of(plan).misses(goal) { panic("a probe only finds lines that meet its goal") }
   plan
+}
+
+// Of the lines that take the strongest hose, and have as few pumps and as much in hand as the plan,
+// returns one with the fewest changes.
+fn with_fewest_changes(gear: Gear, route: Route, lpm: WorkingLpm, plan: Plan) -> Plan {
+  costs = Costs.of(plan)
+  for changes in 0..plan.legs.size {
+    goal = Goal { pumps: costs.pumps, loss: costs.loss, changes }
+    if find_plan(gear, route, lpm, goal) is some(found) { return found }
+  }
+
+  panic("the plan's own line is as safe with the strongest hose")
 }
 
 // Starts with any safe line, and beats it by each criterion in turn for as long as that can be
@@ -107,18 +118,29 @@ pub fn working_plan(gear: Gear, route: Route, lpm: WorkingLpm) -> Plan? {
     found.is_set_for(gear, route, lpm * one_lpm)
       and has_fewest_pumps(found)
       and has_most_in_hand(found)
+      and takes_strongest(gear, found.legs)
   }
 
   // It only gives up if the gear has 2⁶³ or more combinations of counts.
   claim if fails { key_count(gear) >= 1 << 63 }
 
   var best = try find_plan(gear, route, lpm, Goal {})
-  for done, criterion in Criterion.all {
-    while find_plan(gear, route, lpm, Costs.of(best).to_beat(criterion)) is some(better) {
-      invariant best.is_set_for(gear, route, lpm * one_lpm) and is_best_by(best, done)
+  while find_plan(gear, route, lpm, Costs.of(best).to_beat(:pumps)) is some(better) {
+    best = better
+  }
 
-      best = better
-    }
+  while find_plan(gear, route, lpm, Costs.of(best).to_beat(:loss)) is some(better) {
+    invariant best.is_set_for(gear, route, lpm * one_lpm) and has_fewest_pumps(best)
+
+    best = better
+  }
+
+  best = with_fewest_changes(gear, route, lpm, best)
+  while find_plan(gear, route, lpm, Costs.of(best).to_beat(:peak)) is some(better) {
+    invariant best.is_set_for(gear, route, lpm * one_lpm) and takes_strongest(gear, best.legs)
+    invariant has_fewest_pumps(best) and has_most_in_hand(best)
+
+    best = better
   }
 
   best
