@@ -125,6 +125,7 @@ test "there's no plan if the hose would really be below its minimum" with scenar
   expect_printed(gear, route, 1, """
     NO PLAN: Flat
     Every placement breaks a limit on pressure, or on a pump's flow.
+    With --flow 100, the same gear has a plan.
 
     """)
 }
@@ -1014,5 +1015,40 @@ test "no drawn card lays a hose while a stronger one like it stays spare" with s
     }
 
     expect cards >= 100
+  })
+}
+
+test "a route with no plan flat out is told the greatest flow that has one, if any" with scenarios {
+  near = from_dam("Flat", 0, (100, 460), [(0, 0), (60, 0)])
+  gorge = from_dam("Gorge", 0, (100, 460), [(0, 0), (90, -75), (180, 0)])
+  stdout = """
+    NO PLAN: Flat
+    Every placement breaks a limit on pressure, or on a pump's flow.
+    If the hose were rated for 734 kPa, it would deliver 121.8 L/min.
+    With --flow 119, the same gear has a plan.
+
+
+    NO PLAN: Gorge
+    Every placement breaks a limit on pressure, or on a pump's flow.
+    If the hose were rated for 1,411 kPa, it would deliver 114.8 L/min.
+
+    """
+
+  with_tool(() => {
+    write_file("truck", json.encode(twin_gear(10, 1, rating_kpa: 700)))
+    write_file("near", json.encode(near))
+    write_file("gorge", json.encode(gorge))
+    expect run_command("truck near gorge") == CommandResult { exit_code: 1, stdout }
+  })
+}
+
+test "that flow is in digits alone, and is at most 2,000" with scenarios {
+  (top_lpm, most) = each((1200, "1200"), (2001, "2000"))
+  hose = Hose { ..wide(), diameter_mm: 150, rating_kpa: 300 }
+  pump = one_pump("Flood", [(0, 900), (top_lpm, 800)])
+  gear = Gear { min_hose_kpa: 50, hoses: [hose], pumps: [pump] }
+  with_tool(() => {
+    printed = run_job(gear, flat("Flat", 30, Nozzle { lpm: 2000, kpa: 200 }))
+    expect printed.stdout.ends_with("\nWith --flow {most}, the same gear has a plan.\n")
   })
 }
