@@ -1,10 +1,12 @@
 import server/scenarios { CommandResult, run_command, write_file }
+import ./band { Band }
 import ./crew { laid_line, promised_lpm }
 import ./drawn { safe_plans }
 import ./gear { CurvePoint, Hose, Nozzle, Pump }
 import ./jobs { Kind, job, working_lpm }
 import ./model { has_stronger_spare, hose_counts }
 import ./plan { Plan }
+import ./probe { probe_line }
 import ./route { Height, Spot, SurveyPoint }
 import ./samples { ground, narrow, wide }
 
@@ -1050,5 +1052,40 @@ test "that flow is in digits alone, and is at most 2,000" with scenarios {
   with_tool(() => {
     printed = run_job(gear, flat("Flat", 30, Nozzle { lpm: 2000, kpa: 200 }))
     expect printed.stdout.ends_with("\nWith --flow {most}, the same gear has a plan.\n")
+  })
+}
+
+// Each flow is tried by itself, with no bands.
+fn greatest_flow_with_a_line(gear: Gear, route: Route) -> Int? {
+  for lpm in reverse 1..=2000 {
+    if probe_line(gear, route, Band { low: lpm * 100, high: lpm * 100 }) is not none { return lpm }
+  }
+
+  none
+}
+
+test "a drawn NO PLAN ends with the greatest flow that gets a card, and only flat out"
+    with scenarios {
+  set_time_limit(120s)
+  with_tool(() => {
+    var named = 0, unnamed = 0
+    for kind in Kind.all {
+      for seed in 0..12 {
+        (gear, route) = job(kind, seed)
+        expect not run_job(gear, route, "--flow 2000").stdout.contains("--flow")
+        printed = run_job(gear, route)
+        most = if printed.exit_code == 1 { greatest_flow_with_a_line(gear, route) } else { none }
+        expect printed.stdout.count("--flow") == Int(most is not none)
+        if most is some(lpm) {
+          expect printed.stdout.ends_with("\nWith --flow {lpm}, the same gear has a plan.\n")
+          expect run_job(gear, route, "--flow {lpm}").exit_code == 0
+          named += 1
+        } else {
+          unnamed += Int(printed.exit_code == 1)
+        }
+      }
+    }
+
+    expect named >= 10 and unnamed >= 10
   })
 }
