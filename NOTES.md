@@ -24,6 +24,7 @@
 10. The card's readings are the pressures at the settings that it gives.
 11. No card lays a hose while one with the same length, bore and friction factor, and a higher rating,
     stays spare.
+12. Without `--flow`, NO PLAN names the greatest whole flow that gets a card, whenever there's one.
 
 ## Other rules
 - The start of the first hose counts as a coupling. A coupling takes one pump at most, and none

@@ -50,7 +50,15 @@ stays spare. If the strong ones run short, it uses them all. That costs no flow 
 
 Name several route files to get a card for each. Each is planned with all of the gear. A route that
 has no safe plan gets the reason instead, or a hint such as where pumps could stand to make one. A
-line that delivers less than 1 L/min is no plan.
+line that delivers less than 1 L/min is no plan. If throttling the pumps would give one, the last
+line names the greatest whole flow that gets a card, for the option in the next section:
+
+```text
+NO PLAN: Flat
+Every placement breaks a limit on pressure, or on a pump's flow.
+If the hose were rated for 734 kPa, it would deliver 121.8 L/min.
+With --flow 119, the same gear has a plan.
+```
 
 It exits with 0 if every route has a plan, 1 if one hasn't, 2 for a bad file or command line, and 3
 if it couldn't write its output.

@@ -9,10 +9,12 @@ import ./stage { min_intake }
 import ./units { distance_text, flow_text, height_text, kpa_text, one_kpa }
 import ./working { WorkingLpm, greatest_lpm }
 
-// Call this only for a route that has no safe line, or whose best is a trickle.
-pub fn no_plan_card(gear: Gear, route: Route, has_trickle: Bool) -> Text {
+// Call this only for a route that has no safe line flat out, or whose best is a trickle. `most_lpm`
+// is the greatest working flow that it does have one for.
+pub fn no_plan_card(gear: Gear, route: Route, has_trickle: Bool, most_lpm: WorkingLpm?) -> Text {
   reason = plain_reason(gear, route) else what_would_help(gear, route, has_trickle)
-  "NO PLAN: {route.name}\n{reason}\n"
+  throttled = most_lpm.map(lpm => "With --flow {lpm}, the same gear has a plan.\n") else ""
+  "NO PLAN: {route.name}\n{reason}\n{throttled}"
 }
 
 // Call this only for a route that has no safe line at this flow.

@@ -9,7 +9,7 @@ import ./band { Band }
 
 fn reason(gear: Gear, route: Route) -> List<Text> {
   expect best_plan(gear, route) is none
-  card = no_plan_card(gear, route, has_trickle: false)
+  card = no_plan_card(gear, route, has_trickle: false, most_lpm: none)
   expect card.starts_with("NO PLAN: Test\n")
   card.lines()[1..].map(line => "{line}")
 }
@@ -60,7 +60,7 @@ test "the curve stops short" {
 test "a plain reason is never given for a route that has a plan" (kind: Kind, seed: u32) {
   (gear, route) = job(kind, seed)
   if best_plan(gear, route) is none {
-    expect no_plan_card(gear, route, has_trickle: false).lines().size >= 2
+    expect no_plan_card(gear, route, has_trickle: false, most_lpm: none).lines().size >= 2
   } else {
     expect hose_shortage(gear, route) is none
     expect source_problem(gear, route) is none
@@ -159,7 +159,7 @@ test "for any drawn job with no plan, the reason is true and the hints work" {
       if best is some(plan) and plan.flow >= 100 { continue }
 
       has_trickle = best is not none
-      lines = no_plan_card(gear, route, has_trickle).lines().map(line => "{line}")
+      lines = no_plan_card(gear, route, has_trickle, most_lpm: none).lines().map(line => "{line}")
       expect lines[0] == "NO PLAN: {route.name}"
       expect (lines[1] == only_a_trickle) == has_trickle
       if has_trickle or lines[1] == every_placement {

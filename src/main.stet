@@ -19,7 +19,8 @@ import ./stock
 import ./strength { strengthen, takes_strongest }
 import ./units { Flow, one_lpm }
 import ./working {
-  WorkingFlow, WorkingLpm, has_fewest_pumps, has_most_in_hand, is_out_of_reach, working_plan,
+  WorkingFlow, WorkingLpm, greatest_lpm, has_fewest_pumps, has_most_in_hand, is_out_of_reach,
+  max_working_lpm, working_plan,
 }
 
 // No card and no hint promises less than 1 L/min.
@@ -35,7 +36,14 @@ claim before laying_card(plan, _) {
   plan.is_set or delivers_at_most(plan.gear, plan.route, plan.flow)
 }
 
-claim before no_plan_card(gear, route, _) { delivers_at_most(gear, route, one_lpm - 1) }
+claim before no_plan_card(gear, route, _, _) { delivers_at_most(gear, route, one_lpm - 1) }
+
+// It's then told the greatest working flow that has a safe line, whenever there's one.
+claim before no_plan_card(gear, route, _, most_lpm) {
+  (if most_lpm is some(most) { not is_out_of_reach(gear, route, most) }) and every lpm: WorkingLpm {
+    if lpm > (most_lpm else 0) { is_out_of_reach(gear, route, lpm) }
+  }
+}
 
 // At a working flow, a card is for the fewest pumps that can deliver it safely, with the most in
 // hand, and a route only goes without if no line can.
@@ -88,7 +96,8 @@ fn print_flat_out_card(gear: Gear, route: Route) -> Bool {
     return true
   }
 
-  io.write_stdout(no_plan_card(gear, route, has_trickle: best is not none))
+  most_lpm = greatest_lpm(gear, route, 1, max_working_lpm)
+  io.write_stdout(no_plan_card(gear, route, has_trickle: best is not none, most_lpm: most_lpm))
   false
 }
 
@@ -123,7 +132,7 @@ fn print_cards(gear: Gear, routes: [Route], flow: WorkingFlow?, gauge: Gauge?) -
   }
 
   claim before no_working_plan_card(_, route, lpm) { is_asked(flow, route, lpm * one_lpm) }
-  claim before no_plan_card(_, _, _) { flow is none }
+  claim before no_plan_card(_, _, _, _) { flow is none }
 
   // With a gauge, a card for a working flow has the settings that were raised to its marks.
   claim if gauge is none { raise_to_marks never called }

@@ -1070,7 +1070,7 @@ test "a drawn NO PLAN ends with the greatest flow that gets a card, and only fla
   with_tool(() => {
     var named = 0, unnamed = 0
     for kind in Kind.all {
-      for seed in 0..12 {
+      for seed in 0..40 {
         (gear, route) = job(kind, seed)
         expect not run_job(gear, route, "--flow 2000").stdout.contains("--flow")
         printed = run_job(gear, route)

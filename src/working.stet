@@ -12,7 +12,9 @@ import ./strength { next_swap, takes_strongest }
 import ./tally { key_count }
 import ./units { one_lpm }
 
-pub type WorkingLpm = Int where 1 <= it <= 2000
+pub const max_working_lpm = 2000
+
+pub type WorkingLpm = Int where 1 <= it <= max_working_lpm
 
 // The flow that a crew asks for.
 pub type WorkingFlow = rated | exactly(WorkingLpm)
