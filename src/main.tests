@@ -1089,3 +1089,68 @@ test "a drawn NO PLAN ends with the greatest flow that gets a card, and only fla
     expect named >= 10 and unnamed >= 10
   })
 }
+
+test "a crew is warned off a mark that would put a hose over its rating" with scenarios {
+  route = from_dam("Flat", 0, (100, 460), [(0, 0), (60, 0)])
+  expect_working_card("rated --gauge 50", twin_gear(10, 1, rating_kpa: 499), route, """
+    LAYING CARD: Flat
+    Delivers 100.0 L/min at 460 kPa.
+    The nozzle is 60 m away, and 0.0 m above the water.
+
+    Gear   Use  Spare
+    Twin     1      0
+    38 mm    2      8
+
+    At m  Height  What         In kPa  Out kPa  Then lay
+       0     0.0  Twin at dam       0      494  2 × 38 mm
+      60     0.0  Nozzle          460
+
+    Set the pump at 0 m to 494 kPa, between marks. It adds 494 of a possible 760.
+
+    The pumps add        494  kPa, which goes to:
+      the climb            0
+      friction in 38 mm   34
+      the nozzle         460
+
+    Bottleneck: the nozzle, which takes 460 kPa.
+    Closest limit: 38 mm at 0 m has 494 kPa, and is rated for 499.
+    WARNING: Shutting the nozzle can burst the line.
+      With it shut, 38 mm at 0 m has 614 kPa, and is rated for 499.
+    WARNING: Don't raise the pump at 0 m to 500 kPa. That would put a hose over its rating.
+
+    """)
+}
+
+test "it's warned off such a mark even if the pump couldn't reach it" with scenarios {
+  var route = from_dam("Silos", 99, (200, 500), [(0, 100), (60, 104), (180, 124)])
+  route.pump_spots.push(Spot { name: "yards", from_m: 55, to_m: 65 })
+  expect_working_card("rated --gauge 50", twin_gear(6, 2, rating_kpa: 990), route, """
+    LAYING CARD: Silos
+    Delivers 200.0 L/min at 500 kPa.
+    The nozzle is 180 m away, and 25.0 m above the water.
+
+    Gear   Use  Spare
+    Twin     2      0
+    38 mm    6      0
+
+    At m  Height  What           In kPa  Out kPa  Then lay
+       0   100.0  Twin at dam       -10      550  2 × 38 mm
+      60   104.0  Twin at yards     374      969  4 × 38 mm
+     180   124.0  Nozzle            500
+
+    Set the pump at 0 m to 550 kPa. It adds 560 of a possible 600.
+    Set the pump at 60 m to 969 kPa, between marks. It adds 594 of a possible 600.
+
+    The pumps add        1,154  kPa, which goes to:
+      the climb            245
+      friction in 38 mm    409
+      the nozzle           500
+
+    Bottleneck: the nozzle, which takes 500 kPa.
+    Closest limit: 38 mm at 60 m has 969 kPa, and is rated for 990.
+    WARNING: Shutting the nozzle can burst the line.
+      With it shut, 38 mm at 60 m has 1,665 kPa, and is rated for 990.
+    WARNING: Don't raise the pump at 60 m to 1,000 kPa. That would put a hose over its rating.
+
+    """)
+}
