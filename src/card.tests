@@ -1,7 +1,7 @@
 import ./crew { Row, between, cells, decimal, laid_line, paragraph, promised_lpm, rows, whole }
 import ./drawn { many_marked_plans, many_plans, many_set_plans }
 import ./line { Leg }
-import ./model { boost, checks, gauge, height, is_nearest, least_room, nozzle_kpa }
+import ./model { boost, checks, gauge, height, is_nearest, least_room, nozzle_kpa, room_to_rise }
 import ./route { Height, Route }
 import ./samples { ground, lay, truck }
 import ./settings { set_pumps }
@@ -271,4 +271,40 @@ test "so does one with a gauge, which sees the card's readings and is told what'
   }
 
   expect between_marks >= 100 and on_marks >= 100
+}
+
+// The planner rounds the ground's height to a millimetre, which is just under this much water.
+const kpa_tolerance = 0.02
+
+test "a crew that goes up to a mark bursts a hose just when the card's last lines say not to" {
+  set_time_limit(120s)
+  var seen = Map<Text, Int>()
+  for (plan, marks) in many_marked_plans() {
+    (card, lpm) = (laying_card(plan, marks), F64(plan.flow) / 100.0)
+    var warnings = ""
+    for i, stage in plan.stages {
+      place = "the pump at {stage.start_m.with_commas()} m to "
+      line = card.lines().first_where(line => line.starts_with("Set {place}")) else continue
+      if not line.contains("between marks") { continue }
+
+      mark = whole(between(line, place, " kPa")).round_up(marks.step_kpa)
+      rise = F64(mark) - gauge(plan.route, plan.legs[..i], lpm) - boost(plan.legs[i], lpm)
+      (by_curve, by_rating) = room_to_rise(plan.gear, plan.route, plan.legs, lpm, i)
+      warning = "WARNING: Don't raise {place}{mark.with_commas()} kPa."
+        + " That would put a hose over its rating.\n"
+      if card.contains(warning) {
+        expect rise > by_rating - kpa_tolerance
+        warnings.add(warning)
+        seen.increment(if rise > by_curve { "out of reach" } else { "in reach" })
+      } else {
+        expect rise < by_rating + kpa_tolerance
+        seen.increment("harmless")
+      }
+    }
+
+    expect card.ends_with(warnings) and card.count("Don't") == warnings.count("Don't")
+    expect not laying_card(plan).contains("Don't")
+  }
+
+  expect seen.size == 3 and seen.all((_, count) => count >= 10)
 }
