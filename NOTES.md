@@ -1,11 +1,5 @@
 # Notes
 
-## Open question
-- What should `--gauge` do when a pump's mark would put a hose over its rating? The ticket only lets a
-  pump stay off its mark if it can't reach it, but rules 3 and 7 come first. So that pump keeps its
-  lowest setting too, and its line says "between marks" in the same words. Should the card also tell
-  the crew that the mark above is too much for the hose?
-
 ## Rules that must always hold
 1. A pump stands only at a coupling, on ground where we said that a pump can stand.
 2. A plan never needs more hoses or pumps than we own, and its hoses reach the nozzle.
@@ -101,4 +95,6 @@ These replace the rules above on rounding the flow, choosing and ordering the ge
   would put any hose before the next pump over its rating. No earlier pump goes past its own mark to
   help. A shut nozzle still only warns.
 - "Between marks" goes by the printed figure. So a kept setting of 549.7 or 550.2 reads as a plain
-  550 with marks every 50.
+  550 with marks every 50, and gets no warning about its next mark.
+- The warnings about marks come after the others, in order from the source. Each is for that one pump
+  going up to its mark, with the others as they're set.

@@ -117,7 +117,12 @@ Gate the nozzle back by 10 kPa.
 ```
 
 A pump keeps its lowest setting if it can't reach its mark, or if the mark would put a hose over its
-rating. So don't round up a setting that's "between marks".
+rating. If the next mark above a setting that's "between marks" is too much for any hose before the
+next pump, the card ends with a warning, whether or not the pump could reach that mark:
+
+```text
+WARNING: Don't raise the pump at 0 m to 500 kPa. That would put a hose over its rating.
+```
 
 ## The files
 Both are JSON, and examples/ has one of each to copy. Every field is needed but `friction_factor`,

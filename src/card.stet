@@ -2,10 +2,10 @@
 
 import unicode
 import ./findings
-import ./gauge { Gauge }
+import ./gauge { Gauge, bursting_mark }
 import ./plan { Plan }
 import ./stage { Stage }
-import ./units { distance_text, flow_text, height_text, kpa_text, whole_kpa }
+import ./units { distance_text, flow_text, height_text, kpa_text }
 
 pub fn laying_card(plan: Plan, gauge: Gauge? = none) -> Text {
   foot = findings.bottleneck(plan) + findings.closest_limit(plan) + findings.warnings(plan)
@@ -15,7 +15,7 @@ pub fn laying_card(plan: Plan, gauge: Gauge? = none) -> Text {
     laying_table(plan),
     if plan.is_set { settings(plan, gauge) } else { "" },
     findings.pressure_table(plan),
-    foot,
+    if gauge is some(marks) { foot + mark_warnings(plan, marks) } else { foot },
   ]
 
   paragraphs.filter(paragraph => not paragraph.is_empty()).join("\n")
@@ -108,15 +108,27 @@ fn settings(plan: Plan, gauge: Gauge?) -> Text {
     pump = stage.leg.pump else continue
     (added, possible) = (stage.leg.boost(plan.flow), pump.boost(plan.flow))
     text.add("Set the pump at {distance_text(stage.start_m)} to {kpa_text(stage.outlet)} kPa")
-    if gauge is some(marks) and not marks.has_mark(whole_kpa(stage.outlet)) {
-      text.add(", between marks")
-    }
+    if gauge is some(marks) and marks.is_between_marks(stage.outlet) { text.add(", between marks") }
 
     text.add(". It adds {kpa_text(added)} of a possible {kpa_text(possible)}.\n")
   }
 
   if findings.gated_pressure(plan) is some(excess) {
     text.add("Gate the nozzle back by {kpa_text(excess)} kPa.\n")
+  }
+
+  text
+}
+
+// A crew is apt to round up a setting that's between marks.
+fn mark_warnings(plan: Plan, gauge: Gauge) -> Text {
+  var text = ""
+  for i, stage in plan.stages {
+    if stage.leg.pump is none or not gauge.is_between_marks(stage.outlet) { continue }
+    mark = bursting_mark(plan, gauge, i) else continue
+    at = distance_text(stage.start_m)
+    text.add("WARNING: Don't raise the pump at {at} to {kpa_text(mark)} kPa.")
+    text.add(" That would put a hose over its rating.\n")
   }
 
   text

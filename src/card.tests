@@ -1,9 +1,10 @@
 import ./crew { Row, between, cells, decimal, laid_line, paragraph, promised_lpm, rows, whole }
 import ./drawn { many_marked_plans, many_plans, many_set_plans }
+import ./gear { Gear, Hose }
 import ./line { Leg }
 import ./model { boost, checks, gauge, height, is_nearest, least_room, nozzle_kpa, room_to_rise }
 import ./route { Height, Route }
-import ./samples { ground, lay, truck }
+import ./samples { ground, lay, narrow, truck, twin }
 import ./settings { set_pumps }
 import ./units { one_kpa, one_lpm }
 
@@ -307,4 +308,17 @@ test "a crew that goes up to a mark bursts a hose just when the card's last line
   }
 
   expect seen.size == 3 and seen.all((_, count) => count >= 10)
+}
+
+// The pumps are set to 117 and 239 kPa.
+test "those warnings are in order from the source" {
+  near = Hose { ..narrow(), name: "near", rating_kpa: 140 }
+  far = Hose { ..narrow(), name: "far", rating_kpa: 240 }
+  legs = [near, far].map(hose => Leg { pump: twin(), hose })
+  route = ground([(0, 0), (60, 0)], [(0, 30)])
+  plan = set_pumps(Gear { ..truck(), hoses: [near, far] }, route, legs, 100 * one_lpm)
+  expect laying_card(plan, Gauge { step_kpa: 50 }).lines().last_items(2) == [
+    "WARNING: Don't raise the pump at 0 m to 150 kPa. That would put a hose over its rating.",
+    "WARNING: Don't raise the pump at 30 m to 250 kPa. That would put a hose over its rating.",
+  ]
 }

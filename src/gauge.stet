@@ -5,7 +5,7 @@ part proofs/gauge
 import ./goal { line_loss, pump_count }
 import ./line { Leg, net_boost }
 import ./plan { Plan, hose_length, is_safe_as_set }
-import ./units { Pressure, one_kpa }
+import ./units { Pressure, one_kpa, whole_kpa }
 
 pub type MarkStep = Int where 1 <= it <= 100
 
@@ -24,7 +24,10 @@ pub Gauge is FromText {
   }
 }
 
-pub fn Gauge.has_mark(self, kpa: Int) -> Bool { kpa % @step_kpa == 0 }
+// This goes by the figure that the card prints.
+pub fn Gauge.is_between_marks(self, setting: Pressure) -> Bool {
+  whole_kpa(setting) % @step_kpa != 0
+}
 
 // How far this pressure is below the next mark, which is 0 if it's on one.
 spec fn Gauge.shortfall(self, pressure: Int) -> Int {
@@ -68,6 +71,19 @@ fn can_take(plan: Plan, start: Size, extra: Pressure) -> Bool {
   }
 
   true
+}
+
+// Returns the next mark for the pump at `start`, if that would put a hose before the next pump over
+// its rating.
+pub fn bursting_mark(plan: Plan, gauge: Gauge, start: Size) -> Pressure? {
+  setting = plan.stages[start].outlet
+  rise = gauge.rise_to_mark(setting)
+  for i, stage in plan.stages[start..] {
+    if i > 0 and stage.leg.pump is not none { break }
+    if stage.highest.pressure + rise > stage.leg.hose.rating_kpa * one_kpa { return setting + rise }
+  }
+
+  none
 }
 
 // The same pumps and hoses in the same places, however they're set.
