@@ -32,3 +32,11 @@ plan --flow rated
 [ "$(cat card)" = "NO PLAN: Tight
 No safe line delivers 230 L/min.
 The most below that is 132 L/min." ]
+
+# So are jobs like them, from those with a dozen hoses spare to those with one.
+for n in $(seq 0 9); do
+  downhill $((2180 + n * 37))
+  plan_both_ways --flow $((80 + n % 4 * 10))
+  long_fall $((2650 + n * 37))
+  plan_both_ways --flow $((120 + n % 3 * 55))
+done

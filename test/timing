@@ -43,3 +43,17 @@ plan() {
     exit 1
   fi
 }
+
+headline() { sed -n '/^Delivers/s/ at .*//p; /^NO PLAN/p; /^The most/p; /^With --flow/p' card; }
+
+backward() { echo "$1" | sed '1!G; h; $!d'; }
+
+# Plans with $hoses and $pumps in both orders, and expects the same flow or the same NO PLAN.
+plan_both_ways() {
+  gear "$hoses" "$pumps"
+  plan "$@"
+  headline > first
+  gear "$(backward "$hoses")" "$(backward "$pumps")"
+  plan "$@"
+  headline | cmp - first
+}
