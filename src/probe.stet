@@ -5,11 +5,15 @@
 // known. So the probe carries the whole span of pressures that settings could give. When a place
 // turns out to be a dead end, it keeps the widest span for which it has shown that, so that the
 // same gear in another order is seldom tried again.
+//
+// An early choice can doom millions of lines that start with it. So the probe works in turns, which
+// each start from the source with all that's been learned, and try the steps in two different
+// orders.
 
 part proofs/probe
 
 import ./band { Band }
-import ./course { Course, Place }
+import ./course { Course, Place, in_thrifty_order }
 import ./forecast { Forecast, forecasts }
 import ./gear { Gear, Pump }
 import ./goal { Goal, is_over }
@@ -18,14 +22,30 @@ import ./passage { Span }
 import ./route { Route }
 import ./stock { Item, Stock }
 
-type Probe { stock: Stock, forecasts: List<Forecast>, dead_ends: Map<Place, List<Span>> = Map() }
+// How many dead ends a turn may find. Most probes need only one turn.
+type Patience = Int where 1 <= it
 
-// The rest of the line, starting from the nozzle, or pressures from which there's no way on.
-type Outcome = found(List<Item>) | dead(Span)
+type Probe {
+  stock: Stock,
+  forecasts: List<Forecast>,
+  dead_ends: Map<Place, List<Span>> = Map(),
+  patience: Int,  // what's left of it in this turn
+  is_thrifty: Bool = false,
+}
+
+// The rest of the line, starting from the nozzle, or pressures from which there's no way on, or the
+// end of a turn.
+type Outcome = found(List<Item>) | dead(Span) | paused
 
 // Returns such a line with its pumps not yet set, or none if no line that meets the goal is safe
 // in the band. Its loss is judged at the band's low flow.
-pub fn probe_line(gear: Gear, route: Route, band: Band, goal: Goal = Goal {}) -> List<Leg>? {
+pub fn probe_line(
+  gear: Gear,
+  route: Route,
+  band: Band,
+  goal: Goal = Goal {},
+  patience: Patience = 5000,
+) -> List<Leg>? {
   claim every legs: List<Leg>, flow: Flow {
     if succeeds and is_wanted(gear, route, band, goal, legs, flow) { result is not none }
   }
@@ -55,10 +75,20 @@ pub fn probe_line(gear: Gear, route: Route, band: Band, goal: Goal = Goal {}) ->
     wanted_line_is_a_way(course, route, band, legs, flow)
   }
 
-  var probe = Probe { forecasts: forecasts(course, band, stock), stock }
+  var probe = Probe { forecasts: forecasts(course, band, stock), stock, patience }
   source = Span { low: -route.climb(0), high: -route.climb(0) }
-  :found(backward) = probe.explore(course, Place {}, source) else return none
-  legs_of(gear, backward.reversed())
+  loop {
+    invariant probe.is_at(course, 0)
+
+    match probe.explore(course, Place {}, source) {
+      :found(backward) => return legs_of(gear, backward.reversed())
+      :dead(_) => return none
+      :paused => {}
+    }
+
+    probe.patience = patience
+    probe.is_thrifty = not probe.is_thrifty
+  }
 }
 
 fn legs_of(gear: Gear, items: [Item]) -> List<Leg> {
@@ -82,9 +112,11 @@ fn Probe.explore(edit self, course: Course, place: Place, span: Span) -> Outcome
 
   if @known_dead_end(course, place, span) is some(known) { return :dead(known) }
   if place.at_m >= course.length_m { return :found([]) }
+  if @patience <= 0 { return :paused }
 
   var dead = Span.all()
-  steps = course.steps[place.at_m]
+  usual = course.steps[place.at_m]
+  steps = if @is_thrifty { in_thrifty_order(usual) } else { usual }
   for i, step in steps {
     invariant @is_at(course, place.key) and dead.covers(span)
     invariant every done in steps[..i] { is_useless(course, place.progress(), dead, done) }
@@ -92,11 +124,13 @@ fn Probe.explore(edit self, course: Course, place: Place, span: Span) -> Outcome
     match @explore_by(course, place, span, step) {
       :found(items) => return :found(items + [step.item])
       :dead(useless) => dead = dead.overlap(useless)
+      :paused => return :paused
     }
   }
 
   proof all_steps_are_tried(course, place.progress(), dead)
   @dead_ends.get_or_insert(place, []).push(dead)
+  @patience -= 1
   :dead(dead)
 }
 
