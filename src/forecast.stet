@@ -2,6 +2,11 @@
 //
 // Like the Outlook, it works back from the nozzle as if the truck never ran out, and makes up for
 // that with prices. Any prices give a sound bound, so a probe consults several forecasts.
+//
+// Prices can't tell that a rating keeps a pump from adding all that it could, or that the last few
+// lengths of some hose have nowhere to go. So a forecast may count the pumps and one kind of hose
+// too, with a cell at each coupling for each number of them that could be left. That takes hundreds
+// of times as long.
 
 part proofs/forecast
 
@@ -13,7 +18,7 @@ import ./stock { Item, Stock }
 import ./units { Pressure }
 
 // The fee is a further price on a pump of any model, if the goal only allows so many.
-data Tariff { prices: Prices, fee: Pressure }
+pub type Tariff { prices: Prices, fee: Pressure = 0, counted_hose: Size? = none }
 
 // Returns the price of all that's left, once this many pumps have been laid.
 fn Tariff.credit(self, course: Course, stock: Stock, pumps: Int) -> Pressure {
@@ -22,6 +27,34 @@ fn Tariff.credit(self, course: Course, stock: Stock, pumps: Int) -> Pressure {
   }
 
   @prices.credit(stock) + if course.goal.pumps is some(most) { @fee * (most - pumps) } else { 0 }
+}
+
+// Returns the cell for what's left, once this many pumps have been laid.
+fn Tariff.cell(self, course: Course, stock: Stock, pumps: Int) -> Size {
+  claim if @is_for(course) and stock.is_of(course.gear) {
+    result == @cell_at(course, stock.key, pumps)
+  }
+
+  hose = @counted_hose else return 0
+  left = stock.pumps_left()
+  allowed = if course.goal.pumps is some(most) { min(left, most - pumps) } else { left }
+  allowed * (course.gear.hoses[hose].count + 1) + stock.hoses[hose].left
+}
+
+// Returns the cell that's left after the item is laid, or none if there's no more of it.
+fn Tariff.cell_after(self, course: Course, cell: Size, item: Item) -> Size? {
+  hose = @counted_hose else return cell
+  per_pump = course.gear.hoses[hose].count + 1
+  match item {
+    :pump(_) => Size.of(cell - per_pump)
+    :hose(index) if index != hose => cell
+    :hose(_) => if cell % per_pump == 0 { none } else { cell - 1 }
+  }
+}
+
+// Returns how many needs a forecast by this tariff has to work out.
+pub fn Tariff.size(self, course: Course, full: Stock) -> Int {
+  2 * course.steps.size * (@cell(course, full, 0) + 1)
 }
 
 // The pressures that could do at some point, and the least loss from there to the nozzle. `least`
@@ -36,16 +69,16 @@ fn Need.or_else(self, other: Need?) -> Need {
 
 pub type Forecast {
   tariff: Tariff,
+  at_nozzle: List<Need?>,  // for each cell
   // By distance, and whether there's a pump there already. One that's missing is a dead end.
-  needs: Map<(Int, Bool), Need> = Map(),
+  needs: Map<(Int, Bool), List<Need?>> = Map(),
 }
 
-// Takes the stock before anything is laid.
-pub fn forecasts(course: Course, band: Band, full: Stock) -> List<Forecast> {
-  proved require full.is_of(course.gear) and full.key == 0
-  claim every forecast in result { forecast.is_for(course) }
+// Returns the tariffs that count nothing.
+pub fn plain_tariffs(course: Course, band: Band) -> List<Tariff> {
+  claim every tariff in result { tariff.is_for(course) }
 
-  var found = List<Forecast>()
+  var found = List<Tariff>()
   for usual in raising_prices(course.gear, band) {
     // A pump that's past the end of its curve earns no credit. With the fee, no other pump adds
     // more than it costs.
@@ -58,31 +91,50 @@ pub fn forecasts(course: Course, band: Band, full: Stock) -> List<Forecast> {
       }
     }
 
-    found.push(Forecast(course, Tariff { prices, fee: 0 }, full))
-    if fee > 0 and course.goal.pumps is not none {
-      found.push(Forecast(course, Tariff { prices, fee }, full))
+    found.push_unique(Tariff { prices })
+    if course.goal.pumps is not none { found.push_unique(Tariff { prices, fee }) }
+  }
+
+  found
+}
+
+// What's counted needs no price. So these have no fee, and the pumps are only charged for what they
+// add over another pump.
+pub fn counting_tariffs(course: Course, plain: [Tariff]) -> List<Tariff> {
+  proved require every tariff in plain { tariff.is_for(course) }
+  claim every tariff in result { tariff.is_for(course) }
+
+  var found = List<Tariff>()
+  for tariff in plain {
+    if not tariff.prices.pumps.is_empty() and not tariff.prices.pumps.has(0) { continue }
+    for hose in 0..course.gear.hoses.size {
+      var prices = copy tariff.prices
+      prices.hoses[hose] = 0
+      found.push_unique(Tariff { prices, counted_hose: hose })
     }
   }
 
   found
 }
 
-fn Forecast.new(course: Course, tariff: Tariff, full: Stock) -> Forecast {
+// Takes the stock before anything is laid.
+pub fn Forecast.new(course: Course, tariff: Tariff, full: Stock) -> Forecast {
   proved require tariff.is_for(course) and full.is_of(course.gear) and full.key == 0
   claim result.is_for(course)
 
-  var forecast = Forecast { tariff }
+  last = Need { least: course.nozzle.low, most: course.nozzle.high, loss: 0 }
+  var forecast = Forecast { tariff, at_nozzle: List.filled(tariff.cell(course, full, 0) + 1, last) }
   credit = tariff.credit(course, full, 0)
   for at_m in reverse 0..course.length_m {
     invariant forecast.tariff == tariff and forecast.is_sound_from(course, at_m)
     invariant every (done, _), _ in forecast.needs { done >= at_m }
 
-    if forecast.widest_need(course, credit, at_m, true) is some(need) {
-      forecast.needs[(at_m, true)] = need
+    if take forecast.widest_needs(course, credit, at_m, true) is some(needs) {
+      forecast.needs[(at_m, true)] = needs
     }
 
-    if forecast.widest_need(course, credit, at_m, false) is some(need) {
-      forecast.needs[(at_m, false)] = need
+    if take forecast.widest_needs(course, credit, at_m, false) is some(needs) {
+      forecast.needs[(at_m, false)] = needs
     }
   }
 
@@ -98,34 +150,51 @@ pub fn Forecast.price(self, item: Item) -> Pressure {
   }
 }
 
-fn Forecast.need(self, course: Course, at_m: Size, has_pump: Bool) -> Need? {
-  if at_m < course.length_m { return @needs.get((at_m, has_pump)) }
-  Need { least: course.nozzle.low, most: course.nozzle.high, loss: 0 }
+fn need_in(needs: [Need?], cell: Int) -> Need? { try needs.get(cell) }
+
+fn Forecast.needs_at(self, course: Course, at_m: Size, has_pump: Bool) -> [Need?] {
+  from self
+
+  if at_m < course.length_m { @needs.get((at_m, has_pump)) else [] } else { @at_nozzle }
 }
 
-// Returns the need for going on by any step, or none if there's no way on.
-fn Forecast.widest_need(
+// Returns each cell's need for going on by any step, or none if there's no coupling here.
+fn Forecast.widest_needs(
   self,
   course: Course,
   full_credit: Pressure,
   at_m: Size,
   has_pump: Bool,
-) -> Need? {
+) -> List<Need?>? {
   proved require @is_ready(course, full_credit, at_m, has_pump)
-  claim @tariff.serves(course, result, at_m, has_pump) by {
-    coupling_is_served(@tariff, course, result, at_m, has_pump)
+  claim @are_served(course, result else [], at_m, has_pump) by {
+    coupling_is_served(self, course, result else [], at_m, has_pump)
   }
 
-  var widest: Need? = none
   steps = try course.steps.get(at_m)
+  var widest: List<Need?> = List.filled(@at_nozzle.size, none)
   for i, step in steps {
-    invariant every done in steps[..i] {
-      is_barred(done, has_pump) or @tariff.serves_step(course, widest, at_m, done)
+    invariant widest.size == @at_nozzle.size
+    invariant every done in steps[..i], cell in 0..widest.size {
+      is_barred(done, has_pump) or @tariff.serves_step(course, widest[cell], at_m, done, cell)
     }
 
     if has_pump and step.is_pump() { continue }
-    need = @need_before(course, full_credit, step, at_m)
-    if need is some(found) { widest = found.or_else(widest) }
+    beyond = @needs_at(course, at_m + step.length_m, step.is_pump())
+    proof beyond_is_served(self, course, full_credit, at_m, has_pump, step)
+    for cell in 0..widest.size {
+      invariant widest.size == @at_nozzle.size
+      invariant every done in steps[..i], other in 0..widest.size {
+        is_barred(done, has_pump) or @tariff.serves_step(course, widest[other], at_m, done, other)
+      }
+
+      invariant every other in 0..cell {
+        is_barred(step, has_pump) or @tariff.serves_step(course, widest[other], at_m, step, other)
+      }
+
+      need = @need_before(course, full_credit, step, at_m, beyond, cell)
+      if need is some(found) { widest[cell] = found.or_else(widest[cell]) }
+    }
   }
 
   widest
@@ -139,14 +208,18 @@ fn Forecast.need_before(
   full_credit: Pressure,
   step: Step,
   at_m: Size,
+  needs: [Need?],
+  cell: Size,
 ) -> Need? {
-  proved require @is_ready(course, full_credit, at_m, not step.is_pump())
-  claim if not is_barred(step, false) { @tariff.serves_step(course, result, at_m, step) } by {
-    spec end_m = at_m + step.length_m
-    step_is_served(@tariff, course, result, at_m, step, @need(course, end_m, step.is_pump()))
+  proved require @is_ready(course, full_credit, at_m, not step.is_pump()) and cell < @at_nozzle.size
+  proved require is_barred(step, false)
+    or @are_served(course, needs, at_m + step.length_m, step.is_pump())
+  claim if not is_barred(step, false) { @tariff.serves_step(course, result, at_m, step, cell) } by {
+    spec beyond = need_in(needs, @tariff.cell_after(course, cell, step.item) else -1)
+    step_is_served(@tariff, course, result, at_m, step, cell, beyond)
   }
 
-  beyond = try @need(course, at_m + step.length_m, step.is_pump())
+  beyond = try need_in(needs, try @tariff.cell_after(course, cell, step.item))
   if beyond.least - full_credit > step.passage.ceiling { return none }
 
   (entry, gain, price) = (step.passage.entry, step.passage.gain, @price(step.item))
@@ -173,7 +246,9 @@ pub fn Forecast.prospect(self, course: Course, place: Place, stock: Stock) -> Pr
     }
   }
 
-  need = try @need(course, place.at_m, place.has_pump)
+  cell = @tariff.cell(course, stock, place.pumps)
+  if cell >= @at_nozzle.size { panic("no stock has more than a full one") }
+  need = try need_in(@needs_at(course, place.at_m, place.has_pump), cell)
   credit = @tariff.credit(course, stock, place.pumps)
   Prospect {
     window: Span { low: need.least - credit, high: need.most },

@@ -8,13 +8,13 @@
 //
 // An early choice can doom millions of lines that start with it. So the probe works in turns, which
 // each start from the source with all that's been learned, and try the steps in two different
-// orders.
+// orders. Between turns, it spends about as long again on forecasts that are slower but sharper.
 
 part proofs/probe
 
 import ./band { Band }
 import ./course { Course, Place, in_thrifty_order }
-import ./forecast { Forecast, forecasts }
+import ./forecast { Forecast, Tariff, counting_tariffs, plain_tariffs }
 import ./gear { Gear, Pump }
 import ./goal { Goal, is_over }
 import ./line { Leg }
@@ -25,12 +25,18 @@ import ./stock { Item, Stock }
 // How many dead ends a turn may find. Most probes need only one turn.
 type Patience = Int where 1 <= it
 
+// A dead end takes about as much time and memory as this many of a forecast's needs.
+const needs_per_dead_end = 40
+
 type Probe {
   stock: Stock,
   forecasts: List<Forecast>,
   dead_ends: Map<Place, List<Span>> = Map(),
-  patience: Int,  // what's left of it in this turn
+  turn: List<(Place, Span)> = [],  // the dead ends of this turn, as they were met
+  patience: Patience,
   is_thrifty: Bool = false,
+  untried: List<Tariff>,
+  allowance: Int = 0,  // how many needs it may work out for those
 }
 
 // The rest of the line, starting from the nozzle, or pressures from which there's no way on, or the
@@ -75,7 +81,15 @@ pub fn probe_line(
     wanted_line_is_a_way(course, route, band, legs, flow)
   }
 
-  var probe = Probe { forecasts: forecasts(course, band, stock), stock, patience }
+  tariffs = plain_tariffs(course, band)
+  forecasts = tariffs.map(tariff => Forecast(course, tariff, stock))
+  var probe = Probe {
+    stock,
+    forecasts,
+    patience,
+    untried: counting_tariffs(course, tariffs).reversed(),
+  }
+
   source = Span { low: -route.climb(0), high: -route.climb(0) }
   loop {
     invariant probe.is_at(course, 0)
@@ -83,12 +97,37 @@ pub fn probe_line(
     match probe.explore(course, Place {}, source) {
       :found(backward) => return legs_of(gear, backward.reversed())
       :dead(_) => return none
-      :paused => {}
+      :paused => probe.end_turn(course)
     }
-
-    probe.patience = patience
-    probe.is_thrifty = not probe.is_thrifty
   }
+}
+
+fn Probe.end_turn(edit self, course: Course) {
+  proved require @is_at(course, 0)
+  claim @is_at(course, 0)
+
+  @allowance += @turn.size * needs_per_dead_end
+  while @untried.last() is some(tariff) and tariff.size(course, @stock) <= @allowance {
+    @allowance -= tariff.size(course, @stock)
+    forecast = Forecast(course, tariff, @stock)
+    _ = @untried.pop()
+    if @is_worth_asking(course, forecast) { @forecasts.push(forecast) }
+  }
+
+  @turn.clear()
+  @is_thrifty = not @is_thrifty
+}
+
+// Each forecast slows every step, so it has to foresee a twentieth of the last turn's dead ends.
+fn Probe.is_worth_asking(self, course: Course, forecast: Forecast) -> Bool {
+  var stock = copy @stock
+  foreseen = @turn.count(((place, span)) => {
+    stock.restore(place.key)
+    prospect = forecast.prospect(course, place, stock) else return true
+    is_over(prospect.loss, course.goal.loss) or span.outside(prospect.window) is not none
+  })
+
+  20 * foreseen >= @turn.size
 }
 
 fn legs_of(gear: Gear, items: [Item]) -> List<Leg> {
@@ -112,7 +151,7 @@ fn Probe.explore(edit self, course: Course, place: Place, span: Span) -> Outcome
 
   if @known_dead_end(course, place, span) is some(known) { return :dead(known) }
   if place.at_m >= course.length_m { return :found([]) }
-  if @patience <= 0 { return :paused }
+  if @turn.size >= @patience { return :paused }
 
   var dead = Span.all()
   usual = course.steps[place.at_m]
@@ -130,7 +169,7 @@ fn Probe.explore(edit self, course: Course, place: Place, span: Span) -> Outcome
 
   proof all_steps_are_tried(course, place.progress(), dead)
   @dead_ends.get_or_insert(place, []).push(dead)
-  @patience -= 1
+  @turn.push((place, span))
   :dead(dead)
 }
 

@@ -1,9 +1,10 @@
 // What is still on the truck as a search lays hoses and pumps, and takes them up again.
 
-import ./digits { next_place, place }
+import ./digits { left_worth, next_place, place }
 import ./gear { Gear }
 import ./tally {
   after_hose, after_pump, counts, hose_place, hoses_laid, key_count, pump_place, pumps_laid,
+  pumps_left,
 }
 
 // The gear has so many kinds that its combinations can't even be numbered.
@@ -66,6 +67,25 @@ fn new_pile(count: Int, edit place_value: Int) -> Pile {
 
 pub fn Stock.is_empty(self) -> Bool {
   @hoses.all(pile => pile.left == 0) and @pumps.all(pile => pile.left == 0)
+}
+
+pub fn Stock.pumps_left(self) -> Int {
+  claim every gear: Gear {
+    if @is_of(gear) { result == pumps_left(gear, @key) }
+  }
+
+  var total = 0
+  for index, pile in @pumps {
+    invariant every gear: Gear {
+      if @is_of(gear) {
+        total == left_worth(counts(gear), @key, 0, gear.pumps.map(_ => 1)[..index])
+      }
+    }
+
+    total += pile.left
+  }
+
+  total
 }
 
 // Goes back to how it was when it had this key.

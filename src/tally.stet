@@ -2,7 +2,8 @@
 // kind, how far it reaches and what it does to the pressure. None of those depends on its order.
 
 import ./digits {
-  digit, is_step, laid_worth, place, step_digits, step_worth, worth_bounds, worth_compares,
+  digit, is_step, laid_worth, left_worth, place, step_digits, step_worth, worth_bounds,
+  worth_compares,
 }
 import ./gear { Gear, boost_falls, friction_rises }
 import ./units { Flow }
@@ -48,6 +49,13 @@ pub spec fn boosts(gear: Gear, flow: Flow) -> [Int] { gear.pumps.map(pump => pum
 
 pub spec fn frictions(gear: Gear, flow: Flow) -> [Int] {
   gear.hoses.map(hose => hose.friction_per_metre(flow) * hose.length_m)
+}
+
+// How many pumps of any model are still on the truck.
+pub spec fn pumps_left(gear: Gear, key: Int) -> Int {
+  opaque
+
+  left_worth(counts(gear), key, 0, gear.pumps.map(_ => 1))
 }
 
 // How far the hoses that have been laid reach.
@@ -96,6 +104,14 @@ pub proof fn after_hose(gear: Gear, key: Int, hose: Int) {
 
   step_digits(counts(gear), key, gear.pumps.size + hose, next)
   step_worth(counts(gear), key, gear.pumps.size + hose, next, gear.pumps.size, lengths(gear))
+}
+
+pub proof fn pumps_left_after(gear: Gear, key: Int, pile: Int, next: Int) {
+  require is_step(counts(gear), key, pile, next)
+  claim 0 <= pumps_left(gear, next) == pumps_left(gear, key) - Int(pile < gear.pumps.size)
+
+  step_worth(counts(gear), key, pile, next, 0, gear.pumps.map(_ => 1))
+  worth_bounds(counts(gear), next, 0, gear.pumps.map(_ => 1))
 }
 
 pub proof fn head_after_pump(gear: Gear, key: Int, pump: Int, flow: Flow) {
