@@ -79,11 +79,13 @@ fn steps_at(gear: Gear, route: Route, band: Band, peak: Pressure, at_m: Distance
   steps.sorted_by(step => step.loss / max(step.length_m, 1))
 }
 
-// This saves the best gear for where it's needed: the worst hose comes first, and the pumps last.
-pub fn in_thrifty_order(steps: [Step]) -> List<Step> {
-  steps.sorted_by(
-    step => (step.is_pump(), -step.loss / max(step.length_m, 1), step.passage.ceiling)
-  )
+// Saves the best gear for where it's needed: the worst hose comes first, and the pumps last. But a
+// line that has to beat a loss would only just do so with the worst hose.
+pub fn in_thrifty_order(steps: [Step], goal: Goal) -> List<Step> {
+  if goal.loss is not none { return steps.sorted_by(step => step.is_pump()) }
+  steps.sorted_by(step => {
+    (step.is_pump(), -step.loss / max(step.length_m, 1), step.passage.ceiling)
+  })
 }
 
 // How far a line has got. The ways in which it can go on depend only on this and its pressure.

@@ -155,7 +155,7 @@ fn Probe.explore(edit self, course: Course, place: Place, span: Span) -> Outcome
 
   var dead = Span.all()
   usual = course.steps[place.at_m]
-  steps = if @is_thrifty { in_thrifty_order(usual) } else { usual }
+  steps = if @is_thrifty { in_thrifty_order(usual, course.goal) } else { usual }
   for i, step in steps {
     invariant @is_at(course, place.key) and dead.covers(span)
     invariant every done in steps[..i] { is_useless(course, place.progress(), dead, done) }
