@@ -42,3 +42,11 @@ Every placement breaks a limit on pressure, or on a pump's flow.
 If pumps could stand at 0 m, 510 m, 1,170 m, 1,810 m, 2,730 m, they would deliver 98.9 L/min.
 If the hose were rated for 4,722 kPa, it would deliver 167.8 L/min.
 With --flow 98, the same gear has a plan." ]
+
+# So are jobs like them.
+for n in 0 1 2; do
+  downhill $((2120 + n * 61))
+  plan_both_ways
+  climb $((3230 + n * 71))
+  plan_both_ways
+done
