@@ -6,9 +6,10 @@ import ./gear { Gear, Hose, Pump }
 import ./line { Leg }
 import ./outlook { Outlook }
 import ./plan { Plan }
+import ./route { Route }
 import ./stage { Margin, Stage, min_intake }
 import ./stock { Stock }
-import ./units { Pressure, one_kpa }
+import ./units { Flow, Pressure, one_kpa }
 
 // A pressure that's this far from its limit is no strain at all.
 const comfortable_kpa = 200
@@ -34,6 +35,11 @@ data Step { pump: Size?, hose: Size }
 
 fn Step.leg(self, gear: Gear) -> Leg {
   Leg { pump: @pump.map(index => gear.pumps[index]), hose: gear.hoses[@hose] }
+}
+
+fn Step.lay(self, edit stock: Stock, count: Int) {
+  stock.lay_hose(@hose, count)
+  if @pump is some(index) { stock.lay_pump(index, count) }
 }
 
 fn Draft.cost(self) -> (Int, Int) { (@splits, @strain) }
@@ -99,17 +105,70 @@ fn next_steps(stock: Stock, is_spot: Bool) -> List<Step> {
   steps
 }
 
-// This is Dijkstra's search, so the first draft to use all of the gear is the best.
-fn best_order(plan: Plan) -> List<Leg> {
+// Finds out which drafts can be finished at all. That doesn't depend on their costs or their last
+// hose, so it's far quicker than trying to finish each.
+type Scout {
+  gear: read Gear,
+  route: read Route,
+  flow: Flow,
+  stock: Stock,
+  known: Map<Int, Bool> = Map(),
+}
+
+// The pressures are those at the plan's flow and at one step above it.
+fn Scout.can_finish(
+  edit self,
+  outlook: Outlook,
+  at_m: Size,
+  intake: Pressure,
+  next_intake: Pressure,
+) -> Bool {
+  if at_m >= @route.length() { return @stock.is_empty() }
+  if @known.get(@stock.key) is some(answer) { return answer }
+  coupling = outlook.coupling(at_m, intake, intake, @stock) else return false
+
+  var is_open = false
+  for step in next_steps(@stock, coupling.is_spot) {
+    var outlet = intake, next_outlet = next_intake
+    if step.pump is some(index) {
+      pump = @gear.pumps[index]
+      if next_intake < min_intake(pump, at_m) { continue }
+      outlet += pump.boost(@flow)
+      next_outlet += pump.boost(@flow + 1)
+    }
+
+    crossing = coupling.crossings[step.hose]
+    if next_outlet < crossing.least or outlet > crossing.most { continue }
+    end_m = at_m + @gear.hoses[step.hose].length_m
+    step.lay(edit @stock, 1)
+    is_open =
+      @can_finish(outlook, end_m, outlet + crossing.change.low, next_outlet + crossing.change.next)
+    step.lay(edit @stock, -1)
+    if is_open { break }
+  }
+
+  @known[@stock.key] = is_open
+  is_open
+}
+
+// This is Dijkstra's search, so the first draft to use all of the gear is the best. The scout is
+// only worth its time once there are more than `patience` drafts.
+fn best_order(plan: Plan, patience: Size = 20_000) -> List<Leg> {
   gear = gear_in(plan)
   outlook = Outlook(gear, plan.route, Band { low: plan.flow, high: plan.flow })
   var stock = Stock(gear), drafts = Heap<Draft>(), costs = Map<(Int, Size?), (Int, Int)>()
+  var scout = Scout { gear, route: plan.route, flow: plan.flow, stock }
   source = -plan.route.climb(0)
   drafts.push(Draft { intake: source, next_intake: source }, is_better)
   while drafts.pop(is_better) is some(draft) {
     if costs.get(draft.state()) is some(cost) and cost < draft.cost() { continue }
     stock.restore(draft.stock_key)
     if draft.at_m >= plan.route.length() and stock.is_empty() { return draft.legs(plan.gear) }
+
+    if costs.size > patience {
+      scout.stock.restore(draft.stock_key)
+      if not scout.can_finish(outlook, draft.at_m, draft.intake, draft.next_intake) { continue }
+    }
 
     coupling = outlook.coupling(draft.at_m, draft.intake, draft.intake, stock) else continue
     for step in next_steps(stock, coupling.is_spot) {

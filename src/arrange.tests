@@ -1,7 +1,6 @@
-import ./drawn { safe_plans }
+import ./drawn { many_plans, safe_plans }
 import ./jobs { Kind, brigade_job, job }
 import ./model { all_lines, checks, least_room }
-import ./route { Route }
 import ./samples { ground, lay, letters, truck }
 import ./search { best_plan }
 
@@ -148,4 +147,17 @@ test "at a brigade's size, no nearby order is better" {
 test "the last check sees a hose or a pump that was swapped, added or left out" {
   expect has_same_gear(truck(), lay("PnnPw"), lay("PwPnn"))
   expect not has_same_gear(truck(), lay("PnnPw"), lay(each("PnwPw", "PnnPwn", "Pnnw", "PnPnPw")))
+}
+
+fn cost(plan: Plan, legs: [Leg]) -> (Int, Int) {
+  stages = Plan(plan.gear, plan.route, legs).stages
+  (changes(legs), stages.sum(stage => stage.margins(plan.gear).sum(strain)))
+}
+
+test "the scout never costs a plan its best order" {
+  set_time_limit(120s)
+  for plan in many_plans() {
+    expect cost(plan, best_order(plan, patience: 0))
+      == cost(plan, best_order(plan, patience: 1 << 40))
+  }
 }
