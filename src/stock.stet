@@ -131,18 +131,12 @@ pub fn KeySet.new() -> KeySet {
   KeySet {}
 }
 
-pub spec fn KeySet.has(self, key: Int) -> Bool {
+pub fn KeySet.has(self, key: Int) -> Bool {
   @words.get(key >> 6) is some(word) and (word & (u64(1) << (key & 63))) != 0
 }
 
-// Returns false if the key was there already.
-pub fn KeySet.add(edit self, key: Int) -> Bool {
-  claim result == not (old self).has(key)
+pub fn KeySet.add(edit self, key: Int) {
   claim every other: Int { @has(other) == (other == key or (old self).has(other)) }
 
-  edit word = @words.get_or_insert(key >> 6, 0)
-  bit = u64(1) << (key & 63)
-  is_new = (word & bit) == 0
-  word |= bit
-  is_new
+  @words.get_or_insert(key >> 6, 0) |= u64(1) << (key & 63)
 }

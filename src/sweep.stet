@@ -6,7 +6,8 @@
 //
 // At a given flow, the distance and the pressure at a coupling depend on which gear has been laid,
 // and not on its order. So the sweep goes on from each combination of gear just once, and
-// only if the Outlook leaves some hope.
+// only if the Outlook leaves some hope. A dead end in one band is one in any band inside it, so
+// those are handed on from sweep to sweep.
 
 part proofs/sweep
 
@@ -22,18 +23,19 @@ import ./tally { key_count }
 import ./units { Pressure }
 import ./ways { is_dead_end, is_stuck }
 
-type Sweep {
-  gear: read Gear,
-  route: read Route,
-  band: Band,
-  boosts: List<Pressures>,
-  stock: Stock,
-  arrived: KeySet = KeySet(),
-  departed: KeySet = KeySet(),
+type Sweep { gear: read Gear, route: read Route, band: Band, boosts: List<Pressures>, stock: Stock }
+
+// No flow in the band has a way on from the end of the hoses that any of these keys stands for.
+pub spec fn are_dead(gear: Gear, route: Route, band: Band, keys: KeySet) -> Bool {
+  every key: Int {
+    if keys.has(key) { is_dead_end(gear, route, band, key) }
+  }
 }
 
 // Returns such a line, or none if no safe line balances in the band.
-pub fn find_line(gear: Gear, route: Route, band: Band) -> List<Leg>? {
+pub fn find_line(gear: Gear, route: Route, band: Band, edit dead: KeySet) -> List<Leg>? {
+  proved require are_dead(gear, route, band, dead)
+  claim are_dead(gear, route, band, dead)
   claim if succeeds and result is none { is_dead_end(gear, route, band, 0) }
   claim if succeeds and result is some(legs) { surplus(route, legs, band.low) >= 0 }
   claim if fails { key_count(gear) > Int.max_value() }
@@ -49,18 +51,21 @@ pub fn find_line(gear: Gear, route: Route, band: Band) -> List<Leg>? {
     return none
   }
 
-  backward = try sweep.arrive(outlook, 0, source)
+  backward = try sweep.arrive(outlook, edit dead, 0, source)
   backward.reversed()
 }
 
 // Goes on from the end of a hose, and returns the rest of the line, starting from the nozzle.
-fn Sweep.arrive(edit self, outlook: Outlook, at_m: Size, pressures: Pressures) -> List<Leg>? {
-  proved require @is_at(outlook, at_m, pressures) and @has_dead_ends_from(@stock.key, @stock.key)
-  claim @is_back_at(old self)
-  claim if result is none {
-    @has_learned_from(old self) and is_dead_end(@gear, @route, @band, @stock.key)
-  }
-
+fn Sweep.arrive(
+  edit self,
+  outlook: Outlook,
+  edit dead: KeySet,
+  at_m: Size,
+  pressures: Pressures,
+) -> List<Leg>? {
+  proved require @is_at(outlook, at_m, pressures) and are_dead(@gear, @route, @band, dead)
+  claim @is_back_at(old self) and are_dead(@gear, @route, @band, dead)
+  claim if result is none { is_dead_end(@gear, @route, @band, @stock.key) }
   claim if result is some(legs) { @can_drive(@stock.key, legs, none) }
 
   if at_m >= @route.length() {
@@ -69,13 +74,13 @@ fn Sweep.arrive(edit self, outlook: Outlook, at_m: Size, pressures: Pressures) -
     return if pressures.low >= needed.low and pressures.above < needed.above { [] } else { none }
   }
 
-  if not @arrived.add(@stock.key) { return none }
+  if dead.has(@stock.key) { return none }
   coupling = try outlook.coupling(at_m, pressures.low, pressures.high, @stock)
   spec start = self
   spec key = @stock.key
   if coupling.is_spot {
     for index in 0..@gear.pumps.size {
-      invariant @is_back_at(start) and @has_learned_from(start)
+      invariant @is_back_at(start) and are_dead(@gear, @route, @band, dead)
       invariant every done in 0..index { is_pump_useless(@gear, @route, @band, key, done) }
 
       proof pump_is_ruled_out(self, outlook, at_m, pressures, index)
@@ -84,14 +89,17 @@ fn Sweep.arrive(edit self, outlook: Outlook, at_m: Size, pressures: Pressures) -
       proof after_pump(@gear, key, index)
       proof heads_after_pump(@gear, @band, key, index)
       @stock.lay_pump(index)
-      found = @depart(outlook, at_m, coupling.crossings, pressures.plus(@boosts[index]), index)
+      found =
+        @depart(outlook, edit dead, at_m, coupling.crossings, pressures.plus(@boosts[index]), index)
       @stock.lay_pump(index, -1)
       if found is not none { return found }
     }
   }
 
   proof all_ways_are_tried(@gear, @route, @band, key)
-  @depart(outlook, at_m, coupling.crossings, pressures, none)
+  unpumped = @depart(outlook, edit dead, at_m, coupling.crossings, pressures, none)
+  if unpumped is none { dead.add(@stock.key) }
+  unpumped
 }
 
 fn Sweep.can_pump(self, index: Size, at_m: Distance, intake: Pressure) -> Bool {
@@ -103,27 +111,23 @@ fn Sweep.can_pump(self, index: Size, at_m: Distance, intake: Pressure) -> Bool {
 fn Sweep.depart(
   edit self,
   outlook: Outlook,
+  edit dead: KeySet,
   at_m: Distance,
   crossings: [Crossing],
   pressures: Pressures,
   pump: Size?,
 ) -> List<Leg>? {
-  proved require @is_at(outlook, at_m, pressures)
-    and @has_dead_ends_from(@stock.key + 1, @stock.key)
+  proved require @is_at(outlook, at_m, pressures) and are_dead(@gear, @route, @band, dead)
   proved require at_m < @route.length() and are_crossings(crossings, @gear, @route, @band, at_m)
   proved require if pump is some(index) { index < @gear.pumps.size }
-  claim @is_back_at(old self)
-  claim if result is none {
-    @has_learned_from(old self) and is_stuck(@gear, @route, @band, @stock.key)
-  }
-
+  claim @is_back_at(old self) and are_dead(@gear, @route, @band, dead)
+  claim if result is none { is_stuck(@gear, @route, @band, @stock.key) }
   claim if result is some(legs) { @can_drive(@stock.key, legs, pump) }
 
-  if not @departed.add(@stock.key) { return none }
   spec start = self
   spec key = @stock.key
   for index, crossing in crossings {
-    invariant @is_back_at(start) and @has_learned_from(start)
+    invariant @is_back_at(start) and are_dead(@gear, @route, @band, dead)
 
     // Each hose so far is unsafe here, or leads to a dead end.
     invariant every done in 0..index { is_hose_useless(@gear, @route, @band, key, done) }
@@ -135,7 +139,12 @@ fn Sweep.depart(
     proof after_hose(@gear, key, index)
     proof heads_after_hose(@gear, @band, key, index)
     @stock.lay_hose(index)
-    found = @arrive(outlook, at_m + @gear.hoses[index].length_m, pressures.plus(crossing.change))
+    found = @arrive(
+      outlook,
+      edit dead,
+      at_m + @gear.hoses[index].length_m,
+      pressures.plus(crossing.change),
+    )
     @stock.lay_hose(index, -1)
     if take found is some(legs) {
       return legs + [Leg { pump: pump.map(at => @gear.pumps[at]), hose: @gear.hoses[index] }]

@@ -16,13 +16,18 @@ fn expect_no_line_missed(kind: Kind, seed: Int) {
   expect_flows_found(gear, route, flows.keys())
 }
 
+fn sweep_afresh(gear: Gear, route: Route, band: Band) -> List<Leg>? {
+  var dead = KeySet()
+  find_line(gear, route, band, edit dead)
+}
+
 fn expect_flows_found(gear: Gear, route: Route, flows: [Int]) {
   for flow in flows {
-    exact = find_line(gear, route, Band { low: flow, high: flow })
+    exact = sweep_afresh(gear, route, Band { low: flow, high: flow })
     expect exact is some(legs) and Plan(gear, route, legs).flow == flow
     for (below, above) in [(0, 1), (1, 0), (30, 500), (5000, 0), (0, max_flow)] {
       band = Band { low: max(flow - below, 1), high: min(flow + above, max_flow - 1) }
-      expect find_line(gear, route, band) is not none
+      expect sweep_afresh(gear, route, band) is not none
     }
   }
 }

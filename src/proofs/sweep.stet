@@ -1,5 +1,5 @@
-// Why the sweep misses no safe line. Laying gear only raises the key, so a key that the sweep meets
-// again is never one that it's still working on. It's one that has turned out to be a dead end.
+// Why the sweep misses no safe line. A key is only called dead once each pump and each hose from it
+// has been shown to lead nowhere.
 
 part of sweep
 
@@ -27,30 +27,6 @@ spec fn Sweep.is_at(self, outlook: Outlook, at_m: Size, pressures: Pressures) ->
     and pressures.next == head(@gear, @stock.key, @band.low + 1) - @route.climb(at_m)
     and pressures.high == head(@gear, @stock.key, @band.high) - @route.climb(at_m)
     and pressures.above == head(@gear, @stock.key, @band.high + 1) - @route.climb(at_m)
-}
-
-// From these keys up, each one that has been seen leads nowhere.
-spec fn Sweep.has_dead_ends_from(self, arrival: Int, departure: Int) -> Bool {
-  (every key: Int {
-    if key >= arrival and @arrived.has(key) { is_dead_end(@gear, @route, @band, key) }
-  })
-    and every key: Int {
-      if key >= departure and @departed.has(key) { is_stuck(@gear, @route, @band, key) }
-    }
-}
-
-// Each key that has been seen since then leads nowhere.
-spec fn Sweep.has_learned_from(self, before: Sweep) -> Bool {
-  (every key: Int {
-    if @arrived.has(key) {
-      before.arrived.has(key) or is_dead_end(@gear, @route, @band, key)
-    }
-  })
-    and every key: Int {
-      if @departed.has(key) {
-        before.departed.has(key) or is_stuck(@gear, @route, @band, key)
-      }
-    }
 }
 
 spec fn Sweep.is_back_at(self, before: Sweep) -> Bool {
