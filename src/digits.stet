@@ -50,6 +50,15 @@ pub proof fn step_digits(counts: [Size], key: Int, pile: Int, next: Int) {
   if pile > 0 { step_digits(rest, key / base, pile - 1, next / base) }
 }
 
+// An item that has been laid can be taken up.
+pub proof fn step_back(counts: [Size], key: Int, pile: Int) {
+  require 0 <= key < place(counts, counts.size) and 0 <= pile < counts.size
+  require digit(counts, key, pile) > 0
+  claim is_step(counts, key - place(counts, pile), pile, key)
+
+  if pile > 0 { step_back(counts[1..], key / (counts[0] + 1), pile - 1) }
+}
+
 // What has been laid is worth this much, if the piles from `first` on have these values an item.
 pub spec fn laid_worth(counts: [Size], key: Int, first: Int, values: [Int]) -> Int {
   claim if key == 0 { result == 0 }

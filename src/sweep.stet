@@ -20,10 +20,18 @@ import ./route { Distance, Route }
 import ./stage { min_intake }
 import ./stock { KeySet, Stock }
 import ./tally { key_count }
+import ./trade { Trade, trades }
 import ./units { Pressure }
 import ./ways { is_dead_end, is_stuck }
 
-type Sweep { gear: read Gear, route: read Route, band: Band, boosts: List<Pressures>, stock: Stock }
+type Sweep {
+  gear: read Gear,
+  route: read Route,
+  band: Band,
+  boosts: List<Pressures>,
+  trades: List<Trade>,
+  stock: Stock,
+}
 
 // No flow in the band has a way on from the end of the hoses that any of these keys stands for.
 pub spec fn are_dead(gear: Gear, route: Route, band: Band, keys: KeySet) -> Bool {
@@ -42,7 +50,7 @@ pub fn find_line(gear: Gear, route: Route, band: Band, edit dead: KeySet) -> Lis
 
   boosts = gear.pumps.map(pump => band.pressures(flow => pump.boost(flow)))
   outlook = Outlook(gear, route, band)
-  var sweep = Sweep { gear, route, band, boosts, stock: Stock(gear) }
+  var sweep = Sweep { gear, route, band, boosts, trades: trades(gear), stock: Stock(gear) }
   source = band.pressures(_ => -route.climb(0))
 
   // The outlook rules out most bands at once, so the loads are only tried for the others.
@@ -75,6 +83,11 @@ fn Sweep.arrive(
   }
 
   if dead.has(@stock.key) { return none }
+  if @trades.any(trade => trade.better_key(@gear, @stock) is some(better) and dead.has(better)) {
+    dead.add(@stock.key)
+    return none
+  }
+
   coupling = try outlook.coupling(at_m, pressures.low, pressures.high, @stock)
   spec start = self
   spec key = @stock.key

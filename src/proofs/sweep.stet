@@ -15,6 +15,7 @@ import /src/ways { can_arrive, can_depart, can_depart_by, pump_fits }
 spec fn Sweep.is_at(self, outlook: Outlook, at_m: Size, pressures: Pressures) -> Bool {
   outlook.is_for(@gear, @route, @band)
     and @stock.is_of(@gear)
+    and (every trade in @trades { trade.is_for(@gear) })
     and @boosts.size == @gear.pumps.size
     and (every i, boost in @boosts {
       boost.low == @gear.pumps[i].boost(@band.low)
@@ -34,6 +35,7 @@ spec fn Sweep.is_back_at(self, before: Sweep) -> Bool {
     and identical(@route, before.route)
     and @band == before.band
     and identical(@boosts, before.boosts)
+    and identical(@trades, before.trades)
     and @stock.key == before.stock.key
     and @stock.is_of(@gear)
 }
