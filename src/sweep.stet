@@ -24,12 +24,16 @@ import ./trade { Trade, trades }
 import ./units { Pressure }
 import ./ways { is_dead_end, is_stuck }
 
+data OutOfPatience {}
+
 type Sweep {
   gear: read Gear,
   route: read Route,
   band: Band,
   boosts: List<Pressures>,
   trades: List<Trade>,
+  order: List<Size>,  // in which to try the kinds of hose
+  patience: Int?,     // how many more dead ends it may find before it gives up
   stock: Stock,
 }
 
@@ -41,7 +45,13 @@ pub spec fn are_dead(gear: Gear, route: Route, band: Band, keys: KeySet) -> Bool
 }
 
 // Returns such a line, or none if no safe line balances in the band.
-pub fn find_line(gear: Gear, route: Route, band: Band, edit dead: KeySet) -> List<Leg>? {
+pub fn find_line(
+  gear: Gear,
+  route: Route,
+  band: Band,
+  edit dead: KeySet,
+  patience: Size = 20_000,
+) -> List<Leg>? {
   proved require are_dead(gear, route, band, dead)
   claim are_dead(gear, route, band, dead)
   claim if succeeds and result is none { is_dead_end(gear, route, band, 0) }
@@ -50,7 +60,18 @@ pub fn find_line(gear: Gear, route: Route, band: Band, edit dead: KeySet) -> Lis
 
   boosts = gear.pumps.map(pump => band.pressures(flow => pump.boost(flow)))
   outlook = Outlook(gear, route, band)
-  var sweep = Sweep { gear, route, band, boosts, trades: trades(gear), stock: Stock(gear) }
+  order: List<Size> = List.filled_by(gear.hoses.size, index => index)
+  var sweep = Sweep {
+    gear,
+    route,
+    band,
+    boosts,
+    trades: trades(gear),
+    order,
+    patience,
+    stock: Stock(gear),
+  }
+
   source = band.pressures(_ => -route.climb(0))
 
   // The outlook rules out most bands at once, so the loads are only tried for the others.
@@ -59,8 +80,16 @@ pub fn find_line(gear: Gear, route: Route, band: Band, edit dead: KeySet) -> Lis
     return none
   }
 
-  backward = try sweep.arrive(outlook, edit dead, 0, source)
-  backward.reversed()
+  // A tie goes to the hose that's listed first. But trades only save time if the long hose is tried
+  // before the short, so a sweep that drags on starts again in that order.
+  backward = sweep.arrive(outlook, edit dead, 0, source) catch _ {
+    sweep.order.sort_by(hose => sweep.trades.count(trade => trade.short == hose))
+    sweep.patience = none
+    sweep.stock = Stock(gear)
+    sweep.arrive(outlook, edit dead, 0, source) catch _ { panic("it has no limit on its patience") }
+  }
+
+  (try backward).reversed()
 }
 
 // Goes on from the end of a hose, and returns the rest of the line, starting from the nozzle.
@@ -72,9 +101,10 @@ fn Sweep.arrive(
   pressures: Pressures,
 ) -> List<Leg>? {
   proved require @is_at(outlook, at_m, pressures) and are_dead(@gear, @route, @band, dead)
-  claim @is_back_at(old self) and are_dead(@gear, @route, @band, dead)
-  claim if result is none { is_dead_end(@gear, @route, @band, @stock.key) }
-  claim if result is some(legs) { @can_drive(@stock.key, legs, none) }
+  claim @is_like(old self) and are_dead(@gear, @route, @band, dead)
+  claim if succeeds { @is_back_at(old self) }
+  claim if succeeds and result is none { is_dead_end(@gear, @route, @band, @stock.key) }
+  claim if succeeds and result is some(legs) { @can_drive(@stock.key, legs, none) }
 
   if at_m >= @route.length() {
     proof nozzle_decides(self, outlook, at_m, pressures)
@@ -111,8 +141,12 @@ fn Sweep.arrive(
 
   proof all_ways_are_tried(@gear, @route, @band, key)
   unpumped = @depart(outlook, edit dead, at_m, coupling.crossings, pressures, none)
-  if unpumped is none { dead.add(@stock.key) }
-  unpumped
+  if unpumped is not none { return unpumped }
+
+  dead.add(@stock.key)
+  if @patience == 0 { fail OutOfPatience {} }
+  @patience = @patience.map(left => left - 1)
+  none
 }
 
 fn Sweep.can_pump(self, index: Size, at_m: Distance, intake: Pressure) -> Bool {
@@ -133,18 +167,21 @@ fn Sweep.depart(
   proved require @is_at(outlook, at_m, pressures) and are_dead(@gear, @route, @band, dead)
   proved require at_m < @route.length() and are_crossings(crossings, @gear, @route, @band, at_m)
   proved require if pump is some(index) { index < @gear.pumps.size }
-  claim @is_back_at(old self) and are_dead(@gear, @route, @band, dead)
-  claim if result is none { is_stuck(@gear, @route, @band, @stock.key) }
-  claim if result is some(legs) { @can_drive(@stock.key, legs, pump) }
+  claim @is_like(old self) and are_dead(@gear, @route, @band, dead)
+  claim if succeeds { @is_back_at(old self) }
+  claim if succeeds and result is none { is_stuck(@gear, @route, @band, @stock.key) }
+  claim if succeeds and result is some(legs) { @can_drive(@stock.key, legs, pump) }
 
   spec start = self
   spec key = @stock.key
-  for index, crossing in crossings {
+  for tried in 0..@order.size {
     invariant @is_back_at(start) and are_dead(@gear, @route, @band, dead)
 
     // Each hose so far is unsafe here, or leads to a dead end.
-    invariant every done in 0..index { is_hose_useless(@gear, @route, @band, key, done) }
+    invariant every done in @order[..tried] { is_hose_useless(@gear, @route, @band, key, done) }
 
+    index = @order[tried]
+    crossing = crossings[index]
     proof hose_is_ruled_out(self, outlook, at_m, pressures, crossing, index)
     if @stock.hoses[index].left == 0 { continue }
     if pressures.next < crossing.least or pressures.high > crossing.most { continue }

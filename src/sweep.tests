@@ -25,6 +25,11 @@ fn expect_flows_found(gear: Gear, route: Route, flows: [Int]) {
   for flow in flows {
     exact = sweep_afresh(gear, route, Band { low: flow, high: flow })
     expect exact is some(legs) and Plan(gear, route, legs).flow == flow
+
+    // This one starts again at its first dead end.
+    var dead = KeySet()
+    hasty = find_line(gear, route, Band { low: flow, high: flow }, edit dead, patience: 0)
+    expect hasty is some(legs) and Plan(gear, route, legs).flow == flow
     for (below, above) in [(0, 1), (1, 0), (30, 500), (5000, 0), (0, max_flow)] {
       band = Band { low: max(flow - below, 1), high: min(flow + above, max_flow - 1) }
       expect sweep_afresh(gear, route, band) is not none

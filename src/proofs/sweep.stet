@@ -16,6 +16,7 @@ spec fn Sweep.is_at(self, outlook: Outlook, at_m: Size, pressures: Pressures) ->
   outlook.is_for(@gear, @route, @band)
     and @stock.is_of(@gear)
     and (every trade in @trades { trade.is_for(@gear) })
+    and (every hose in 0..@gear.hoses.size { @order.has(hose) })
     and @boosts.size == @gear.pumps.size
     and (every i, boost in @boosts {
       boost.low == @gear.pumps[i].boost(@band.low)
@@ -30,14 +31,17 @@ spec fn Sweep.is_at(self, outlook: Outlook, at_m: Size, pressures: Pressures) ->
     and pressures.above == head(@gear, @stock.key, @band.high + 1) - @route.climb(at_m)
 }
 
-spec fn Sweep.is_back_at(self, before: Sweep) -> Bool {
+spec fn Sweep.is_like(self, before: Sweep) -> Bool {
   identical(@gear, before.gear)
     and identical(@route, before.route)
     and @band == before.band
     and identical(@boosts, before.boosts)
     and identical(@trades, before.trades)
-    and @stock.key == before.stock.key
-    and @stock.is_of(@gear)
+    and identical(@order, before.order)
+}
+
+spec fn Sweep.is_back_at(self, before: Sweep) -> Bool {
+  @is_like(before) and @stock.key == before.stock.key and @stock.is_of(@gear)
 }
 
 // The key's gear and these legs can keep up the band's low flow. The pump is in both.
