@@ -6,10 +6,10 @@ import ./gear { Gear, Hose, Pump }
 import ./line { Leg }
 import ./outlook { Outlook }
 import ./plan { Plan }
-import ./route { Route }
 import ./stage { Margin, Stage, min_intake }
-import ./stock { Stock }
-import ./units { Flow, Pressure, one_kpa }
+import ./stock { KeySet, Stock }
+import ./trade { Trade, is_outdone, trades, uses_as_short }
+import ./units { Pressure, one_kpa }
 
 // A pressure that's this far from its limit is no strain at all.
 const comfortable_kpa = 200
@@ -108,11 +108,19 @@ fn next_steps(stock: Stock, is_spot: Bool) -> List<Step> {
 // Finds out which drafts can be finished at all. That doesn't depend on their costs or their last
 // hose, so it's far quicker than trying to finish each.
 type Scout {
+  plan: read Plan,
   gear: read Gear,
-  route: read Route,
-  flow: Flow,
+  trades: List<Trade>,
+  steps: List<Step>,
   stock: Stock,
-  known: Map<Int, Bool> = Map(),
+  open: KeySet = KeySet(),
+  dead: KeySet = KeySet(),
+}
+
+fn Scout.new(plan: Plan, gear: Gear) -> Scout {
+  (stock, found) = (Stock(gear), trades(gear))
+  steps = next_steps(stock, true).sorted_by(step => uses_as_short(found, step.hose))
+  Scout { plan, gear, trades: found, steps, stock }
 }
 
 // The pressures are those at the plan's flow and at one step above it.
@@ -123,32 +131,42 @@ fn Scout.can_finish(
   intake: Pressure,
   next_intake: Pressure,
 ) -> Bool {
-  if at_m >= @route.length() { return @stock.is_empty() }
-  if @known.get(@stock.key) is some(answer) { return answer }
+  if at_m >= @plan.route.length() { return @stock.is_empty() }
+  if @open.has(@stock.key) { return true }
+  if @dead.has(@stock.key) { return false }
+  if is_outdone(@trades, @gear, @stock, @dead) {
+    @dead.add(@stock.key)
+    return false
+  }
+
   coupling = outlook.coupling(at_m, intake, intake, @stock) else return false
 
-  var is_open = false
-  for step in next_steps(@stock, coupling.is_spot) {
+  for i in 0..@steps.size {
+    step = @steps[i]
+    if @stock.hoses[step.hose].left == 0 { continue }
     var outlet = intake, next_outlet = next_intake
     if step.pump is some(index) {
       pump = @gear.pumps[index]
+      if not coupling.is_spot or @stock.pumps[index].left == 0 { continue }
       if next_intake < min_intake(pump, at_m) { continue }
-      outlet += pump.boost(@flow)
-      next_outlet += pump.boost(@flow + 1)
+      outlet += pump.boost(@plan.flow)
+      next_outlet += pump.boost(@plan.flow + 1)
     }
 
     crossing = coupling.crossings[step.hose]
     if next_outlet < crossing.least or outlet > crossing.most { continue }
-    end_m = at_m + @gear.hoses[step.hose].length_m
+    (end_m, change) = (at_m + @gear.hoses[step.hose].length_m, crossing.change)
     step.lay(edit @stock, 1)
-    is_open =
-      @can_finish(outlook, end_m, outlet + crossing.change.low, next_outlet + crossing.change.next)
+    is_open = @can_finish(outlook, end_m, outlet + change.low, next_outlet + change.next)
     step.lay(edit @stock, -1)
-    if is_open { break }
+    if is_open {
+      @open.add(@stock.key)
+      return true
+    }
   }
 
-  @known[@stock.key] = is_open
-  is_open
+  @dead.add(@stock.key)
+  false
 }
 
 // This is Dijkstra's search, so the first draft to use all of the gear is the best. The scout is
@@ -157,7 +175,7 @@ fn best_order(plan: Plan, patience: Size = 20_000) -> List<Leg> {
   gear = gear_in(plan)
   outlook = Outlook(gear, plan.route, Band { low: plan.flow, high: plan.flow })
   var stock = Stock(gear), drafts = Heap<Draft>(), costs = Map<(Int, Size?), (Int, Int)>()
-  var scout = Scout { gear, route: plan.route, flow: plan.flow, stock }
+  var scout = Scout(plan, gear)
   source = -plan.route.climb(0)
   drafts.push(Draft { intake: source, next_intake: source }, is_better)
   while drafts.pop(is_better) is some(draft) {

@@ -1,6 +1,7 @@
 import ./drawn { many_plans, safe_plans }
 import ./jobs { Kind, brigade_job, job }
 import ./model { all_lines, checks, least_room }
+import ./route { Route }
 import ./samples { ground, lay, letters, truck }
 import ./search { best_plan }
 

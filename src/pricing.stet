@@ -66,7 +66,7 @@ pub fn raising_prices(gear: Gear, band: Band) -> List<Prices> {
   for base_hose in gear.hoses {
     hoses = hose_prices(gear, base_hose, band.low, 1)
     for base in bases {
-      found.push(Prices { hoses, pumps: boosts.map(boost => max(boost - base, 0)) })
+      found.push_unique(Prices { hoses, pumps: boosts.map(boost => max(boost - base, 0)) })
     }
   }
 

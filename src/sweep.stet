@@ -20,7 +20,7 @@ import ./route { Distance, Route }
 import ./stage { min_intake }
 import ./stock { KeySet, Stock }
 import ./tally { key_count }
-import ./trade { Trade, trades }
+import ./trade { Trade, is_outdone, trades, uses_as_short }
 import ./units { Pressure }
 import ./ways { is_dead_end, is_stuck }
 
@@ -83,7 +83,7 @@ pub fn find_line(
   // A tie goes to the hose that's listed first. But trades only save time if the long hose is tried
   // before the short, so a sweep that drags on starts again in that order.
   backward = sweep.arrive(outlook, edit dead, 0, source) catch _ {
-    sweep.order.sort_by(hose => sweep.trades.count(trade => trade.short == hose))
+    sweep.order.sort_by(hose => uses_as_short(sweep.trades, hose))
     sweep.patience = none
     sweep.stock = Stock(gear)
     sweep.arrive(outlook, edit dead, 0, source) catch _ { panic("it has no limit on its patience") }
@@ -113,7 +113,7 @@ fn Sweep.arrive(
   }
 
   if dead.has(@stock.key) { return none }
-  if @trades.any(trade => trade.better_key(@gear, @stock) is some(better) and dead.has(better)) {
+  if is_outdone(@trades, @gear, @stock, dead) {
     dead.add(@stock.key)
     return none
   }

@@ -7,7 +7,7 @@ part proofs/trade
 import ./band { Band }
 import ./gear { Gear, Hose }
 import ./route { Route }
-import ./stock { Stock }
+import ./stock { KeySet, Stock }
 import ./ways { is_dead_end }
 
 // This many of the short hose can take the place of a long one. It may be just one that's as long.
@@ -35,16 +35,30 @@ pub fn trades(gear: Gear) -> List<Trade> {
   found
 }
 
+// Trades only save time if a search tries the long hose first, which it does if it sorts by this.
+pub fn uses_as_short(trades: [Trade], hose: Size) -> Int {
+  trades.count(trade => trade.short == hose)
+}
+
+// Some trade would turn the stock into one that's known to be a dead end.
+pub fn is_outdone(trades: [Trade], gear: Gear, stock: Stock, dead: KeySet) -> Bool {
+  trades.any(trade => trade.better_key(gear, stock) is some(better) and dead.has(better))
+}
+
 // Returns the key that the stock would have after the trade, if it can be made. A long hose has to
 // be left, since short ones would stop sooner at the nozzle, and so balance at another flow.
-pub fn Trade.better_key(self, gear: Gear, stock: Stock) -> Int? {
-  proved require @is_for(gear) and stock.is_of(gear)
+fn Trade.better_key(self, gear: Gear, stock: Stock) -> Int? {
   claim every route: Route, band: Band {
-    if result is some(better) and is_dead_end(gear, route, band, better) {
+    if @is_for(gear)
+        and stock.is_of(gear)
+        and result is some(better)
+        and is_dead_end(gear, route, band, better) {
       is_dead_end(gear, route, band, stock.key)
     }
   } by {
-    if result is not none { dead_end_is_shared(self, gear, route, band, stock.key) }
+    if @is_for(gear) and stock.is_of(gear) and result is not none {
+      dead_end_is_shared(self, gear, route, band, stock.key)
+    }
   }
 
   (short, long) = (stock.hoses[@short], stock.hoses[@long])
