@@ -6,7 +6,8 @@ import ./gear { Gear, Hose, Pump }
 import ./line { Leg }
 import ./outlook { Outlook }
 import ./plan { Plan }
-import ./stage { Margin, Stage, min_intake }
+import ./route { Distance }
+import ./stage { Stage, min_intake }
 import ./stock { KeySet, Stock }
 import ./trade { Trade, is_outdone, trades, uses_as_short }
 import ./units { Pressure, one_kpa }
@@ -15,7 +16,7 @@ import ./units { Pressure, one_kpa }
 const comfortable_kpa = 200
 
 // It's squared, so that one near miss counts for more than several slight ones.
-fn strain(margin: Margin) -> Int { max(comfortable_kpa - margin.room() / one_kpa, 0).pow(2) }
+fn strain(room: Pressure) -> Int { max(comfortable_kpa - room / one_kpa, 0).pow(2) }
 
 // The start of a line. A search may hold millions, so they share their earlier steps.
 type Draft {
@@ -68,27 +69,61 @@ fn gear_in(plan: Plan) -> Gear {
   Gear { ..plan.gear, hoses, pumps }
 }
 
-// Returns the draft with one more leg, or none if that would break a limit.
-fn Draft.extended(self, plan: Plan, stock: Stock, step: Step, crossing: Crossing) -> Draft? {
-  leg = step.leg(plan.gear)
-  if leg.pump is some(pump) and @next_intake < min_intake(pump, @at_m) { return none }
-  next_outlet = @next_intake + leg.boost(plan.flow + 1)
-  if next_outlet < crossing.least { return none }
+// Takes the intake at the plan's flow and at one step above it. Returns the outlet at each, or none
+// if the step would break a limit.
+fn Step.outlets(
+  self,
+  plan: Plan,
+  at_m: Distance,
+  crossing: Crossing,
+  intake: Pressure,
+  next_intake: Pressure,
+) -> (Pressure, Pressure)? {
+  var outlet = intake, next_outlet = next_intake
+  if @pump is some(index) {
+    pump = plan.gear.pumps[index]
+    if next_intake < min_intake(pump, at_m) { return none }
+    outlet += pump.boost(plan.flow)
+    next_outlet += pump.boost(plan.flow + 1)
+  }
 
-  stage = Stage(plan.route, leg, @at_m, @intake, plan.flow)
-  margins = stage.margins(plan.gear)
-  if margins.any(margin => margin.room() < 0) { return none }
+  if next_outlet < crossing.least or outlet > crossing.most { return none }
+  (outlet, next_outlet)
+}
+
+// The least that each kind of hose needs at a coupling, at the plan's flow.
+fn least_outlets(plan: Plan, at_m: Distance) -> List<Pressure> {
+  plan.gear.hoses.map(hose => {
+    stage = Stage(plan.route, Leg { pump: none, hose }, at_m, 0, plan.flow)
+    plan.gear.min_hose_kpa * one_kpa - stage.lowest.pressure
+  })
+}
+
+// Returns the draft with one more leg, or none if that would break a limit.
+fn Draft.extended(
+  self,
+  plan: Plan,
+  stock: Stock,
+  step: Step,
+  crossing: Crossing,
+  least: Pressure,
+) -> Draft? {
+  (outlet, next_outlet) = try step.outlets(plan, @at_m, crossing, @intake, @next_intake)
+  var added = strain(outlet - least) + strain(crossing.most - outlet)
+  if step.pump is some(index) {
+    added += strain(@intake - min_intake(plan.gear.pumps[index], @at_m))
+  }
 
   pump_key = if step.pump is some(index) { stock.pumps[index].place_value } else { 0 }
   is_split = @trail?.step.hose is some(last) and last != step.hose and stock.hoses[last].left > 0
   Draft {
     trail: Frozen.of(Trail { step, before: @trail }),
     stock_key: @stock_key + stock.hoses[step.hose].place_value + pump_key,
-    at_m: @at_m + stage.leg.hose.length_m,
-    intake: stage.end,
+    at_m: @at_m + plan.gear.hoses[step.hose].length_m,
+    intake: outlet + crossing.change.low,
     next_intake: next_outlet + crossing.change.next,
     splits: @splits + Int(is_split),
-    strain: @strain + margins.sum(strain),
+    strain: @strain + added,
   }
 }
 
@@ -144,17 +179,12 @@ fn Scout.can_finish(
   for i in 0..@steps.size {
     step = @steps[i]
     if @stock.hoses[step.hose].left == 0 { continue }
-    var outlet = intake, next_outlet = next_intake
-    if step.pump is some(index) {
-      pump = @gear.pumps[index]
-      if not coupling.is_spot or @stock.pumps[index].left == 0 { continue }
-      if next_intake < min_intake(pump, at_m) { continue }
-      outlet += pump.boost(@plan.flow)
-      next_outlet += pump.boost(@plan.flow + 1)
+    if step.pump is some(index) and (not coupling.is_spot or @stock.pumps[index].left == 0) {
+      continue
     }
 
     crossing = coupling.crossings[step.hose]
-    if next_outlet < crossing.least or outlet > crossing.most { continue }
+    (outlet, next_outlet) = step.outlets(@plan, at_m, crossing, intake, next_intake) else continue
     (end_m, change) = (at_m + @gear.hoses[step.hose].length_m, crossing.change)
     step.lay(edit @stock, 1)
     is_open = @can_finish(outlook, end_m, outlet + change.low, next_outlet + change.next)
@@ -175,7 +205,7 @@ fn best_order(plan: Plan, patience: Size = 20_000) -> List<Leg> {
   gear = gear_in(plan)
   outlook = Outlook(gear, plan.route, Band { low: plan.flow, high: plan.flow })
   var stock = Stock(gear), drafts = Heap<Draft>(), costs = Map<(Int, Size?), (Int, Int)>()
-  var scout = Scout(plan, gear)
+  var scout = Scout(plan, gear), leasts = Map<Int, List<Pressure>>()
   source = -plan.route.climb(0)
   drafts.push(Draft { intake: source, next_intake: source }, is_better)
   while drafts.pop(is_better) is some(draft) {
@@ -189,8 +219,10 @@ fn best_order(plan: Plan, patience: Size = 20_000) -> List<Leg> {
     }
 
     coupling = outlook.coupling(draft.at_m, draft.intake, draft.intake, stock) else continue
+    least = leasts.get_or_insert_by(draft.at_m, () => least_outlets(plan, draft.at_m))
     for step in next_steps(stock, coupling.is_spot) {
-      next = draft.extended(plan, stock, step, coupling.crossings[step.hose]) else continue
+      crossing = coupling.crossings[step.hose]
+      next = draft.extended(plan, stock, step, crossing, least[step.hose]) else continue
       if costs.get(next.state()) is some(cost) and cost <= next.cost() { continue }
       costs[next.state()] = next.cost()
       drafts.push(next, is_better)

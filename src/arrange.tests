@@ -152,7 +152,10 @@ test "the last check sees a hose or a pump that was swapped, added or left out" 
 
 fn cost(plan: Plan, legs: [Leg]) -> (Int, Int) {
   stages = Plan(plan.gear, plan.route, legs).stages
-  (changes(legs), stages.sum(stage => stage.margins(plan.gear).sum(strain)))
+  (
+    changes(legs),
+    stages.sum(stage => stage.margins(plan.gear).sum(margin => strain(margin.room()))),
+  )
 }
 
 test "the scout never costs a plan its best order" {
