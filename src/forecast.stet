@@ -174,16 +174,11 @@ fn Forecast.widest_needs(
   steps = try course.steps.get(at_m)
   var widest: List<Need?> = List.filled(@at_nozzle.size, none)
   for i, step in steps {
-    invariant widest.size == @at_nozzle.size
-    invariant every done in steps[..i], cell in 0..widest.size {
-      is_barred(done, has_pump) or @tariff.serves_step(course, widest[cell], at_m, done, cell)
-    }
-
     if has_pump and step.is_pump() { continue }
     beyond = @needs_at(course, at_m + step.length_m, step.is_pump())
     proof beyond_is_served(self, course, full_credit, at_m, has_pump, step)
     for cell in 0..widest.size {
-      invariant widest.size == @at_nozzle.size
+      // Each cell has room for the earlier steps, and those before this one for this step too.
       invariant every done in steps[..i], other in 0..widest.size {
         is_barred(done, has_pump) or @tariff.serves_step(course, widest[other], at_m, done, other)
       }

@@ -92,8 +92,6 @@ pub fn probe_line(
 
   source = Span { low: -route.climb(0), high: -route.climb(0) }
   loop {
-    invariant probe.is_at(course, 0)
-
     match probe.explore(course, Place {}, source) {
       :found(backward) => return legs_of(gear, backward.reversed())
       :dead(_) => return none

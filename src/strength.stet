@@ -49,6 +49,7 @@ pub fn strengthen(plan: Plan) -> Plan {
 
   var legs = copy plan.legs
   while next_swap(plan.gear, legs) is some((weak, strong)) {
+    // A swap only takes a spare, and only raises a rating.
     invariant is_owned(plan.gear, legs) and is_as_strong(legs, plan.legs)
 
     at = legs.find_where(leg => leg.hose == weak) else panic("the weak hose is laid")

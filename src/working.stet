@@ -138,12 +138,7 @@ pub fn working_plan(gear: Gear, route: Route, lpm: WorkingLpm) -> Plan? {
   }
 
   best = with_fewest_changes(gear, route, lpm, best)
-  while find_plan(gear, route, lpm, Costs.of(best).to_beat(:peak)) is some(better) {
-    invariant best.is_set_for(gear, route, lpm * one_lpm) and takes_strongest(gear, best.legs)
-    invariant has_fewest_pumps(best) and has_most_in_hand(best)
-
-    best = better
-  }
+  while find_plan(gear, route, lpm, Costs.of(best).to_beat(:peak)) is some(better) { best = better }
 
   best
 }

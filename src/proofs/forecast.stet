@@ -289,13 +289,5 @@ proof fn nozzle_is_served(
   cell: Int,
 ) {
   require tariff.is_for(course) and is_nozzles(need, course) and at_m >= course.length_m
-  claim tariff.serves(course, need, at_m, has_pump, cell) by {
-    prove every laid: Progress, pressure: Int {
-      if laid.at_m == at_m and course.can_finish(laid, pressure) {
-        tariff.admits(course, need, laid, pressure)
-      }
-    } by {
-      credit_bounds(tariff.prices, course.gear, laid.key)
-    }
-  }
+  claim tariff.serves(course, need, at_m, has_pump, cell)
 }

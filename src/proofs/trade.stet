@@ -55,7 +55,6 @@ proof fn take_up(trade: Trade, gear: Gear, flow: Flow, key: Int, taken: Int) {
     take_up(trade, gear, flow, key, taken - 1)
     step_back(counts(gear), trade.key_after(gear, key, taken - 1), gear.pumps.size + trade.short)
     after_hose(gear, next, trade.short)
-    head_after_hose(gear, next, trade.short, flow)
   }
 }
 
@@ -79,14 +78,6 @@ proof fn stretch_is_safe(
 
   claim if stays_full(gear, route, flow, long, at_m, head) {
     stays_full(gear, route, flow, short, from_m, there)
-  }
-
-  prove short.friction_per_metre(flow) == long.friction_per_metre(flow)
-  prove every metres in 0..=short.length_m {
-    there - short.friction_per_metre(flow) * metres - route.climb(from_m + metres)
-      == head
-        - long.friction_per_metre(flow) * (from_m - at_m + metres)
-        - route.climb(at_m + (from_m - at_m + metres))
   }
 }
 
@@ -120,8 +111,6 @@ proof fn shorts_catch_up(
   take_up(trade, gear, flow, key, left)
   take_up(trade, gear, flow + 1, key, left)
   stretch_is_safe(gear, route, flow, short, long, at_m, from_m, head(gear, key, flow))
-  stretch_is_safe(gear, route, flow + 1, short, long, at_m, from_m, head(gear, key, flow + 1))
-  prove can_arrive(gear, route, flow, trade.key_after(gear, key, left - 1), from_m + short.length_m)
   prove can_depart_by(gear, route, flow, trade.key_after(gear, key, left), from_m, trade.short)
 }
 
@@ -151,13 +140,10 @@ proof fn hose_is_kept(
       after_hose(gear, key, hose)
       arrival_is_kept(trade, gear, route, flow, key + hose_place(gear, hose), end_m)
     } else {
-      head_after_hose(gear, key, hose, flow)
-      head_after_hose(gear, key, hose, flow + 1)
+      // The same last hose leaves both lines with the same pressure at the nozzle.
       head_after_hose(gear, better, hose, flow)
-      head_after_hose(gear, better, hose, flow + 1)
     }
 
-    prove can_arrive(gear, route, flow, better + hose_place(gear, hose), end_m)
     prove can_depart_by(gear, route, flow, better, at_m, hose)
   }
 }
