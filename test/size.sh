@@ -50,12 +50,13 @@ gear "$(hose a 1000 1000 12 5000), $(hose b 1000 1000 300 5000)" "$(pump p 3 500
 route 100000 1000 -300
 
 # The nozzle needs 61 L/min to keep 50 kPa in the hose. One narrow hose can't pass that, and the wide
-# hose alone would burst.
+# hose alone would burst unless the pumps were throttled.
 code=0
 "$PROGRAM" gear.json route.json > card || code=$?
 [ "$code" = 1 ]
 [ "$(cat card)" = "NO PLAN: Long
-Every placement breaks a limit on pressure, or on a pump's flow." ]
+Every placement breaks a limit on pressure, or on a pump's flow.
+With --flow 612, the same gear has a plan." ]
 
 # A much finer nozzle does hold the pressure up.
 sed 's/"lpm": 230/"lpm": 3/' route.json > fine.json
