@@ -150,7 +150,11 @@ type Scout {
   stock: Stock,
   open: KeySet = KeySet(),
   dead: KeySet = KeySet(),
+  allowance: Int = 0,  // how many more stocks it may go on from
 }
+
+// A draft takes about as long as this many of the scout's stocks.
+const stocks_per_draft = 10
 
 fn Scout.new(plan: Plan, gear: Gear) -> Scout {
   (stock, found) = (Stock(gear), trades(gear))
@@ -158,8 +162,9 @@ fn Scout.new(plan: Plan, gear: Gear) -> Scout {
   Scout { plan, gear, trades: found, steps, stock }
 }
 
-// The pressures are those at the plan's flow and at one step above it.
-fn Scout.can_finish(
+// The pressures are those at the plan's flow and at one step above it. Returns true if it can't
+// afford to find out.
+fn Scout.may_finish(
   edit self,
   outlook: Outlook,
   at_m: Size,
@@ -175,6 +180,8 @@ fn Scout.can_finish(
   }
 
   coupling = outlook.coupling(at_m, intake, intake, @stock) else return false
+  if @allowance == 0 { return true }
+  @allowance -= 1
 
   for i in 0..@steps.size {
     step = @steps[i]
@@ -187,10 +194,10 @@ fn Scout.can_finish(
     (outlet, next_outlet) = step.outlets(@plan, at_m, crossing, intake, next_intake) else continue
     (end_m, change) = (at_m + @gear.hoses[step.hose].length_m, crossing.change)
     step.lay(edit @stock, 1)
-    is_open = @can_finish(outlook, end_m, outlet + change.low, next_outlet + change.next)
+    is_open = @may_finish(outlook, end_m, outlet + change.low, next_outlet + change.next)
     step.lay(edit @stock, -1)
     if is_open {
-      @open.add(@stock.key)
+      if @allowance > 0 { @open.add(@stock.key) }
       return true
     }
   }
@@ -200,12 +207,14 @@ fn Scout.can_finish(
 }
 
 // This is Dijkstra's search, so the first draft to use all of the gear is the best. The scout is
-// only worth its time once there are more than `patience` drafts.
+// only worth its time once there are more than `patience` drafts, and only gets about as long as
+// those have taken.
 fn best_order(plan: Plan, patience: Size = 20_000) -> List<Leg> {
   gear = gear_in(plan)
   outlook = Outlook(gear, plan.route, Band { low: plan.flow, high: plan.flow })
   var stock = Stock(gear), drafts = Heap<Draft>(), costs = Map<(Int, Size?), (Int, Int)>()
   var scout = Scout(plan, gear), leasts = Map<Int, List<Pressure>>()
+  var next_grant: Int = patience
   source = -plan.route.climb(0)
   drafts.push(Draft { intake: source, next_intake: source }, is_better)
   while drafts.pop(is_better) is some(draft) {
@@ -213,9 +222,14 @@ fn best_order(plan: Plan, patience: Size = 20_000) -> List<Leg> {
     stock.restore(draft.stock_key)
     if draft.at_m >= plan.route.length() and stock.is_empty() { return draft.legs(plan.gear) }
 
-    if costs.size > patience {
+    if costs.size > next_grant {
+      scout.allowance += costs.size * stocks_per_draft
+      next_grant = 2 * costs.size
+    }
+
+    if scout.allowance > 0 {
       scout.stock.restore(draft.stock_key)
-      if not scout.can_finish(outlook, draft.at_m, draft.intake, draft.next_intake) { continue }
+      if not scout.may_finish(outlook, draft.at_m, draft.intake, draft.next_intake) { continue }
     }
 
     coupling = outlook.coupling(draft.at_m, draft.intake, draft.intake, stock) else continue

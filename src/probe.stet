@@ -25,7 +25,7 @@ import ./stock { Item, Stock }
 // How many dead ends a turn may find. Most probes need only one turn.
 type Patience = Int where 1 <= it
 
-// A dead end takes about as much time and memory as this many of a forecast's needs.
+// A dead end takes about as long as this many of a forecast's needs.
 const needs_per_dead_end = 40
 
 type Probe {
