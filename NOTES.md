@@ -19,6 +19,7 @@
 11. No card lays a hose while one with the same length, bore and friction factor, and a higher rating,
     stays spare.
 12. Without `--flow`, NO PLAN names the greatest whole flow that gets a card, whenever there's one.
+13. A quicker answer is never a worse line.
 
 ## Other rules
 - The start of the first hose counts as a coupling. A coupling takes one pump at most, and none

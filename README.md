@@ -154,26 +154,39 @@ or where a few litres a minute go through kilometres of very narrow hose. The mi
 that.
 
 ## How long it takes
-The search is exact, and its time grows quickly with the number of *kinds* of gear. These times are
-for 60 hilly routes each:
+The search is exact and has no time limit. Most jobs take a fraction of a second, but its time grows
+quickly with the number of *kinds* of gear, and when a route takes nearly all of the hose. These are
+the slowest times on drawn hilly routes, with or without a plan. They vary by half from run to run.
 
-| Gear | Routes up to | Over 2 s | Slowest |
+| Gear | Routes | Flat out | With `--flow` |
 |-|-|-|-|
-| The example's: 44 hoses of three kinds, 4 pumps of two models | 1.25 km | none | 0.02 s |
-| 100 hoses of four kinds, 8 pumps of three models | 2.9 km | 2 | 5 s |
-| 110 hoses of five kinds, 8 pumps of three models | 2.9 km | 7 | 90 s |
+| The example's: 44 hoses of three kinds, 4 pumps | 60 of up to 1.25 km | 0.03 s | 0.06 s |
+| 100 hoses of four kinds, 8 pumps of three models | 60 of up to 2.9 km | 0.4 s | 3 s |
+| 110 hoses of five kinds, and those pumps | 60 of up to 2.9 km | 14 s, and 2 took over 2 s | 12 s, and 10 took over 2 s |
+| Drawn too: up to 200 hoses of three or four kinds, often weak or narrow, and up to 12 pumps | 400 that take 50 to 99 % of the hose | 6 took over 10 s, and one was stopped at 60 s | 9 took over 10 s, and four were stopped at 60 s |
 
-With `--flow`, on other hilly routes, with or without a plan:
+A job that runs for a minute can take a few gigabytes. Flat out, NO PLAN includes a search for the
+greatest working flow, which is most of the time in the slowest of those jobs.
 
-| Gear | Routes | Over 2 s | Slowest |
-|-|-|-|-|
-| The example's | 6,000 of up to 1.25 km | none | 0.1 s |
-| The 100 hoses of four kinds | 120 of up to 2.9 km | 7 | 35 s, and one took 700 MB |
-| The 110 hoses of five kinds | 60 of up to 2.9 km | 17 | six were stopped at 45 s |
+REVIEWS.md has the files for these tight jobs:
 
-The slow routes are mostly those where a rating or a crest limits the flow. More kinds can take far
-longer, and hundreds of megabytes or more. So list hoses or pumps that are alike as one kind with a
-count, and not one by one.
+| Job | Answer | Time |
+|-|-|-|
+| 100 hoses of three kinds down 2.35 km, `--flow 100` | A card with four pumps | 0.1 s |
+| 120 hoses of four kinds down 2.95 km, `--flow rated` | The most is 132 L/min | 0.3 s |
+| 124 hoses of four kinds down 2.2 km, flat out | A card for 135.6 L/min | 1 s |
+| 168 hoses of four kinds up 3.35 km, flat out | NO PLAN, two hints and `--flow 98` | 3 s |
+
+Each mended hose of an odd length is a kind of its own. This is the example, with some of its 38 mm
+hoses cut down to 29 m, 28 m and so on:
+
+| Mended hoses | Flat out | With `--flow 120` |
+|-|-|-|
+| Four | 0.1 s | 1 s |
+| Eight | 0.5 s | 15 to 20 s |
+
+More kinds can take far longer. So list hoses or pumps that are alike as one kind with a count, and
+not one by one.
 
 ## What's proved, and what's tested
 **What "safe" means here.** A safe line:
@@ -200,7 +213,10 @@ tested.
 **Proved without `--flow`:**
 - A card is only written for a safe line that delivers at least 1 L/min, and no safe line delivers
   more.
+- The card lays no hose while a stronger one that's otherwise the same stays spare.
 - NO PLAN is only written if no safe line delivers 1 L/min. No hint names a flow of less.
+- The flow that's found for its last line is the greatest from 1 to 2,000 that has a safe line with
+  `--flow`, and none is found only if there's none. Printing that line is only tested.
 - No crest and no intake is below its minimum at the unrounded flow where the line really balances,
   whatever the shape of a pump's curve.
 
@@ -232,16 +248,17 @@ tested.
 **Checked on every run:** putting the gear in a tidier order keeps the same hoses and pumps, and the
 same flow. If it didn't, the program would stop with an error and print no card for that route. With
 `--flow`, it would also stop if the line that the search proposed failed the check at its lowest
-settings, or wasn't better than the one before.
+settings, or wasn't better than the one before. That's also how a card with `--flow` is kept from
+laying a hose while a stronger one like it stays spare.
 
 **Where the proofs stop.**
 - NO PLAN doesn't mean that no crew could get water there. The proofs only cover hose that's laid
-  along the route, and never snaked to bring a coupling onto a spot. A route with no plan flat out
-  may have one with `--flow`, and a route with no plan at one flow may have one at a higher flow.
+  along the route, and never snaked to bring a coupling onto a spot. A route with no plan at one
+  flow may have one at a higher flow, which only a run without `--flow` might name.
 - They're about the plan, and not the printed card. Reading the files, answering each route in turn,
   and all of the card's text and rounding are only tested. So is the reason under NO PLAN.
 - They don't show that the program always gives an answer, without a panic and in reasonable time
-  and memory. With `--flow`, even three kinds of hose can take minutes (see REVIEWS.md).
+  and memory. Some jobs with four kinds of hose take over a minute.
 - They take the formulas for friction, climb and the nozzle as given. Rounding the friction and the
   ground can overstate a pressure by about 0.1 kPa on the longest route.
 
@@ -261,13 +278,17 @@ to 60 hoses and up to six pumps.
 - On small jobs, the reason for having no plan is true, a hint is given just when its change would
   deliver at least 1 L/min, and doing as an "If ..." hint says delivers what it says.
 - With `--flow`, each setting is the lowest, as the second model finds it. Of the lines with the
-  fewest pumps and the most in hand, the plan has the fewest changes and then the lowest peak. That's
-  compared with every line on small jobs, and with a search with no pruning at a brigade's size.
+  fewest pumps, the most in hand and the strongest hose, the plan has the fewest changes and then
+  the lowest peak. That's compared with every line on small jobs, and with a search with no pruning
+  at a brigade's size.
 - A crew that sets its pumps to the printed figures misses no limit, nor the nozzle's pressure, by
   more than about half a kPa.
 - With `--gauge`, only its curve or a rating keeps a pump of the chosen line off its mark. Cards are
   read back for "between marks", and for the readings that a crew sees at the printed settings. Those
   can be about 1 kPa out after a pump that kept its setting, since both figures are rounded.
+- A pump that's between marks gets a warning just when its next mark would put a hose over its
+  rating in the second model.
+- The four tight jobs above, and 52 like them, are each answered in under 10 s.
 - With `--flow` and the example's gear, each of 180 plans is answered in under 2 s.
 - The exit codes, reading the options and the files, their ranges, and refusing names that print
   alike.
