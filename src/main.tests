@@ -91,9 +91,9 @@ fn run_job(gear: Gear, route: Route, options: Str = "") -> CommandResult {
   run_command("{options} truck route".trim())
 }
 
-fn expect_printed(gear: Gear, route: Route, exit_code: u8, stdout: Str) {
+fn expect_printed(gear: Gear, route: Route, options: Str = "", exit_code: u8 = 0, stdout: Str) {
   with_tool(() => {
-    expect run_job(gear, route) == CommandResult { exit_code, stdout }
+    expect run_job(gear, route, options) == CommandResult { exit_code, stdout }
   })
 }
 
@@ -105,10 +105,15 @@ fn one_pump(name: Str, points: [(Int, Int)]) -> Pump {
   Pump { name, count: 1, curve: curve(points), min_intake_kpa: 100, max_lift_m: 6 }
 }
 
-// Makes a route over flat ground, where a pump can stand at the dam.
-fn flat(name: Str, length_m: Int, nozzle: Nozzle) -> Route {
-  dam = Spot { name: "dam", from_m: 0, to_m: 0 }
-  Route { ..ground([(0, 0), (length_m, 0)], []), name, nozzle, pump_spots: [dam] }
+// Makes a route where a pump can stand at the dam. The nozzle is its rated L/min and kPa.
+fn from_dam(name: Str, water_m: Int, nozzle: (Int, Int), points: [(Int, Int)]) -> Route {
+  Route {
+    ..ground(points, []),
+    name,
+    water_level_m: samples.metres(water_m),
+    nozzle: Nozzle { lpm: nozzle.0, kpa: nozzle.1 },
+    pump_spots: [Spot { name: "dam", from_m: 0, to_m: 0 }],
+  }
 }
 
 // From 100 L/min, each 0.01 L/min more takes 7 kPa off what it adds.
@@ -119,12 +124,12 @@ fn piston() -> Pump {
 // The hose ends with 309 kPa at the plan's flow, and with 302 where the line really balances.
 fn piston_job(min_hose_kpa: Int) -> (Gear, Route) {
   gear = Gear { min_hose_kpa, hoses: [Hose { ..narrow(), count: 1 }], pumps: [piston()] }
-  (gear, flat("Flat", 30, Nozzle { lpm: 100, kpa: 297 }))
+  (gear, from_dam("Flat", 0, (100, 297), [(0, 0), (30, 0)]))
 }
 
 test "there's no plan if the hose would really be below its minimum" with scenarios {
   (gear, route) = piston_job(305)
-  expect_printed(gear, route, 1, """
+  expect_printed(gear, route, exit_code: 1, stdout: """
     NO PLAN: Flat
     Every placement breaks a limit on pressure, or on a pump's flow.
     With --flow 100, the same gear has a plan.
@@ -134,7 +139,7 @@ test "there's no plan if the hose would really be below its minimum" with scenar
 
 test "a line that stays above it gets a card, with the readings at the plan's flow" with scenarios {
   (gear, route) = piston_job(301)
-  expect_printed(gear, route, 0, """
+  expect_printed(gear, route, stdout: """
     LAYING CARD: Flat
     Delivers 100.8 L/min at 309 kPa.
     The nozzle is 30 m away, and 0.0 m above the water.
@@ -171,9 +176,9 @@ test "a pump stays on the truck if its intake would really be below its minimum"
     pumps: [piston(), booster],
   }
 
-  var route = Route { ..flat("Two pumps", 60, Nozzle { lpm: 100, kpa: 626 }), water_level_m: -2 }
+  var route = from_dam("Two pumps", -2, (100, 626), [(0, 0), (60, 0)])
   route.pump_spots.push(Spot { name: "gate", from_m: 30, to_m: 30 })
-  expect_printed(gear, route, 0, """
+  expect_printed(gear, route, stdout: """
     LAYING CARD: Two pumps
     Delivers 100.3 L/min at 636 kPa.
     The nozzle is 60 m away, and 2.0 m above the water.
@@ -201,25 +206,24 @@ test "a pump stays on the truck if its intake would really be below its minimum"
 // The pump's 600 kPa is worth 61.181 m of climb.
 fn hilltop_job(height_m: Height) -> (Gear, Route) {
   pump = one_pump("Single impeller", [(0, 600), (250, 440), (500, 80)])
-  var route = flat("Hilltop", 120, Nozzle { lpm: 230, kpa: 700 })
+  var route = from_dam("Hilltop", 0, (230, 700), [(0, 0), (120, 0)])
   route.profile = [route.profile[0], SurveyPoint { at_m: 120, height_m }]
   (Gear { min_hose_kpa: 0, hoses: [Hose { ..narrow(), count: 4 }], pumps: [pump] }, route)
 }
 
 test "a trickle is no plan" with scenarios {
   (gear, route) = hilltop_job(61.12)
-  expect_printed(
-    gear,
-    route,
-    1,
-    "NO PLAN: Hilltop\nThe best safe line delivers less than 1 L/min.\n",
-  )
+  expect_printed(gear, route, exit_code: 1, stdout: """
+    NO PLAN: Hilltop
+    The best safe line delivers less than 1 L/min.
+
+    """)
 }
 
 // This one balances at 0.01 L/min, and at 0.02 the top of its hose is below 0 kPa.
 test "a trickle that isn't even safe has the usual reason" with scenarios {
   (gear, route) = hilltop_job(61.18)
-  expect_printed(gear, route, 1, """
+  expect_printed(gear, route, exit_code: 1, stdout: """
     NO PLAN: Hilltop
     Every placement breaks a limit on pressure, or on a pump's flow.
 
@@ -228,7 +232,7 @@ test "a trickle that isn't even safe has the usual reason" with scenarios {
 
 test "a little over 1 L/min gets a card" with scenarios {
   (gear, route) = hilltop_job(61.1)
-  expect_printed(gear, route, 0, """
+  expect_printed(gear, route, stdout: """
     LAYING CARD: Hilltop
     Delivers 1.1 L/min at 0 kPa.
     The nozzle is 120 m away, and 61.1 m above the water.
@@ -261,14 +265,15 @@ test "exactly 1 L/min is a plan, and 0.99 isn't" with scenarios {
     pumps: [one_pump("Steady", [(0, kpa), (9, kpa)])],
   }
 
-  route = flat("Drip", 30, Nozzle { lpm: 1, kpa: 500 })
+  route = from_dam("Drip", 0, (1, 500), [(0, 0), (30, 0)])
   expect safe_plans(gear, route).map(plan => Int(plan.flow)) == [flow]
   with_tool(() => { expect run_job(gear, route).exit_code == exit_code })
 }
 
 test "the usual hints follow a trickle" with scenarios {
   (gear, route) = hilltop_job(61.12)
-  expect_printed(Gear { ..gear, pumps: [Pump { ..gear.pumps[0], count: 2 }] }, route, 1, """
+  two_pumps = Gear { ..gear, pumps: [Pump { ..gear.pumps[0], count: 2 }] }
+  expect_printed(two_pumps, route, exit_code: 1, stdout: """
     NO PLAN: Hilltop
     The best safe line delivers less than 1 L/min.
     If pumps could stand at 0 m, 30 m, they would deliver 144.0 L/min.
@@ -278,7 +283,8 @@ test "the usual hints follow a trickle" with scenarios {
 
 test "a hint that would only give a trickle is left out" with scenarios {
   (gear, route) = hilltop_job(61.12)
-  expect_printed(Gear { ..gear, hoses: [Hose { ..narrow(), rating_kpa: 500 }] }, route, 1, """
+  weak_hose = Gear { ..gear, hoses: [Hose { ..narrow(), rating_kpa: 500 }] }
+  expect_printed(weak_hose, route, exit_code: 1, stdout: """
     NO PLAN: Hilltop
     Every placement breaks a limit on pressure, or on a pump's flow.
 
@@ -291,7 +297,7 @@ fn yard_job(pump_kpa: Int) -> (Gear, Route) {
   pump = one_pump("Steady", [(0, pump_kpa), (400, pump_kpa)])
   (
     Gear { min_hose_kpa: 50, hoses: [hose], pumps: [pump] },
-    flat("Yard", 30, Nozzle { lpm: 150, kpa: 500 }),
+    from_dam("Yard", 0, (150, 500), [(0, 0), (30, 0)]),
   )
 }
 
@@ -301,7 +307,7 @@ const hard_to_hold =
 test "a nozzle that's rated for 500 kPa gets a warning at 626, and none at 625" with scenarios {
   (kpa, lpm, warning) = each((625, "167.6", ""), (626, "167.8", hard_to_hold))
   (gear, route) = yard_job(kpa + 3)
-  expect_printed(gear, route, 0, """
+  expect_printed(gear, route, stdout: """
     LAYING CARD: Yard
     Delivers {lpm} L/min at {kpa} kPa.
     The nozzle is 30 m away, and 0.0 m above the water.
@@ -334,9 +340,9 @@ test "an overdriven nozzle doesn't change the line, and its warning comes first"
     pumps: [Pump { ..twin, count: 2 }, Pump { ..single, count: 2 }],
   }
 
-  var route = flat("Home paddock", 120, Nozzle { lpm: 150, kpa: 500 })
+  var route = from_dam("Home paddock", 0, (150, 500), [(0, 0), (120, 0)])
   route.pump_spots.push(Spot { name: "gate", from_m: 60, to_m: 60 })
-  expect_printed(gear, route, 0, """
+  expect_printed(gear, route, stdout: """
     LAYING CARD: Home paddock
     Delivers 211.3 L/min at 992 kPa.
     The nozzle is 120 m away, and 0.0 m above the water.
@@ -367,13 +373,6 @@ test "an overdriven nozzle doesn't change the line, and its warning comes first"
     """)
 }
 
-// Other options may follow the flow.
-fn expect_working_card(flow: Str, gear: Gear, route: Route, stdout: Str) {
-  with_tool(() => {
-    expect run_job(gear, route, "--flow {flow}") == CommandResult { stdout }
-  })
-}
-
 // Makes gear with one kind of 38 mm hose, and twin pumps.
 fn twin_gear(hoses: Int, pumps: Int, rating_kpa: Int = 1400) -> Gear {
   twin = one_pump("Twin", [(0, 880), (150, 700), (300, 400), (400, 100)])
@@ -384,24 +383,13 @@ fn twin_gear(hoses: Int, pumps: Int, rating_kpa: Int = 1400) -> Gear {
   }
 }
 
-// Makes a route where a pump can stand at the dam. The nozzle is its rated L/min and kPa.
-fn from_dam(name: Str, water_m: Int, nozzle: (Int, Int), points: [(Int, Int)]) -> Route {
-  Route {
-    ..ground(points, []),
-    name,
-    water_level_m: samples.metres(water_m),
-    nozzle: Nozzle { lpm: nozzle.0, kpa: nozzle.1 },
-    pump_spots: [Spot { name: "dam", from_m: 0, to_m: 0 }],
-  }
-}
-
 test "a working flow takes one pump of two, and keeps the weak hose away from it" with scenarios {
   var gear = twin_gear(4, 1)
   gear.hoses.push(Hose { ..wide(), rating_kpa: 600 })
   gear.pumps.insert(0, one_pump("Single", [(0, 600), (250, 440), (500, 80)]))
   var route = from_dam("Hay shed", 98, (150, 500), [(0, 100), (115, 106)])
   route.pump_spots.push(Spot { name: "gate", from_m: 55, to_m: 65 })
-  expect_working_card("rated", gear, route, """
+  expect_printed(gear, route, "--flow rated", stdout: """
     LAYING CARD: Hay shed
     Delivers 150.0 L/min at 500 kPa.
     The nozzle is 115 m away, and 8.0 m above the water.
@@ -437,7 +425,7 @@ test "a working flow takes one pump of two, and keeps the weak hose away from it
 test "a pump is set to just feed the next one, which stands for the lowest peak" with scenarios {
   var route = from_dam("Top tank", 99, (150, 500), [(0, 100), (240, 172)])
   route.pump_spots.push(Spot { name: "track", from_m: 85, to_m: 125 })
-  expect_working_card("115", twin_gear(8, 2), route, """
+  expect_printed(twin_gear(8, 2), route, "--flow 115", stdout: """
     LAYING CARD: Top tank
     Delivers 115.0 L/min at 294 kPa.
     The nozzle is 240 m away, and 73.0 m above the water.
@@ -469,7 +457,7 @@ test "a pump is set to just feed the next one, which stands for the lowest peak"
 test "a pump helps a later one that's flat out" with scenarios {
   var route = from_dam("Woolshed", 99, (200, 500), [(0, 100), (60, 104), (180, 122)])
   route.pump_spots.push(Spot { name: "yards", from_m: 55, to_m: 65 })
-  expect_working_card("rated", twin_gear(6, 2), route, """
+  expect_printed(twin_gear(6, 2), route, "--flow rated", stdout: """
     LAYING CARD: Woolshed
     Delivers 200.0 L/min at 500 kPa.
     The nozzle is 180 m away, and 23.0 m above the water.
@@ -501,7 +489,7 @@ test "a pump helps a later one that's flat out" with scenarios {
 
 test "the excess after a crest is gated off" with scenarios {
   route = from_dam("Over the ridge", 99, (100, 400), [(0, 100), (70, 135), (180, 78)])
-  expect_working_card("100", twin_gear(6, 1), route, """
+  expect_printed(twin_gear(6, 1), route, "--flow 100", stdout: """
     LAYING CARD: Over the ridge
     Delivers 100.0 L/min at 400 kPa.
     The nozzle is 180 m away, and 21.0 m below the water.
@@ -532,7 +520,7 @@ test "the excess after a crest is gated off" with scenarios {
 test "a gravity feed has only its valve to set" with scenarios {
   var route = from_dam("Header tank", 208, (100, 300), [(0, 200), (150, 140)])
   route.pump_spots[0].name = "tank"
-  expect_working_card("120", twin_gear(5, 1), route, """
+  expect_printed(twin_gear(5, 1), route, "--flow 120", stdout: """
     LAYING CARD: Header tank
     Delivers 120.0 L/min at 432 kPa.
     The nozzle is 150 m away, and 68.0 m below the water.
@@ -562,7 +550,7 @@ test "a gravity feed has only its valve to set" with scenarios {
 
 test "throttling a pump makes old hose safe, until the nozzle is shut" with scenarios {
   route = from_dam("Old hose", 99, (100, 400), [(0, 100), (90, 103)])
-  expect_working_card("rated", twin_gear(3, 1, rating_kpa: 600), route, """
+  expect_printed(twin_gear(3, 1, rating_kpa: 600), route, "--flow rated", stdout: """
     LAYING CARD: Old hose
     Delivers 100.0 L/min at 400 kPa.
     The nozzle is 90 m away, and 4.0 m above the water.
@@ -658,7 +646,7 @@ test "a flow has to be rated, or a whole number from 1 to 2,000" with scenarios 
 test "each setting goes up to a mark, and the extra is gated off" with scenarios {
   var route = from_dam("Shearing shed", 99, (150, 500), [(0, 100), (240, 166)])
   route.pump_spots.push(Spot { name: "track", from_m: 115, to_m: 125 })
-  expect_working_card("120 --gauge 50", twin_gear(8, 2), route, """
+  expect_printed(twin_gear(8, 2), route, "--flow 120 --gauge 50", stdout: """
     LAYING CARD: Shearing shed
     Delivers 120.0 L/min at 320 kPa.
     The nozzle is 240 m away, and 67.0 m above the water.
@@ -692,7 +680,7 @@ test "each setting goes up to a mark, and the extra is gated off" with scenarios
 test "a pump that was flat out reaches its mark once the one before it is raised" with scenarios {
   var route = from_dam("Woolshed", 99, (200, 500), [(0, 100), (60, 104), (180, 122)])
   route.pump_spots.push(Spot { name: "yards", from_m: 55, to_m: 65 })
-  expect_working_card("rated --gauge 50", twin_gear(6, 2), route, """
+  expect_printed(twin_gear(6, 2), route, "--flow rated --gauge 50", stdout: """
     LAYING CARD: Woolshed
     Delivers 200.0 L/min at 500 kPa.
     The nozzle is 180 m away, and 23.0 m above the water.
@@ -727,7 +715,7 @@ test "a pump that was flat out reaches its mark once the one before it is raised
 test "a pump that can't reach its mark is set between marks" with scenarios {
   var route = from_dam("Silos", 99, (200, 500), [(0, 100), (60, 104), (180, 124)])
   route.pump_spots.push(Spot { name: "yards", from_m: 55, to_m: 65 })
-  expect_working_card("rated --gauge 50", twin_gear(6, 2), route, """
+  expect_printed(twin_gear(6, 2), route, "--flow rated --gauge 50", stdout: """
     LAYING CARD: Silos
     Delivers 200.0 L/min at 500 kPa.
     The nozzle is 180 m away, and 25.0 m above the water.
@@ -759,7 +747,8 @@ test "a pump that can't reach its mark is set between marks" with scenarios {
 
 test "a setting that's exactly on a mark stays" with scenarios {
   route = from_dam("Down the gully", 99, (100, 300), [(0, 100), (150, 54)])
-  expect_working_card("rated --gauge 20", Gear { ..twin_gear(5, 1), min_hose_kpa: 60 }, route, """
+  gear = Gear { ..twin_gear(5, 1), min_hose_kpa: 60 }
+  expect_printed(gear, route, "--flow rated --gauge 20", stdout: """
     LAYING CARD: Down the gully
     Delivers 100.0 L/min at 300 kPa.
     The nozzle is 150 m away, and 45.0 m below the water.
@@ -793,7 +782,7 @@ fn house_block() -> Route {
 }
 
 test "a setting is raised before it's rounded" with scenarios {
-  expect_working_card("rated --gauge 25", twin_gear(3, 1), house_block(), """
+  expect_printed(twin_gear(3, 1), house_block(), "--flow rated --gauge 25", stdout: """
     LAYING CARD: House block
     Delivers 100.0 L/min at 400 kPa.
     The nozzle is 90 m away, and 6.0 m above the water.
@@ -909,7 +898,8 @@ fn old_and_new() -> Gear {
 }
 
 test "the strong hose is laid, and the weak stays on the truck" with scenarios {
-  expect_printed(old_and_new(), from_dam("Flat", 0, (230, 700), [(0, 0), (150, 0)]), 0, """
+  route = from_dam("Flat", 0, (230, 700), [(0, 0), (150, 0)])
+  expect_printed(old_and_new(), route, stdout: """
     LAYING CARD: Flat
     Delivers 173.3 L/min at 398 kPa.
     The nozzle is 150 m away, and 0.0 m above the water.
@@ -937,7 +927,7 @@ test "the strong hose is laid, and the weak stays on the truck" with scenarios {
 
 test "the strong hose is laid at a working flow too" with scenarios {
   route = from_dam("Flat", 0, (230, 700), [(0, 0), (150, 0)])
-  expect_working_card("170", old_and_new(), route, """
+  expect_printed(old_and_new(), route, "--flow 170", stdout: """
     LAYING CARD: Flat
     Delivers 170.0 L/min at 382 kPa.
     The nozzle is 150 m away, and 0.0 m above the water.
@@ -970,7 +960,8 @@ test "strong hose that runs short is all used, but not one with more friction" w
   gear.hoses[1].count = 3
   lined = Hose { ..narrow(), name: "lined", count: 5, rating_kpa: 2100, friction_factor: 0.007 }
   gear.hoses.insert(1, lined)
-  expect_printed(gear, from_dam("Hay shed", -1, (230, 700), [(0, 0), (150, 12)]), 0, """
+  route = from_dam("Hay shed", -1, (230, 700), [(0, 0), (150, 12)])
+  expect_printed(gear, route, stdout: """
     LAYING CARD: Hay shed
     Delivers 159.5 L/min at 337 kPa.
     The nozzle is 150 m away, and 13.0 m above the water.
@@ -1050,7 +1041,7 @@ test "that flow is in digits alone, and is at most 2,000" with scenarios {
   pump = one_pump("Flood", [(0, 900), (top_lpm, 800)])
   gear = Gear { min_hose_kpa: 50, hoses: [hose], pumps: [pump] }
   with_tool(() => {
-    printed = run_job(gear, flat("Flat", 30, Nozzle { lpm: 2000, kpa: 200 }))
+    printed = run_job(gear, from_dam("Flat", 0, (2000, 200), [(0, 0), (30, 0)]))
     expect printed.stdout.ends_with("\nWith --flow {most}, the same gear has a plan.\n")
   })
 }
@@ -1092,7 +1083,7 @@ test "a drawn NO PLAN ends with the greatest flow that gets a card, and only fla
 
 test "a crew is warned off a mark that would put a hose over its rating" with scenarios {
   route = from_dam("Flat", 0, (100, 460), [(0, 0), (60, 0)])
-  expect_working_card("rated --gauge 50", twin_gear(10, 1, rating_kpa: 499), route, """
+  expect_printed(twin_gear(10, 1, rating_kpa: 499), route, "--flow rated --gauge 50", stdout: """
     LAYING CARD: Flat
     Delivers 100.0 L/min at 460 kPa.
     The nozzle is 60 m away, and 0.0 m above the water.
@@ -1124,7 +1115,7 @@ test "a crew is warned off a mark that would put a hose over its rating" with sc
 test "it's warned off such a mark even if the pump couldn't reach it" with scenarios {
   var route = from_dam("Silos", 99, (200, 500), [(0, 100), (60, 104), (180, 124)])
   route.pump_spots.push(Spot { name: "yards", from_m: 55, to_m: 65 })
-  expect_working_card("rated --gauge 50", twin_gear(6, 2, rating_kpa: 990), route, """
+  expect_printed(twin_gear(6, 2, rating_kpa: 990), route, "--flow rated --gauge 50", stdout: """
     LAYING CARD: Silos
     Delivers 200.0 L/min at 500 kPa.
     The nozzle is 180 m away, and 25.0 m above the water.
