@@ -2,7 +2,9 @@ import ./crew { Row, between, cells, decimal, laid_line, paragraph, promised_lpm
 import ./drawn { many_marked_plans, many_plans, many_set_plans }
 import ./gear { Gear, Hose }
 import ./line { Leg }
-import ./model { boost, checks, gauge, height, is_nearest, least_room, nozzle_kpa, room_to_rise }
+import ./model {
+  boost, checks, gauge, height, is_nearest, kpa_tolerance, least_room, nozzle_kpa, room_to_rise,
+}
 import ./route { Height, Route }
 import ./samples { ground, lay, narrow, truck, twin }
 import ./settings { set_pumps }
@@ -273,9 +275,6 @@ test "so does one with a gauge, which sees the card's readings and is told what'
 
   expect between_marks >= 100 and on_marks >= 100
 }
-
-// The planner rounds the ground's height to a millimetre, which is just under this much water.
-const kpa_tolerance = 0.02
 
 test "a crew that goes up to a mark bursts a hose just when the card's last lines say not to" {
   set_time_limit(120s)

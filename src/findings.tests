@@ -3,7 +3,9 @@ import ./crew { between, cells, paragraph, whole }
 import ./drawn { many_marked_plans, many_plans, many_set_plans }
 import ./gear { Gear, Nozzle }
 import ./line { Leg }
-import ./model { Check, boost, checks, climb, friction, gauge, is_nearest, least_room, nozzle_kpa }
+import ./model {
+  Check, boost, checks, climb, friction, gauge, is_nearest, kpa_tolerance, least_room, nozzle_kpa,
+}
 import ./route { Height, Route }
 import ./samples { ground, lay, truck }
 import ./settings { set_pumps }
@@ -74,9 +76,6 @@ test "with the nozzle shut, a throttled pump only gains the rise in its curve" {
       .ends_with("With it shut, 65 mm at 60 m has 1,005 kPa, and is rated for 1,000.\n")
     == (depth == 59)
 }
-
-// The planner rounds the ground's height to a millimetre, which is just under this much water.
-const kpa_tolerance = 0.02
 
 fn lpm_of(plan: Plan) -> F64 { F64(plan.flow) / 100.0 }
 

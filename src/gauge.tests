@@ -1,7 +1,7 @@
 import ./gear { CurvePoint, Gear, Hose, Nozzle, Pump }
 import ./jobs { Kind, brigade_job, job, working_lpm }
 import ./line { Leg }
-import ./model { boost, room_to_rise }
+import ./model { boost, kpa_tolerance, room_to_rise }
 import ./route { Route }
 import ./samples { ground, narrow, twin }
 import ./settings { set_pumps }
@@ -75,9 +75,6 @@ test "a pump doesn't push the next one past its setting" {
   expect raised([(0, 0), (30, 0), (60, -2)], 100, [(500, 1400), (500, 1400)])
     == [(130, 130), (110, 150)]
 }
-
-// The planner rounds the ground's height to a millimetre, which is just under this much water.
-const kpa_tolerance = 0.02
 
 // Follows the ticket in the model, and returns what became of each pump of the job's best line.
 fn compare_with_model(gear: Gear, route: Route, seed: Int, step_kpa: MarkStep) -> List<Text> {

@@ -5,6 +5,9 @@ import ./gear { Gear, Hose, Pump }
 import ./line { Leg }
 import ./route { Route }
 
+// The planner rounds the ground's height to a millimetre, which is just under this much water.
+pub const kpa_tolerance = 0.02
+
 pub data Verdict {
   room: F64,           // the least room to any limit, which is negative if one is broken
   outlets: List<F64>,  // at the start of each hose

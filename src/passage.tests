@@ -1,11 +1,9 @@
-import ./samples { ground, narrow, truck, twin }
+import ./samples { band, ground, narrow, truck, twin }
 import ./units { one_lpm, whole_kpa }
 
 fn kpa(low: Int, high: Int) -> Span { Span { low: low * one_kpa, high: high * one_kpa } }
 
 fn whole(span: Span) -> (Int, Int) { (whole_kpa(span.low), whole_kpa(span.high)) }
-
-fn band(low: Int, high: Int) -> Band { Band { low: low * one_lpm, high: high * one_lpm } }
 
 // It can add 700 kPa, and needs 100 at its intake.
 fn pump() -> Passage { Passage.of_pump(twin(), band(100, 200), 30, 1000 * one_kpa) }

@@ -1,7 +1,7 @@
 import ./gear { CurvePoint, Hose, Nozzle, Pump }
 import ./jobs { Kind, job }
 import ./line { Throttle }
-import ./model { all_lines, checks, least_room, solve }
+import ./model { all_lines, checks, kpa_tolerance, least_room, solve }
 import ./samples { ground, lay, metres, narrow, truck, twin }
 import ./stage { Reading }
 
@@ -86,9 +86,6 @@ test "a pump can't draw from water that's too far below it" {
     lay("Pnnn"),
   ) fails :past_limit(_, Margin { limit: :intake, reading: Reading { at_m: 0, .. }, .. })
 }
-
-// The planner rounds the ground's height to a millimetre, which is just under this much water.
-const kpa_tolerance = 0.02
 
 // Judges each line at the model's flow, which isn't rounded. Returns the limit of each line that
 // would seem to keep all of its limits if that flow were rounded down, but doesn't.

@@ -2,12 +2,10 @@ import ./drawn { set_plans }
 import ./gear { Hose }
 import ./goal { Costs, Criterion }
 import ./jobs { Kind, aged_brigade_job, brigade_job, job, working_lpm }
-import ./samples { ground, letters, narrow, truck }
+import ./samples { band, ground, letters, narrow, truck }
 import ./settings { set_pumps }
 import ./units { one_lpm }
 import ./working { working_plan }
-
-fn band(low: Int, high: Int) -> Band { Band { low: low * one_lpm, high: high * one_lpm } }
 
 test "a pump is throttled to spare the hose, and a second one makes up for it" {
   gear = Gear { ..truck(), hoses: [Hose { ..narrow(), rating_kpa: 400 }] }

@@ -1,8 +1,10 @@
 // Gear and routes that several modules' tests share.
 
+import ./band { Band }
 import ./gear { CurvePoint, Gear, Hose, Nozzle, Pump }
 import ./line { Leg }
 import ./route { Height, Route, Spot, SurveyPoint }
+import ./units { one_lpm }
 
 pub fn narrow() -> Hose {
   Hose { name: "38 mm", count: 10, length_m: 30, diameter_mm: 38, rating_kpa: 1400 }
@@ -39,6 +41,9 @@ pub fn ground(points: [(Int, Int)], spots: [(Int, Int)]) -> Route {
 }
 
 pub fn metres(height: Int) -> Height { Height.units(height * 1000) }
+
+// Takes whole litres a minute.
+pub fn band(low: Int, high: Int) -> Band { Band { low: low * one_lpm, high: high * one_lpm } }
 
 // Makes a line from a letter for each item: P for a twin pump, n for narrow hose and w for wide.
 pub fn lay(letters: Str) -> List<Leg> {

@@ -1,7 +1,7 @@
 import ./gear { Hose, Pump }
 import ./jobs { Kind, brigade_job, job }
 import ./line { balance }
-import ./model { all_lines, judge, solve }
+import ./model { all_lines, judge, kpa_tolerance, solve }
 import ./plain { all_loads, safe_line }
 import ./samples { ground, letters, narrow, truck, twin, wide }
 import ./stock { TooManyKinds }
@@ -49,9 +49,6 @@ test "too many kinds of gear are refused" {
   pumps = List.filled_by(64, i => Pump { ..twin(), name: "pump {i}", count: 1 })
   expect best_plan(Gear { ..truck(), pumps }, ground([(0, 0), (30, 0)], [])) fails TooManyKinds {}
 }
-
-// The planner rounds the ground's height to a millimetre, which is just under this much water.
-const kpa_tolerance = 0.02
 
 // Checks the plan against every line there is, and returns what decided it.
 fn compare_with_model(kind: Kind, seed: Int) -> Text {

@@ -1,5 +1,5 @@
 import ./jobs { Kind, job, working_lpm }
-import ./model { all_lines, judge_set }
+import ./model { all_lines, judge_set, kpa_tolerance }
 import ./samples { ground, lay, truck }
 import ./units { one_lpm, whole_kpa }
 
@@ -28,9 +28,6 @@ test "a pump that isn't needed adds nothing" {
 test "a hill that's too high asks too much of the pump" {
   expect at_100_lpm([(0, 0), (90, 50)], "Pnnn") fails :bad_throttle
 }
-
-// The planner rounds the ground's height to a millimetre, which is just under this much water.
-const kpa_tolerance = 0.02
 
 // Returns what became of each of the job's lines.
 fn compare_with_model(kind: Kind, seed: Int) -> Set<Text> {
