@@ -145,7 +145,7 @@ test "at a brigade's size, no nearby order is better" {
   expect eased >= 20
 }
 
-test "the last check sees a hose or a pump that was swapped, added or left out" {
+test "the check of a new order sees a hose or a pump that was swapped, added or left out" {
   expect has_same_gear(truck(), lay("PnnPw"), lay("PwPnn"))
   expect not has_same_gear(truck(), lay("PnnPw"), lay(each("PnwPw", "PnnPwn", "Pnnw", "PnPnPw")))
 }

@@ -239,7 +239,7 @@ test "a crew that sets its pumps from a card gets its flow and keeps its limits,
   for plan in plans { expect_set_safely(plan, laying_card(plan)) }
 }
 
-test "so does one with a gauge, which sees the card's readings and is told what's between marks" {
+test "a crew with a gauge keeps its limits, sees the card's readings and is told what's off a mark" {
   set_time_limit(120s)
   var between_marks = 0, on_marks = 0
   for (plan, marks) in many_marked_plans() {
@@ -310,7 +310,7 @@ test "a crew that goes up to a mark bursts a hose just when the card's last line
 }
 
 // The pumps are set to 117 and 239 kPa.
-test "those warnings are in order from the source" {
+test "the warnings about marks are in order from the source" {
   near = Hose { ..narrow(), name: "near", rating_kpa: 140 }
   far = Hose { ..narrow(), name: "far", rating_kpa: 240 }
   legs = [near, far].map(hose => Leg { pump: twin(), hose })

@@ -17,12 +17,12 @@ fn reason(gear: Gear, route: Route) -> List<Text> {
 const every_placement = "Every placement breaks a limit on pressure, or on a pump's flow."
 const only_a_trickle = "The best safe line delivers less than 1 L/min."
 
-test "too little hose" {
+test "NO PLAN says when there's too little hose" {
   expect reason(truck(), ground([(0, 0), (361, 0)], [(0, 0)]))
     == ["The nozzle is 361 m away, and there's only 360 m of hose."]
 }
 
-test "no way to start" {
+test "NO PLAN says why no pump can draw from the source" {
   flat = ground([(0, 0), (60, 0)], [(0, 0)])
   expect reason(truck(), Route { ..flat, pump_spots: [] })
     == ["The line needs a pump at the source, but no spot includes 0 m."]
@@ -32,25 +32,25 @@ test "no way to start" {
     == ["The water is 5.0 m below the bank, which is more than any pump can lift."]
 }
 
-test "a hill that's too high" {
+test "NO PLAN says when a hill is too high for all of the pumps together" {
   expect reason(truck(), ground([(0, 0), (250, 200), (300, 170)], [(0, 300)])) == [
     "It takes 2,011 kPa to fill the hose at the high point, 250 m along."
       + " All the pumps together add at most 1,800.",
   ]
 }
 
-test "a second pump has nowhere to stand" {
+test "a hint says where a second pump would have to stand" {
   expect reason(Gear { ..truck(), hoses: [narrow()] }, ground([(0, 0), (120, 100)], [(0, 0)]))
     == [every_placement, "If pumps could stand at 0 m, 30 m, they would deliver 112.6 L/min."]
 }
 
-test "the hose is too weak for a gully" {
+test "a hint names the rating that the hose would need in a gully" {
   gear = Gear { ..truck(), hoses: [narrow()] }
   expect reason(gear, ground([(0, 0), (120, -120), (240, 0)], [(0, 0)]))
     == [every_placement, "If the hose were rated for 1,691 kPa, it would deliver 132.9 L/min."]
 }
 
-test "the curve stops short" {
+test "a hint says when a pump's curve stops short" {
   curve: List<CurvePoint> = [CurvePoint { lpm: 0, kpa: 900 }, CurvePoint { lpm: 100, kpa: 700 }]
   gear = Gear { ..truck(), pumps: [Pump { ..twin(), curve }] }
   expect reason(gear, ground([(0, 0), (30, 0)], [(0, 0)]))[1]

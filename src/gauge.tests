@@ -116,7 +116,7 @@ test "in any drawn job, only its curve or a rating keeps a pump off its mark" (
   _ = compare_with_model(gear, route, seed, step_kpa)
 }
 
-test "drawn pumps often end in each way" {
+test "drawn pumps often reach a mark, alone or with help, and often a curve or a rating stops them" {
   set_time_limit(120s)
   var seen = Map<Text, Int>()
   for seed in 0..600 {

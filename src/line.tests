@@ -3,11 +3,11 @@ import ./samples { ground, lay }
 // Each flow here is the root of a quadratic, worked out apart from the program. In kPa, a pump adds
 // 900 - 2Q, the nozzle takes 500 (Q / 150)², and a metre of narrow hose takes 4500 Q² / 38⁵.
 
-test "one pump on the flat" {
+test "one pump on the flat balances the friction and the nozzle" {
   expect balance(ground([(0, 0), (90, 0)], []), lay("Pnnn")) == 14_852
 }
 
-test "two pumps up a hill, wherever they stand" {
+test "two pumps up a hill give the same flow wherever they stand" {
   expect balance(ground([(0, 0), (90, 40)], []), lay(each("PnPnn", "PnnPn"))) == 16_527
 }
 

@@ -22,7 +22,7 @@ fn refusal(message: Str) -> CommandResult {
   CommandResult { exit_code: 2, stderr: "hose-relay: {message}\n" }
 }
 
-test "it prints a card for each route" with scenarios {
+test "each route gets a card" with scenarios {
   with_tool(() => {
     one = run_command("gear ridge")
     expect one.exit_code == 0 and one.stderr == ""
@@ -137,7 +137,8 @@ test "there's no plan if the hose would really be below its minimum" with scenar
     """)
 }
 
-test "a line that stays above it gets a card, with the readings at the plan's flow" with scenarios {
+test "a hose that just keeps its minimum gets a card, with readings at the plan's flow"
+    with scenarios {
   (gear, route) = piston_job(301)
   expect_printed(gear, route, stdout: """
     LAYING CARD: Flat
@@ -221,7 +222,7 @@ test "a trickle is no plan" with scenarios {
 }
 
 // This one balances at 0.01 L/min, and at 0.02 the top of its hose is below 0 kPa.
-test "a trickle that isn't even safe has the usual reason" with scenarios {
+test "an unsafe trickle is told that every placement breaks a limit" with scenarios {
   (gear, route) = hilltop_job(61.18)
   expect_printed(gear, route, exit_code: 1, stdout: """
     NO PLAN: Hilltop
@@ -578,7 +579,7 @@ test "throttling a pump makes old hose safe, until the nozzle is shut" with scen
     """)
 }
 
-test "a route with no plan is told the most that it could have, if anything" with scenarios {
+test "a route with no plan at its flow is told the most below that, if anything" with scenarios {
   routes = [
     from_dam("Far paddock", 99, (230, 700), [(0, 100), (180, 115)]),
     from_dam("Deep gully", 199, (230, 700), [(0, 200), (140, 70), (180, 90)]),
@@ -897,7 +898,7 @@ fn old_and_new() -> Gear {
   Gear { ..twin_gear(0, 1), hoses: [worn, Hose { ..narrow(), name: "new" }] }
 }
 
-test "the strong hose is laid, and the weak stays on the truck" with scenarios {
+test "flat out, the strong hose is laid, and the weak stays on the truck" with scenarios {
   route = from_dam("Flat", 0, (230, 700), [(0, 0), (150, 0)])
   expect_printed(old_and_new(), route, stdout: """
     LAYING CARD: Flat
@@ -925,7 +926,7 @@ test "the strong hose is laid, and the weak stays on the truck" with scenarios {
     """)
 }
 
-test "the strong hose is laid at a working flow too" with scenarios {
+test "at a working flow, the strong hose is laid, and the weak stays on the truck" with scenarios {
   route = from_dam("Flat", 0, (230, 700), [(0, 0), (150, 0)])
   expect_printed(old_and_new(), route, "--flow 170", stdout: """
     LAYING CARD: Flat
@@ -1035,7 +1036,7 @@ test "a route with no plan flat out is told the greatest flow that has one, if a
   })
 }
 
-test "that flow is in digits alone, and is at most 2,000" with scenarios {
+test "the --flow that NO PLAN names is in digits alone, and is at most 2,000" with scenarios {
   (top_lpm, most) = each((1200, "1200"), (2001, "2000"))
   hose = Hose { ..wide(), diameter_mm: 150, rating_kpa: 300 }
   pump = one_pump("Flood", [(0, 900), (top_lpm, 800)])
@@ -1112,7 +1113,7 @@ test "a crew is warned off a mark that would put a hose over its rating" with sc
     """)
 }
 
-test "it's warned off such a mark even if the pump couldn't reach it" with scenarios {
+test "a crew is warned off a mark over a rating even if the pump couldn't reach it" with scenarios {
   var route = from_dam("Silos", 99, (200, 500), [(0, 100), (60, 104), (180, 124)])
   route.pump_spots.push(Spot { name: "yards", from_m: 55, to_m: 65 })
   expect_printed(twin_gear(6, 2, rating_kpa: 990), route, "--flow rated --gauge 50", stdout: """

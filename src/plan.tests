@@ -144,7 +144,7 @@ test "a pump adds no more than its curve, and no less than nothing" {
   expect Throttle.of(-1) is none
 }
 
-test "a throttled line keeps the other rules at its flow" {
+test "a throttled line keeps the rules on gear, ground and pressure at its flow" {
   expect at_100_lpm(flat(), "Pwww", 0) fails :not_owned
   expect at_100_lpm(flat(), "Pnn", 0) fails :too_short
   expect at_100_lpm(ground([(0, 0), (90, 0)], []), "Pnnn", 0) fails :off_spot(_)

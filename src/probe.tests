@@ -55,7 +55,7 @@ test "short turns change no answer, in any drawn job" (kind: Kind, seed: u32) {
   expect_same_in_short_turns(gear, route, working_lpm(route, seed))
 }
 
-test "nor at a brigade's size" {
+test "short turns change no answer at a brigade's size" {
   set_time_limit(120s)
   for seed in 0..20 {
     for (gear, route) in [brigade_job(seed), aged_brigade_job(seed)] {

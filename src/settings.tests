@@ -61,7 +61,7 @@ test "any drawn line is set as the model sets it, and is only refused if it has 
   _ = compare_with_model(kind, seed)
 }
 
-test "drawn lines often end in each way" {
+test "drawn lines are often refused, and often have pumps that are idle, flat out or throttled" {
   seen = Kind.all.flat_map(kind => List.filled_by(300, seed => compare_with_model(kind, seed)))
   for outcome in ["past a limit", "too weak", "idle", "flat out", "throttled"] {
     expect seen.count(outcomes => outcomes.has(outcome)) >= 30

@@ -42,7 +42,7 @@ test "no band with a safe line in it comes up empty" {
   for seed in 0..500 { expect_no_line_missed(kind, seed) }
 }
 
-test "nor does one at a brigade's size" {
+test "at a brigade's size, no band with a safe line in it comes up empty" {
   set_time_limit(180s)
   var safe_count = 0
   for seed in 100..120 {

@@ -72,11 +72,14 @@ fn compare_with_every_line(kind: Kind, seed: Int) -> List<Text> {
   })
 }
 
-test "the plan is the best of all lines, in any drawn job" (kind: Kind, seed: u32) {
+test "the plan for a working flow is the best of all lines, in any drawn job" (
+  kind: Kind,
+  seed: u32,
+) {
   _ = compare_with_every_line(kind, seed)
 }
 
-test "each rule often decides a drawn job" {
+test "each rule for choosing a line often decides a drawn job" {
   set_time_limit(120s)
   seen = Kind.all.flat_map(kind => List.filled_by(400, seed => compare_with_every_line(kind, seed)))
   for rule in ["no plan", "pumps", "in hand", "strength", "changes", "peak"] {
@@ -108,7 +111,7 @@ test "at a brigade's size, the plan is as good as a search with no pruning finds
   expect changes.count(count => count is some(n) and n >= 2) >= 5
 }
 
-test "so it is when some of a brigade's hose is weaker than the rest" {
+test "with some of a brigade's hose aged, the plan is as good as a search with no pruning finds" {
   set_time_limit(180s)
   changes = List.filled_by(20, seed => compare_with_exhaustive(aged_brigade_job(seed), seed))
   expect changes.count(count => count is some(n) and n >= 2) >= 5
