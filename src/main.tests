@@ -2,8 +2,10 @@
 // commands/, with a file for each subject.
 
 import server/scenarios { CommandResult, run_command, write_file }
-import ./gear { Pump }
+import ./gear { Hose, Pump }
 import ./jobs { job }
+import ./samples { narrow }
+import ./commands/fixtures { from_dam, twin_gear }
 
 const gear_file: [u8] = embed "../examples/gear.json"
 pub const ridge_file: [u8] = embed "../examples/ridge.json"
@@ -13,10 +15,20 @@ pub fn with_tool(scene: fn()) {
   scenarios.run(main, autostart: false, files: files, scene)
 }
 
-pub fn run_job(gear: Gear, route: Route, options: Str = "") -> CommandResult {
+// The files are called truck, route0, route1 and so on.
+pub fn run_routes(gear: Gear, routes: [Route], options: Str = "") -> CommandResult {
   write_file("truck", json.encode(gear))
-  write_file("route", json.encode(route))
-  run_command("{options} truck route".trim())
+  var command = "{options} truck"
+  for i, route in routes {
+    write_file("route{i}", json.encode(route))
+    command.add(" route{i}")
+  }
+
+  run_command(command.trim())
+}
+
+pub fn run_job(gear: Gear, route: Route, options: Str = "") -> CommandResult {
+  run_routes(gear, [route], options)
 }
 
 pub fn expect_printed(gear: Gear, route: Route, options: Str = "", exit_code: u8 = 0, stdout: Str) {
@@ -59,6 +71,27 @@ test "a bad file is named, and nothing is printed" with scenarios {
     expect run_command("gear bad")
       == refusal("bad: must be JSON, but has a syntax error at line 3, column 3")
     expect run_command("gear").exit_code == 2
+  })
+}
+
+test "a bad route after a good one is named, and neither gets a card" with scenarios {
+  with_tool(() => {
+    write_file("truck", json.encode(twin_gear(4, 1)))
+    write_file("flat", json.encode(from_dam("Flat", 0, (230, 700), [(0, 0), (60, 0)])))
+    steepest = json.encode(from_dam("Cliff", 0, (230, 700), [(0, 0), (31, 31)]))
+    write_file("cliff", steepest.replace(`"at_m":31`, `"at_m":30`))
+    expect run_command("truck flat cliff")
+      == refusal(`cliff: "profile": can't rise or fall by more than the distance along the ground`)
+  })
+}
+
+test "gear with two hoses whose names print alike is refused" with scenarios {
+  var gear = twin_gear(4, 1)
+  gear.hoses.push(Hose { ..narrow(), name: "old", count: 2, rating_kpa: 700 })
+  with_tool(() => {
+    write_file("truck", json.encode(gear).replace(`"old"`, `"38 MM "`))
+    write_file("flat", json.encode(from_dam("Flat", 0, (230, 700), [(0, 0), (60, 0)])))
+    expect run_command("truck flat") == refusal("truck: two hoses have the same name")
   })
 }
 

@@ -9,7 +9,7 @@ import /src/main { expect_printed, run_job, with_tool }
 import /src/plan { Plan }
 import /src/route { Route, Spot }
 import /src/samples { narrow, wide }
-import ./fixtures { from_dam, hilltop_job, one_pump, piston, piston_job }
+import ./fixtures { from_dam, hilltop_job, one_pump, piston, piston_job, twin_gear }
 
 test "from any drawn files, the printed line is safe and no line is better" (kind: Kind, seed: u32)
     with scenarios {
@@ -29,6 +29,70 @@ test "from any drawn files, the printed line is safe and no line is better" (kin
       expect printed.exit_code == 1 and printed.stdout.starts_with("NO PLAN: {route.name}\n")
     }
   })
+}
+
+test "a spring above the nozzle feeds the line with no pump and no spot" with scenarios {
+  route = Route { ..from_dam("Spring", 208, (150, 500), [(0, 200), (140, 150)]), pump_spots: [] }
+  expect_printed(twin_gear(6, 1), route, stdout: """
+    LAYING CARD: Spring
+    Delivers 136.0 L/min at 411 kPa.
+    The nozzle is 140 m away, and 58.0 m below the water.
+
+    Gear   Use  Spare
+    Twin     0      1
+    38 mm    5      1
+
+    At m  Height  What          In kPa  Out kPa  Then lay
+       0   200.0  Gravity feed               78  5 × 38 mm
+     140   150.0  Nozzle           411
+    The last hose has 10 m of slack.
+
+    The pumps add           0  kPa, which goes to:
+      the climb          -569
+      friction in 38 mm   158
+      the nozzle          411
+
+    Bottleneck: friction in 38 mm, which takes 158 kPa.
+    Closest limit: 38 mm at 0 m has 78 kPa, and needs 50.
+    WARNING: The nozzle is below its rated 500 kPa, so the jet will be weak.
+
+    """)
+}
+
+test "a narrow hose that keeps a crest full is still named as the bottleneck" with scenarios {
+  var gear = twin_gear(0, 1)
+  gear.hoses = [
+    Hose { ..wide(), count: 8, rating_kpa: 1400 },
+    Hose { ..narrow(), name: "25 mm", count: 2, diameter_mm: 25 },
+  ]
+
+  route = from_dam("Crest", 0, (230, 700), [(0, 0), (90, 55), (180, -20)])
+  expect_printed(gear, route, stdout: """
+    LAYING CARD: Crest
+    Delivers 174.9 L/min at 405 kPa.
+    The nozzle is 180 m away, and 20.0 m below the water.
+
+    Gear   Use  Spare
+    Twin     1      0
+    65 mm    5      3
+    25 mm    1      1
+
+    At m  Height  What         In kPa  Out kPa  Then lay
+       0     0.0  Twin at dam       0      650  5 × 65 mm
+     150     5.0  Change hose              583  1 × 25 mm
+     180   -20.0  Nozzle          405
+
+    The pumps add         650  kPa, which goes to:
+      the climb          -196
+      friction in 65 mm    18
+      friction in 25 mm   423
+      the nozzle          405
+
+    Bottleneck: friction in 25 mm, which takes 423 kPa.
+    Closest limit: 65 mm at 90 m has 100 kPa, and needs 50.
+    WARNING: The nozzle is below its rated 700 kPa, so the jet will be weak.
+
+    """)
 }
 
 test "a hose that just keeps its minimum gets a card, with readings at the plan's flow"

@@ -1,9 +1,8 @@
 // What the command prints with --gauge.
 
-import json
-import server/scenarios { CommandResult, run_command, write_file }
+import server/scenarios { CommandResult, run_command }
 import /src/gear { Gear }
-import /src/main { expect_printed, run_job, with_tool }
+import /src/main { expect_printed, run_job, run_routes, with_tool }
 import /src/route { Route, Spot }
 import ./fixtures { from_dam, twin_gear }
 
@@ -193,10 +192,7 @@ test "a gauge changes nothing on a card with no pump, or a route with no plan" w
     """
 
   with_tool(() => {
-    write_file("truck", json.encode(twin_gear(6, 1)))
-    write_file("tank", json.encode(tank))
-    write_file("paddock", json.encode(paddock))
-    expect run_command("--flow rated --gauge 50 truck tank paddock")
+    expect run_routes(twin_gear(6, 1), [tank, paddock], "--flow rated --gauge 50")
       == CommandResult { exit_code: 1, stdout }
   })
 }

@@ -1,16 +1,98 @@
 // What the command prints for a route that has no plan, flat out or at a working flow.
 
-import json
-import server/scenarios { CommandResult, run_command, write_file }
+import server/scenarios { CommandResult }
 import /src/band { Band }
 import /src/drawn { safe_plans }
 import /src/gear { Gear, Hose, Pump }
 import /src/jobs { Kind, job }
-import /src/main { expect_printed, run_job, with_tool }
+import /src/main { expect_printed, run_job, run_routes, with_tool }
 import /src/probe { probe_line }
-import /src/route { Route }
+import /src/route { Route, Spot }
 import /src/samples { narrow, wide }
 import ./fixtures { from_dam, hilltop_job, one_pump, piston_job, twin_gear }
+
+test "NO PLAN names a boggy bank, a deep well or a high point as its reason" with scenarios {
+  var bank = from_dam("Boggy bank", -1, (150, 500), [(0, 0), (90, 0)])
+  bank.pump_spots = [Spot { name: "gate", from_m: 30, to_m: 30 }]
+  var well = from_dam("Deep well", 0, (150, 500), [(0, 0), (90, 0)])
+  well.water_level_m = -6.5
+  well.pump_spots[0].name = "well"
+  lookout = from_dam("Lookout", -2, (150, 500), [(0, 0), (200, 90), (260, 70)])
+  stdout = """
+    NO PLAN: Boggy bank
+    The line needs a pump at the source, but no spot includes 0 m.
+
+
+    NO PLAN: Deep well
+    The water is 6.5 m below the bank, which is more than any pump can lift.
+
+
+    NO PLAN: Lookout
+    It takes 952 kPa to fill the hose at the high point, 200 m along. All the pumps together add at most 880.
+
+    """
+
+  with_tool(() => {
+    expect run_routes(twin_gear(10, 1), [bank, well, lookout])
+      == CommandResult { exit_code: 1, stdout }
+  })
+}
+
+test "a spot that just misses a coupling gives no plan, and the hint names it" with scenarios {
+  var gear = twin_gear(2, 2)
+  gear.hoses[0].length_m = 60
+  routes = [("Narrow gate", 61), ("Wide gate", 60)].map(((name, from_m)) => {
+    var route = from_dam(name, -2, (230, 700), [(0, 0), (120, 90)])
+    route.pump_spots.push(Spot { name: "gate", from_m, to_m: 70 })
+    route
+  })
+
+  stdout = """
+    NO PLAN: Narrow gate
+    Every placement breaks a limit on pressure, or on a pump's flow.
+    If pumps could stand at 0 m, 60 m, they would deliver 154.6 L/min.
+
+
+    LAYING CARD: Wide gate
+    Delivers 154.6 L/min at 316 kPa.
+    The nozzle is 120 m away, and 92.0 m above the water.
+
+    Gear   Use  Spare
+    Twin     2      0
+    38 mm    2      0
+
+    At m  Height  What          In kPa  Out kPa  Then lay
+       0     0.0  Twin at dam      -20      671  1 × 38 mm
+      60    45.0  Twin at gate     148      839  1 × 38 mm
+     120    90.0  Nozzle           316
+
+    The pumps add        1,382  kPa, which goes to:
+      the climb            902
+      friction in 38 mm    163
+      the nozzle           316
+
+    Bottleneck: the climb, which takes 902 kPa.
+    Closest limit: the intake at 60 m has 148 kPa, and needs 100.
+    WARNING: The nozzle is below its rated 700 kPa, so the jet will be weak.
+
+    """
+
+  with_tool(() => {
+    expect run_routes(gear, routes) == CommandResult { exit_code: 1, stdout }
+  })
+}
+
+test "a pump whose curve stops short gets a hint, and a flow that's on the curve" with scenarios {
+  gear = Gear { ..twin_gear(4, 1), pumps: [one_pump("Twin", [(0, 880), (100, 760)])] }
+  route = from_dam("Flat", 0, (230, 700), [(0, 0), (60, 0)])
+  expect_printed(gear, route, exit_code: 1, stdout: """
+    NO PLAN: Flat
+    Every placement breaks a limit on pressure, or on a pump's flow.
+    A pump would run past the end of its curve. If it can pass more, add points to the curve.
+    With --flow 100, the same gear has a plan.
+
+    """)
+}
 
 test "there's no plan if the hose would really be below its minimum" with scenarios {
   (gear, route) = piston_job(305)
@@ -92,10 +174,8 @@ test "a route with no plan flat out is told the greatest flow that has one, if a
     """
 
   with_tool(() => {
-    write_file("truck", json.encode(twin_gear(10, 1, rating_kpa: 700)))
-    write_file("near", json.encode(near))
-    write_file("gorge", json.encode(gorge))
-    expect run_command("truck near gorge") == CommandResult { exit_code: 1, stdout }
+    expect run_routes(twin_gear(10, 1, rating_kpa: 700), [near, gorge])
+      == CommandResult { exit_code: 1, stdout }
   })
 }
 
@@ -146,6 +226,7 @@ test "a drawn NO PLAN ends with the greatest flow that gets a card, and only fla
 }
 
 test "a route with no plan at its flow is told the most below that, if anything" with scenarios {
+  gear = twin_gear(6, 1, rating_kpa: 1000)
   routes = [
     from_dam("Far paddock", 99, (230, 700), [(0, 100), (180, 115)]),
     from_dam("Deep gully", 199, (230, 700), [(0, 200), (140, 70), (180, 90)]),
@@ -174,14 +255,11 @@ test "a route with no plan at its flow is told the most below that, if anything"
     """
 
   with_tool(() => {
-    write_file("truck", json.encode(twin_gear(6, 1, rating_kpa: 1000)))
-    for i, route in routes { write_file("route{i}", json.encode(route)) }
-    expect run_command("--flow 230 truck route0 route1 route2 route3")
-      == CommandResult { exit_code: 1, stdout }
+    expect run_routes(gear, routes, "--flow 230") == CommandResult { exit_code: 1, stdout }
 
     // With less flow, there's too little friction to protect the hose in the gully.
-    expect run_command("--flow 227 truck route1").exit_code == 0
-    expect run_command("--flow 100 truck route1").stdout
+    expect run_job(gear, routes[1], "--flow 227").exit_code == 0
+    expect run_job(gear, routes[1], "--flow 100").stdout
       == "NO PLAN: Deep gully\nNo safe line delivers 100 L/min.\n"
   })
 }

@@ -110,6 +110,42 @@ test "strong hose that runs short is all used, but not one with more friction" w
     """)
 }
 
+test "at a working flow, strong hose that runs short is all used, next to the pump" with scenarios {
+  var gear = old_and_new()
+  gear.hoses[0].rating_kpa = 450
+  gear.hoses[1].count = 2
+  route = from_dam("Stockyards", 0, (100, 400), [(0, 0), (150, -1)])
+  expect_printed(gear, route, "--flow rated", stdout: """
+    LAYING CARD: Stockyards
+    Delivers 100.0 L/min at 400 kPa.
+    The nozzle is 150 m away, and 1.0 m below the water.
+
+    Gear  Use  Spare
+    Twin    1      0
+    old     3      7
+    new     2      0
+
+    At m  Height  What         In kPa  Out kPa  Then lay
+       0     0.0  Twin at dam       0      475  2 × new
+      60    -0.4  Change hose              445  3 × old
+     150    -1.0  Nozzle          400
+
+    Set the pump at 0 m to 475 kPa. It adds 475 of a possible 760.
+
+    The pumps add      475  kPa, which goes to:
+      the climb        -10
+      friction in old   51
+      friction in new   34
+      the nozzle       400
+
+    Bottleneck: the nozzle, which takes 400 kPa.
+    Closest limit: old at 60 m has 445 kPa, and is rated for 450.
+    WARNING: Shutting the nozzle can burst the line.
+      With it shut, old at 150 m has 605 kPa, and is rated for 450.
+
+    """)
+}
+
 test "no drawn card lays a hose while a stronger one like it stays spare" with scenarios {
   set_time_limit(120s)
   with_tool(() => {
