@@ -2,7 +2,8 @@
 # Times planning flat out where a route takes most of the hose, and much of it is too weak to go
 # near a pump.
 set -eu
-. "$(dirname "$0")/timing"
+. "$(dirname "$0")/helpers"
+limit_s=10
 
 # Each of these takes the length of its route.
 downhill() {
@@ -15,7 +16,7 @@ downhill() {
     pump Tanker 4 100 0 1100 500 1000 900 700
   )
   gear "$hoses" "$pumps"
-  route -1 115 700 "0 0 1172 -26.3 1931 -81.5 $1 -105.2" "0 $1"
+  route Tight -1 115 700 "0 0 1172 -26.3 1931 -81.5 $1 -105.2" "$(spots track 0 $1)"
 }
 
 climb() {
@@ -27,8 +28,8 @@ climb() {
     pump Tanker 4 150 0 1100 500 1000 900 700; pump High 4 50 0 2600 145 1700 245 1030 370 0
   )
   gear "$hoses" "$pumps"
-  route -4 60 500 "0 0 2096 340.3 2508 387.1 2736 405 $(($1 - 16)) 473.3 $1 471.3" \
-    "0 10 2090 2390 77 377 423 723 858 1158 2552 2652"
+  route Tight -4 60 500 "0 0 2096 340.3 2508 387.1 2736 405 $(($1 - 16)) 473.3 $1 471.3" \
+    "$(spots track 0 10 2090 2390 77 377 423 723 858 1158 2552 2652)"
 }
 
 downhill 2186

@@ -2,14 +2,15 @@
 # Times --flow where a route takes nearly all of the hose, so that the narrow hose has to go in just
 # the right places.
 set -eu
-. "$(dirname "$0")/timing"
+. "$(dirname "$0")/helpers"
+limit_s=10
 
 # Each of these takes the length of its route.
 downhill() {
   hoses=$(hose "38 mm short" 30 15 38 1400; hose "65 mm" 30 30 65 1400; hose "25 mm" 40 30 25 1400)
   pumps=$(pump Twin 1 100 0 880 150 700 300 400 400 100; pump Triple 3 100 0 1200 300 150)
   gear "$hoses" "$pumps"
-  route -2 475 700 "0 0 783 -87 1567 -142 $1 -226" "0 $1"
+  route Tight -2 475 700 "0 0 783 -87 1567 -142 $1 -226" "$(spots track 0 $1)"
 }
 
 long_fall() {
@@ -19,7 +20,7 @@ long_fall() {
   )
   pumps=$(pump Triple 2 100 0 1200 300 150; pump Low 2 100 0 400 600 100)
   gear "$hoses" "$pumps"
-  route -2 230 700 "0 0 $1 -103" "0 10 403 551 35 223 2604 2631 331 475"
+  route Tight -2 230 700 "0 0 $1 -103" "$(spots track 0 10 403 551 35 223 2604 2631 331 475)"
 }
 
 downhill 2351
