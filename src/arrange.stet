@@ -5,6 +5,7 @@ import ./band { Band, Crossing }
 import ./gear { Gear, Hose, Pump }
 import ./line { Leg }
 import ./outlook { Outlook }
+import ./patience { Patience, ordering_patience }
 import ./plan { Plan }
 import ./route { Distance }
 import ./stage { Stage, min_intake }
@@ -209,7 +210,7 @@ fn Scout.may_finish(
 // This is Dijkstra's search, so the first draft to use all of the gear is the best. The scout is
 // only worth its time once there are more than `patience` drafts, and only gets about as long as
 // those have taken.
-fn best_order(plan: Plan, patience: Size = 20_000) -> List<Leg> {
+fn best_order(plan: Plan, patience: Patience = ordering_patience) -> List<Leg> {
   gear = gear_in(plan)
   outlook = Outlook(gear, plan.route, Band { low: plan.flow, high: plan.flow })
   var stock = Stock(gear), drafts = Heap<Draft>(), costs = Map<(Int, Size?), (Int, Int)>()

@@ -1,6 +1,7 @@
 import ./drawn { many_plans, safe_plans }
 import ./jobs { Kind, brigade_job, job }
 import ./model { all_lines, checks, least_room }
+import ./patience { endless_patience }
 import ./route { Route }
 import ./samples { ground, lay, letters, truck }
 import ./search { best_plan }
@@ -162,6 +163,6 @@ test "the scout never costs a plan its best order" {
   set_time_limit(120s)
   for plan in many_plans() {
     expect cost(plan, best_order(plan, patience: 0))
-      == cost(plan, best_order(plan, patience: 1 << 40))
+      == cost(plan, best_order(plan, patience: endless_patience))
   }
 }

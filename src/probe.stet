@@ -19,11 +19,9 @@ import ./gear { Gear, Pump }
 import ./goal { Goal, is_over }
 import ./line { Leg }
 import ./passage { Span }
+import ./patience { Patience, probe_patience }
 import ./route { Route }
 import ./stock { Item, Stock }
-
-// How many dead ends a turn may find. Most probes need only one turn.
-type Patience = Int where 1 <= it
 
 // A dead end takes about as long as this many of a forecast's needs.
 const needs_per_dead_end = 40
@@ -50,8 +48,9 @@ pub fn probe_line(
   route: Route,
   band: Band,
   goal: Goal = Goal {},
-  patience: Patience = 5000,
+  patience: Patience = probe_patience,
 ) -> List<Leg>? {
+  require patience >= 1  // A turn that found no dead end would leave the next no wiser.
   claim every legs: List<Leg>, flow: Flow {
     if succeeds and is_wanted(gear, route, band, goal, legs, flow) { result is not none }
   }

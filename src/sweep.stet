@@ -16,6 +16,7 @@ import ./gear { Gear }
 import ./line { Leg, net_boost, surplus }
 import ./loads { may_have_load }
 import ./outlook { Outlook }
+import ./patience { Patience, endless_patience, sweep_patience }
 import ./route { Distance, Route }
 import ./stage { min_intake }
 import ./stock { KeySet, Stock }
@@ -32,8 +33,8 @@ type Sweep {
   band: Band,
   boosts: List<Pressures>,
   trades: List<Trade>,
-  order: List<Size>,  // in which to try the kinds of hose
-  patience: Int?,     // how many more dead ends it may find before it gives up
+  order: List<Size>,   // in which to try the kinds of hose
+  patience: Patience,  // how many more dead ends it may find before it gives up
   stock: Stock,
 }
 
@@ -50,7 +51,7 @@ pub fn find_line(
   route: Route,
   band: Band,
   edit dead: KeySet,
-  patience: Size = 20_000,
+  patience: Patience = sweep_patience,
 ) -> List<Leg>? {
   proved require are_dead(gear, route, band, dead)
   claim are_dead(gear, route, band, dead)
@@ -84,7 +85,7 @@ pub fn find_line(
   // before the short, so a sweep that drags on starts again in that order.
   backward = sweep.arrive(outlook, edit dead, 0, source) catch _ {
     sweep.order.sort_by(hose => uses_as_short(sweep.trades, hose))
-    sweep.patience = none
+    sweep.patience = endless_patience
     sweep.stock = Stock(gear)
     sweep.arrive(outlook, edit dead, 0, source) catch _ { panic("it has no limit on its patience") }
   }
@@ -145,7 +146,7 @@ fn Sweep.arrive(
 
   dead.add(@stock.key)
   if @patience == 0 { fail OutOfPatience {} }
-  @patience = @patience.map(left => left - 1)
+  @patience -= 1
   none
 }
 
