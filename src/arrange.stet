@@ -3,6 +3,7 @@
 
 import ./band { Band, Crossing }
 import ./gear { Gear, Hose, Pump }
+import ./laying { Pick, Tip, all_picks }
 import ./line { Leg }
 import ./outlook { Outlook }
 import ./patience { Patience, ordering_patience }
@@ -19,42 +20,29 @@ const comfortable_kpa = 200
 // It's squared, so that one near miss counts for more than several slight ones.
 fn strain(room: Pressure) -> Int { max(comfortable_kpa - room / one_kpa, 0).pow(2) }
 
-// The start of a line. A search may hold millions, so they share their earlier steps.
+// The start of a line. A search may hold millions, so they share their earlier picks.
 type Draft {
   trail: Frozen<Trail>? = none,
   stock_key: Int = 0,
-  at_m: Size = 0,
-  intake: Pressure,
-  next_intake: Pressure,  // at one step above the plan's flow, where the minimums have to hold too
+  tip: Tip,
   // How often it left a kind of hose that it has to come back to. Each means one more change.
   splits: Int = 0,
   strain: Int = 0,
 }
 
-type Trail { step: Step, before: Frozen<Trail>? }
-
-data Step { pump: Size?, hose: Size }
-
-fn Step.leg(self, gear: Gear) -> Leg {
-  Leg { pump: @pump.map(index => gear.pumps[index]), hose: gear.hoses[@hose] }
-}
-
-fn Step.lay(self, edit stock: Stock, count: Int) {
-  stock.lay_hose(@hose, count)
-  if @pump is some(index) { stock.lay_pump(index, count) }
-}
+type Trail { pick: Pick, before: Frozen<Trail>? }
 
 fn Draft.cost(self) -> (Int, Int) { (@splits, @strain) }
 
 fn is_better(a: Draft, b: Draft) -> Bool { a.cost() < b.cost() }
 
 // Drafts in the same state can go on in the same ways, at the same cost.
-fn Draft.state(self) -> (Int, Size?) { (@stock_key, @trail?.step.hose) }
+fn Draft.state(self) -> (Int, Size?) { (@stock_key, @trail?.pick.hose) }
 
 fn Draft.legs(self, gear: Gear) -> List<Leg> {
   var legs = List<Leg>(), rest = @trail
   while rest is some(trail) {
-    legs.push(trail.step.leg(gear))
+    legs.push(trail.pick.leg(gear))
     rest = trail.before
   }
 
@@ -70,28 +58,6 @@ fn gear_in(plan: Plan) -> Gear {
   Gear { ..plan.gear, hoses, pumps }
 }
 
-// Takes the intake at the plan's flow and at one step above it. Returns the outlet at each, or none
-// if the step would break a limit.
-fn Step.outlets(
-  self,
-  plan: Plan,
-  at_m: Distance,
-  crossing: Crossing,
-  intake: Pressure,
-  next_intake: Pressure,
-) -> (Pressure, Pressure)? {
-  var outlet = intake, next_outlet = next_intake
-  if @pump is some(index) {
-    pump = plan.gear.pumps[index]
-    if next_intake < min_intake(pump, at_m) { return none }
-    outlet += pump.boost(plan.flow)
-    next_outlet += pump.boost(plan.flow + 1)
-  }
-
-  if next_outlet < crossing.least or outlet > crossing.most { return none }
-  (outlet, next_outlet)
-}
-
 // The least that each kind of hose needs at a coupling, at the plan's flow.
 fn least_outlets(plan: Plan, at_m: Distance) -> List<Pressure> {
   plan.gear.hoses.map(hose => {
@@ -105,40 +71,25 @@ fn Draft.extended(
   self,
   plan: Plan,
   stock: Stock,
-  step: Step,
+  pick: Pick,
   crossing: Crossing,
   least: Pressure,
 ) -> Draft? {
-  (outlet, next_outlet) = try step.outlets(plan, @at_m, crossing, @intake, @next_intake)
+  tip = try @tip.after(plan, pick, crossing)
+  outlet = tip.intake - crossing.change.low
   var added = strain(outlet - least) + strain(crossing.most - outlet)
-  if step.pump is some(index) {
-    added += strain(@intake - min_intake(plan.gear.pumps[index], @at_m))
+  if pick.pump is some(index) {
+    added += strain(@tip.intake - min_intake(plan.gear.pumps[index], @tip.at_m))
   }
 
-  pump_key = if step.pump is some(index) { stock.pumps[index].place_value } else { 0 }
-  is_split = @trail?.step.hose is some(last) and last != step.hose and stock.hoses[last].left > 0
+  is_split = @trail?.pick.hose is some(last) and last != pick.hose and stock.hoses[last].left > 0
   Draft {
-    trail: Frozen.of(Trail { step, before: @trail }),
-    stock_key: @stock_key + stock.hoses[step.hose].place_value + pump_key,
-    at_m: @at_m + plan.gear.hoses[step.hose].length_m,
-    intake: outlet + crossing.change.low,
-    next_intake: next_outlet + crossing.change.next,
+    trail: Frozen.of(Trail { pick, before: @trail }),
+    stock_key: pick.key_after(stock),
+    tip,
     splits: @splits + Int(is_split),
     strain: @strain + added,
   }
-}
-
-fn next_steps(stock: Stock, is_spot: Bool) -> List<Step> {
-  var steps = List<Step>()
-  for hose, hoses in stock.hoses {
-    if hoses.left == 0 { continue }
-    steps.push(Step { pump: none, hose })
-    for pump, pumps in stock.pumps {
-      if is_spot and pumps.left > 0 { steps.push(Step { pump, hose }) }
-    }
-  }
-
-  steps
 }
 
 // Finds out which drafts can be finished at all. That doesn't depend on their costs or their last
@@ -147,7 +98,7 @@ type Scout {
   plan: read Plan,
   gear: read Gear,
   trades: List<Trade>,
-  steps: List<Step>,
+  picks: List<Pick>,
   stock: Stock,
   open: KeySet = KeySet(),
   dead: KeySet = KeySet(),
@@ -159,20 +110,13 @@ const stocks_per_draft = 10
 
 fn Scout.new(plan: Plan, gear: Gear) -> Scout {
   (stock, found) = (Stock(gear), trades(gear))
-  steps = next_steps(stock, true).sorted_by(step => uses_as_short(found, step.hose))
-  Scout { plan, gear, trades: found, steps, stock }
+  picks = all_picks(gear).sorted_by(pick => uses_as_short(found, pick.hose))
+  Scout { plan, gear, trades: found, picks, stock }
 }
 
-// The pressures are those at the plan's flow and at one step above it. Returns true if it can't
-// afford to find out.
-fn Scout.may_finish(
-  edit self,
-  outlook: Outlook,
-  at_m: Size,
-  intake: Pressure,
-  next_intake: Pressure,
-) -> Bool {
-  if at_m >= @plan.route.length() { return @stock.is_empty() }
+// Returns true if it can't afford to find out.
+fn Scout.may_finish(edit self, outlook: Outlook, tip: Tip) -> Bool {
+  if tip.at_m >= @plan.route.length() { return @stock.is_empty() }
   if @open.has(@stock.key) { return true }
   if @dead.has(@stock.key) { return false }
   if is_outdone(@trades, @gear, @stock, @dead) {
@@ -180,23 +124,17 @@ fn Scout.may_finish(
     return false
   }
 
-  coupling = outlook.coupling(at_m, intake, intake, @stock) else return false
+  coupling = outlook.coupling(tip.at_m, tip.intake, tip.intake, @stock) else return false
   if @allowance == 0 { return true }
   @allowance -= 1
 
-  for i in 0..@steps.size {
-    step = @steps[i]
-    if @stock.hoses[step.hose].left == 0 { continue }
-    if step.pump is some(index) and (not coupling.is_spot or @stock.pumps[index].left == 0) {
-      continue
-    }
-
-    crossing = coupling.crossings[step.hose]
-    (outlet, next_outlet) = step.outlets(@plan, at_m, crossing, intake, next_intake) else continue
-    (end_m, change) = (at_m + @gear.hoses[step.hose].length_m, crossing.change)
-    step.lay(edit @stock, 1)
-    is_open = @may_finish(outlook, end_m, outlet + change.low, next_outlet + change.next)
-    step.lay(edit @stock, -1)
+  for i in 0..@picks.size {
+    pick = @picks[i]
+    if not pick.is_available(@stock, coupling.is_spot) { continue }
+    next = tip.after(@plan, pick, coupling.crossings[pick.hose]) else continue
+    pick.lay(edit @stock)
+    is_open = @may_finish(outlook, next)
+    pick.lay(edit @stock, -1)
     if is_open {
       if @allowance > 0 { @open.add(@stock.key) }
       return true
@@ -216,12 +154,13 @@ fn best_order(plan: Plan, patience: Patience = ordering_patience) -> List<Leg> {
   var stock = Stock(gear), drafts = Heap<Draft>(), costs = Map<(Int, Size?), (Int, Int)>()
   var scout = Scout(plan, gear), leasts = Map<Int, List<Pressure>>()
   var next_grant: Int = patience
-  source = -plan.route.climb(0)
-  drafts.push(Draft { intake: source, next_intake: source }, is_better)
+  picks = all_picks(gear)
+  drafts.push(Draft { tip: Tip.at_source(plan.route) }, is_better)
   while drafts.pop(is_better) is some(draft) {
     if costs.get(draft.state()) is some(cost) and cost < draft.cost() { continue }
+    tip = draft.tip
     stock.restore(draft.stock_key)
-    if draft.at_m >= plan.route.length() and stock.is_empty() { return draft.legs(plan.gear) }
+    if tip.at_m >= plan.route.length() and stock.is_empty() { return draft.legs(plan.gear) }
 
     if costs.size > next_grant {
       scout.allowance += costs.size * stocks_per_draft
@@ -230,14 +169,15 @@ fn best_order(plan: Plan, patience: Patience = ordering_patience) -> List<Leg> {
 
     if scout.allowance > 0 {
       scout.stock.restore(draft.stock_key)
-      if not scout.may_finish(outlook, draft.at_m, draft.intake, draft.next_intake) { continue }
+      if not scout.may_finish(outlook, tip) { continue }
     }
 
-    coupling = outlook.coupling(draft.at_m, draft.intake, draft.intake, stock) else continue
-    least = leasts.get_or_insert_by(draft.at_m, () => least_outlets(plan, draft.at_m))
-    for step in next_steps(stock, coupling.is_spot) {
-      crossing = coupling.crossings[step.hose]
-      next = draft.extended(plan, stock, step, crossing, least[step.hose]) else continue
+    coupling = outlook.coupling(tip.at_m, tip.intake, tip.intake, stock) else continue
+    least = leasts.get_or_insert_by(tip.at_m, () => least_outlets(plan, tip.at_m))
+    for pick in picks {
+      if not pick.is_available(stock, coupling.is_spot) { continue }
+      crossing = coupling.crossings[pick.hose]
+      next = draft.extended(plan, stock, pick, crossing, least[pick.hose]) else continue
       if costs.get(next.state()) is some(cost) and cost <= next.cost() { continue }
       costs[next.state()] = next.cost()
       drafts.push(next, is_better)
