@@ -9,9 +9,9 @@ import ./outlook { Outlook }
 import ./patience { Patience, ordering_patience }
 import ./plan { Plan }
 import ./route { Distance }
+import ./scout { Scout }
 import ./stage { Stage, min_intake }
-import ./stock { KeySet, Stock }
-import ./trade { Trade, is_outdone, trades, uses_as_short }
+import ./stock { Stock }
 import ./units { Pressure, one_kpa }
 
 // A pressure that's this far from its limit is no strain at all.
@@ -92,68 +92,12 @@ fn Draft.extended(
   }
 }
 
-// Finds out which drafts can be finished at all. That doesn't depend on their costs or their last
-// hose, so it's far quicker than trying to finish each.
-type Scout {
-  plan: read Plan,
-  gear: read Gear,
-  trades: List<Trade>,
-  picks: List<Pick>,
-  stock: Stock,
-  open: KeySet = KeySet(),
-  dead: KeySet = KeySet(),
-  allowance: Int = 0,  // how many more stocks it may go on from
-}
-
-// A draft takes about as long as this many of the scout's stocks.
-const stocks_per_draft = 10
-
-fn Scout.new(plan: Plan, gear: Gear) -> Scout {
-  (stock, found) = (Stock(gear), trades(gear))
-  picks = all_picks(gear).sorted_by(pick => uses_as_short(found, pick.hose))
-  Scout { plan, gear, trades: found, picks, stock }
-}
-
-// Returns true if it can't afford to find out.
-fn Scout.may_finish(edit self, outlook: Outlook, tip: Tip) -> Bool {
-  if tip.at_m >= @plan.route.length() { return @stock.is_empty() }
-  if @open.has(@stock.key) { return true }
-  if @dead.has(@stock.key) { return false }
-  if is_outdone(@trades, @gear, @stock, @dead) {
-    @dead.add(@stock.key)
-    return false
-  }
-
-  coupling = outlook.coupling(tip.at_m, tip.intake, tip.intake, @stock) else return false
-  if @allowance == 0 { return true }
-  @allowance -= 1
-
-  for i in 0..@picks.size {
-    pick = @picks[i]
-    if not pick.is_available(@stock, coupling.is_spot) { continue }
-    next = tip.after(@plan, pick, coupling.crossings[pick.hose]) else continue
-    pick.lay(edit @stock)
-    is_open = @may_finish(outlook, next)
-    pick.lay(edit @stock, -1)
-    if is_open {
-      if @allowance > 0 { @open.add(@stock.key) }
-      return true
-    }
-  }
-
-  @dead.add(@stock.key)
-  false
-}
-
-// This is Dijkstra's search, so the first draft to use all of the gear is the best. The scout is
-// only worth its time once there are more than `patience` drafts, and only gets about as long as
-// those have taken.
+// This is Dijkstra's search, so the first draft to use all of the gear is the best.
 fn best_order(plan: Plan, patience: Patience = ordering_patience) -> List<Leg> {
   gear = gear_in(plan)
   outlook = Outlook(gear, plan.route, Band { low: plan.flow, high: plan.flow })
   var stock = Stock(gear), drafts = Heap<Draft>(), costs = Map<(Int, Size?), (Int, Int)>()
-  var scout = Scout(plan, gear), leasts = Map<Int, List<Pressure>>()
-  var next_grant: Int = patience
+  var scout = Scout(plan, gear, patience), leasts = Map<Int, List<Pressure>>()
   picks = all_picks(gear)
   drafts.push(Draft { tip: Tip.at_source(plan.route) }, is_better)
   while drafts.pop(is_better) is some(draft) {
@@ -162,15 +106,8 @@ fn best_order(plan: Plan, patience: Patience = ordering_patience) -> List<Leg> {
     stock.restore(draft.stock_key)
     if tip.at_m >= plan.route.length() and stock.is_empty() { return draft.legs(plan.gear) }
 
-    if costs.size > next_grant {
-      scout.allowance += costs.size * stocks_per_draft
-      next_grant = 2 * costs.size
-    }
-
-    if scout.allowance > 0 {
-      scout.stock.restore(draft.stock_key)
-      if not scout.may_finish(outlook, tip) { continue }
-    }
+    scout.keep_pace_with(costs.size)
+    if scout.rules_out(outlook, tip, edit stock) { continue }
 
     coupling = outlook.coupling(tip.at_m, tip.intake, tip.intake, stock) else continue
     least = leasts.get_or_insert_by(tip.at_m, () => least_outlets(plan, tip.at_m))
