@@ -49,21 +49,17 @@ fn Draft.legs(self, gear: Gear) -> List<Leg> {
   legs.reversed()
 }
 
-// Returns the brigade's gear, with counts of just what the plan uses.
-fn gear_in(plan: Plan) -> Gear {
-  hoses =
-    plan.gear.hoses.map(hose => Hose { ..hose, count: plan.legs.count(leg => leg.hose == hose) })
-  pumps =
-    plan.gear.pumps.map(pump => Pump { ..pump, count: plan.legs.count(leg => leg.pump == pump) })
-  Gear { ..plan.gear, hoses, pumps }
-}
+// The least outlet that keeps each kind of hose at its minimum, by the distance of its coupling. A
+// crossing's `least` is for 0.01 L/min above the plan's flow, and decides whether a leg is safe.
+// These are for the plan's own flow, where the card's readings and so the strain are taken.
+type LeastOutlets { known: Map<Int, List<Pressure>> = Map() }
 
-// The least that each kind of hose needs at a coupling, at the plan's flow.
-fn least_outlets(plan: Plan, at_m: Distance) -> List<Pressure> {
-  plan.gear.hoses.map(hose => {
+// It takes a walk along each hose, so a coupling's are only worked out once.
+fn LeastOutlets.at(edit self, plan: Plan, at_m: Distance) -> edit List<Pressure> {
+  @known.get_or_insert_by(at_m, () => plan.gear.hoses.map(hose => {
     stage = Stage(plan.route, Leg { pump: none, hose }, at_m, 0, plan.flow)
     plan.gear.min_hose_kpa * one_kpa - stage.lowest.pressure
-  })
+  }))
 }
 
 // Returns the draft with one more leg, or none if that would break a limit.
@@ -92,32 +88,64 @@ fn Draft.extended(
   }
 }
 
+// The drafts that are still to be extended, and the least cost at which each state has been
+// reached.
+type Frontier { drafts: Heap<Draft>, costs: Map<(Int, Size?), (Int, Int)> = Map() }
+
+fn Frontier.new(take start: Draft) -> Frontier {
+  var drafts = Heap<Draft>()
+  drafts.push(start, is_better)
+  Frontier { drafts }
+}
+
+// Drops the draft unless it's the cheapest yet in its state.
+fn Frontier.offer(edit self, take draft: Draft) {
+  if @costs.get(draft.state()) is some(cost) and cost <= draft.cost() { return }
+  @costs[draft.state()] = draft.cost()
+  @drafts.push(draft, is_better)
+}
+
+// Passes over any draft that has been beaten in its state since it was offered.
+fn Frontier.pop_cheapest(edit self) -> Draft? {
+  while take @drafts.pop(is_better) is some(draft) {
+    if @costs.get(draft.state()) is some(cost) and cost < draft.cost() { continue }
+    return draft
+  }
+
+  none
+}
+
+// Returns the brigade's gear, with counts of just what the plan uses.
+fn gear_in(plan: Plan) -> Gear {
+  hoses =
+    plan.gear.hoses.map(hose => Hose { ..hose, count: plan.legs.count(leg => leg.hose == hose) })
+  pumps =
+    plan.gear.pumps.map(pump => Pump { ..pump, count: plan.legs.count(leg => leg.pump == pump) })
+  Gear { ..plan.gear, hoses, pumps }
+}
+
 // This is Dijkstra's search, so the first draft to use all of the gear is the best.
 fn best_order(plan: Plan, patience: Patience = ordering_patience) -> List<Leg> {
   gear = gear_in(plan)
-  outlook = Outlook(gear, plan.route, Band { low: plan.flow, high: plan.flow })
-  var stock = Stock(gear), drafts = Heap<Draft>(), costs = Map<(Int, Size?), (Int, Int)>()
-  var scout = Scout(plan, gear, patience), leasts = Map<Int, List<Pressure>>()
   picks = all_picks(gear)
-  drafts.push(Draft { tip: Tip.at_source(plan.route) }, is_better)
-  while drafts.pop(is_better) is some(draft) {
-    if costs.get(draft.state()) is some(cost) and cost < draft.cost() { continue }
+  outlook = Outlook(gear, plan.route, Band { low: plan.flow, high: plan.flow })
+  var stock = Stock(gear), scout = Scout(plan, gear, patience), least_outlets = LeastOutlets {}
+  var frontier = Frontier(Draft { tip: Tip.at_source(plan.route) })
+  while frontier.pop_cheapest() is some(draft) {
     tip = draft.tip
     stock.restore(draft.stock_key)
     if tip.at_m >= plan.route.length() and stock.is_empty() { return draft.legs(plan.gear) }
 
-    scout.keep_pace_with(costs.size)
+    scout.keep_pace_with(frontier.costs.size)
     if scout.rules_out(outlook, tip, edit stock) { continue }
 
     coupling = outlook.coupling(tip.at_m, tip.intake, tip.intake, stock) else continue
-    least = leasts.get_or_insert_by(tip.at_m, () => least_outlets(plan, tip.at_m))
+    least = least_outlets.at(plan, tip.at_m)
     for pick in picks {
       if not pick.is_available(stock, coupling.is_spot) { continue }
       crossing = coupling.crossings[pick.hose]
       next = draft.extended(plan, stock, pick, crossing, least[pick.hose]) else continue
-      if costs.get(next.state()) is some(cost) and cost <= next.cost() { continue }
-      costs[next.state()] = next.cost()
-      drafts.push(next, is_better)
+      frontier.offer(next)
     }
   }
 
