@@ -203,7 +203,7 @@ fn Probe.known_dead_end(self, course: Course, place: Place, span: Span) -> Span?
 
   goal = course.goal
   if is_over(place.pumps, goal.pumps) or is_over(place.changes, goal.changes) { return Span.all() }
-  if goal.changes is not none and @strands_stronger_hose(course, place) { return Span.all() }
+  if not goal.may_be_weak and @strands_stronger_hose(course, place) { return Span.all() }
   if place.at_m >= course.length_m {
     if is_over(place.loss, goal.loss) { return Span.all() }
     return span.outside(course.nozzle)
@@ -229,8 +229,9 @@ fn Probe.known_dead_end(self, course: Course, place: Place, span: Span) -> Span?
   span.outside(window)
 }
 
-// A weaker hose like this one has been laid, so all of this one has to be laid too.
+// A weaker hose like this one has been laid, so the goal needs all of this one to be laid too.
 fn Probe.owes(self, course: Course, hose: Size) -> Bool {
+  if course.goal.may_be_weak { return false }
   for i, pile in @stock.hoses {
     if pile.left < pile.count and course.gear.hoses[hose].outdoes(course.gear.hoses[i]) {
       return true

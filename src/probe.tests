@@ -1,6 +1,6 @@
 import ./drawn { set_plans }
 import ./gear { Hose }
-import ./goal { Costs, Criterion }
+import ./goal { Costs }
 import ./jobs { Kind, aged_brigade_job, brigade_job, job, working_lpm }
 import ./samples { band, ground, letters, narrow, truck }
 import ./settings { set_pumps }
@@ -12,6 +12,22 @@ test "a pump is throttled to spare the hose, and a second one makes up for it" {
   route = ground([(0, 0), (90, 30)], [(0, 0), (60, 60)])
   expect probe_line(gear, route, band(100, 100)).map(legs => letters(legs)) == "PnnPn"
   expect probe_line(gear, route, band(120, 120)) is none
+}
+
+test "a goal can limit the changes or ask for the strongest hose, each without the other" {
+  worn = Hose { ..narrow(), name: "old", rating_kpa: 700 }
+  gear = Gear { ..truck(), hoses: [worn, Hose { ..narrow(), name: "new", count: 1 }] }
+  route = ground([(0, 0), (60, 0)], [(0, 0)])
+  cases: List<(Goal, Int?)> = [
+    (Goal { changes: 0 }, 2),
+    (Goal { may_be_weak: false }, 1),
+    (Goal { may_be_weak: false, changes: 0 }, none),
+  ]
+
+  for (goal, worn_laid) in cases {
+    found = probe_line(gear, route, band(100, 100), goal)
+    expect found.map(legs => legs.count(leg => leg.hose == worn)) == worn_laid
+  }
 }
 
 test "a line is found just when some line is safe, in any drawn job" (kind: Kind, seed: u32) {
@@ -42,12 +58,19 @@ fn expect_same_in_short_turns(gear: Gear, route: Route, lpm: Int) {
   best = working_plan(gear, route, lpm)
   expect_found_in_short_turns(gear, route, lpm, Goal {}, best is not none)
   costs = Costs.of(best else return)
-  just = Goal { pumps: costs.pumps, loss: costs.loss, changes: costs.changes, peak: costs.peak }
-  expect_found_in_short_turns(gear, route, lpm, just, true)
-  expect_found_in_short_turns(gear, route, lpm, Goal { ..just, changes: none, peak: none }, true)
-  for criterion in Criterion.all {
-    expect_found_in_short_turns(gear, route, lpm, costs.to_beat(criterion), false)
+  just = Goal { ..Goal.changes_up_to(costs, costs.changes), peak: costs.peak }
+  for goal in [Goal { pumps: costs.pumps, loss: costs.loss }, Goal.strongest_hose(costs), just] {
+    expect_found_in_short_turns(gear, route, lpm, goal, true)
   }
+
+  better = [
+    Goal.fewer_pumps(costs),
+    Goal.more_in_hand(costs),
+    Goal.changes_up_to(costs, costs.changes - 1),
+    Goal.lower_peak(costs),
+  ]
+
+  for goal in better { expect_found_in_short_turns(gear, route, lpm, goal, false) }
 }
 
 test "short turns change no answer, in any drawn job" (kind: Kind, seed: u32) {

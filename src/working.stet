@@ -8,7 +8,7 @@ import ./plan { Plan, is_safe_as_set }
 import ./probe { probe_line }
 import ./route { Route }
 import ./settings { set_pumps }
-import ./strength { next_swap, takes_strongest }
+import ./strength { takes_strongest }
 import ./tally { key_count }
 import ./units { one_lpm }
 
@@ -74,14 +74,13 @@ fn find_plan(gear: Gear, route: Route, lpm: WorkingLpm, goal: Goal) -> Plan? {
     found.is_set_for(gear, route, lpm * one_lpm)
       and not exceeds(pump_count(found.legs), goal.pumps)
       and not exceeds(line_loss(found.legs, found.flow), goal.loss)
-      and (goal.changes is none or takes_strongest(gear, found.legs))
+      and (goal.may_be_weak or takes_strongest(gear, found.legs))
   }
 
   claim every legs: List<Leg> {
     if succeeds
         and result is none
-        and goal.changes is none
-        and goal.peak is none
+        and not goal.breaks_ties()
         and is_safe_as_set(gear, route, legs, lpm * one_lpm) {
       exceeds(pump_count(legs), goal.pumps) or exceeds(line_loss(legs, lpm * one_lpm), goal.loss)
     }
@@ -95,25 +94,23 @@ fn find_plan(gear: Gear, route: Route, lpm: WorkingLpm, goal: Goal) -> Plan? {
     panic("a probe of a single flow only finds safe lines")
   }
 
-  is_weak = goal.changes is not none and next_swap(gear, plan.legs) is not none
-  if is_weak or Costs.of(plan).misses(goal) { panic("a probe only finds lines that meet its goal") }
+  if Costs.of(plan).misses(goal) { panic("a probe only finds lines that meet its goal") }
   plan
 }
 
 // Of the lines that take the strongest hose, and have as few pumps and as much in hand as the plan,
 // returns one with the fewest changes.
-fn with_fewest_changes(gear: Gear, route: Route, lpm: WorkingLpm, plan: Plan) -> Plan {
+fn strongest_with_fewest_changes(gear: Gear, route: Route, lpm: WorkingLpm, plan: Plan) -> Plan {
   costs = Costs.of(plan)
   for changes in 0..plan.legs.size {
-    goal = Goal { pumps: costs.pumps, loss: costs.loss, changes }
+    goal = Goal.changes_up_to(costs, changes)
     if find_plan(gear, route, lpm, goal) is some(found) { return found }
   }
 
   panic("the plan's own line is as safe with the strongest hose")
 }
 
-// Starts with any safe line, and beats it by each criterion in turn for as long as that can be
-// done.
+// Starts with any safe line, and improves on it by each of the five rules in goal.stet in turn.
 pub fn working_plan(gear: Gear, route: Route, lpm: WorkingLpm) -> Plan? {
   claim if succeeds and result is none { is_out_of_reach(gear, route, lpm) }
   claim if succeeds and result is some(found) {
@@ -127,18 +124,27 @@ pub fn working_plan(gear: Gear, route: Route, lpm: WorkingLpm) -> Plan? {
   claim if fails { key_count(gear) >= 1 << 63 }
 
   var best = try find_plan(gear, route, lpm, Goal {})
-  while find_plan(gear, route, lpm, Costs.of(best).to_beat(:pumps)) is some(better) {
+
+  // 1. The fewest pumps.
+  while find_plan(gear, route, lpm, Goal.fewer_pumps(Costs.of(best))) is some(better) {
     best = better
   }
 
-  while find_plan(gear, route, lpm, Costs.of(best).to_beat(:loss)) is some(better) {
+  // 2. The most in hand.
+  while find_plan(gear, route, lpm, Goal.more_in_hand(Costs.of(best))) is some(better) {
     invariant best.is_set_for(gear, route, lpm * one_lpm) and has_fewest_pumps(best)
 
     best = better
   }
 
-  best = with_fewest_changes(gear, route, lpm, best)
-  while find_plan(gear, route, lpm, Costs.of(best).to_beat(:peak)) is some(better) { best = better }
+  // 3. The strongest hose. Any line can have that at no cost, so it needs no search of its own.
+  // 4. The fewest changes of hose.
+  best = strongest_with_fewest_changes(gear, route, lpm, best)
+
+  // 5. The lowest peak.
+  while find_plan(gear, route, lpm, Goal.lower_peak(Costs.of(best))) is some(better) {
+    best = better
+  }
 
   best
 }

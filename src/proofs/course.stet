@@ -1,6 +1,6 @@
 // Says when a line that has been started can be finished by the course's steps. Any safe line that
 // meets the goal is such a way to finish from the source, so a probe that misses no way misses no
-// line. Nothing is said of a goal that limits the changes or the peak, which only break ties.
+// line. Nothing is said of a goal that breaks ties, by strong hose, the changes or the peak.
 
 part of course
 
@@ -46,8 +46,7 @@ pub spec fn Progress.can_take(self, gear: Gear, step: Step) -> Bool {
 pub spec fn Course.can_finish(self, laid: Progress, pressure: Int) -> Bool {
   decreases (@length_m - laid.at_m, Int(not laid.has_pump), 1)
 
-  @goal.changes is none
-    and @goal.peak is none
+  not @goal.breaks_ties()
     and laid.pumps >= 0
     and not exceeds(laid.pumps, @goal.pumps)
     and if laid.at_m >= @length_m {
@@ -173,8 +172,7 @@ pub spec fn is_wanted(
 ) -> Bool {
   band.low <= flow <= band.high
     and is_safe_as_set(gear, route, legs, flow)
-    and goal.changes is none
-    and goal.peak is none
+    and not goal.breaks_ties()
     and not exceeds(pump_count(legs), goal.pumps)
     and not exceeds(line_loss(legs, band.low), goal.loss)
 }
