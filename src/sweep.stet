@@ -25,6 +25,10 @@ import ./trade { Trade, is_outdone, trades, uses_as_short }
 import ./units { Pressure }
 import ./ways { is_dead_end, is_stuck }
 
+// A tie goes to the hose that's listed first. But trades only save time if the long hose is tried
+// before the short.
+type HoseOrder = as_listed | long_first
+
 data OutOfPatience {}
 
 type Sweep {
@@ -36,6 +40,21 @@ type Sweep {
   order: List<Size>,   // in which to try the kinds of hose
   patience: Patience,  // how many more dead ends it may find before it gives up
   stock: Stock,
+}
+
+fn Sweep.new(
+  gear: Gear,
+  route: Route,
+  band: Band,
+  take stock: Stock,
+  hose_order: HoseOrder,
+  patience: Patience,
+) -> Sweep {
+  boosts = gear.pumps.map(pump => band.pressures(flow => pump.boost(flow)))
+  found = trades(gear)
+  var order: List<Size> = List.filled_by(gear.hoses.size, index => index)
+  if hose_order is :long_first { order.sort_by(hose => uses_as_short(found, hose)) }
+  Sweep { gear, route, band, boosts, trades: found, order, patience, stock }
 }
 
 // No flow in the band has a way on from the end of the hoses that any of these keys stands for.
@@ -59,38 +78,25 @@ pub fn find_line(
   claim if succeeds and result is some(legs) { surplus(route, legs, band.low) >= 0 }
   claim if fails { key_count(gear) > Int.max_value() }
 
-  boosts = gear.pumps.map(pump => band.pressures(flow => pump.boost(flow)))
   outlook = Outlook(gear, route, band)
-  order: List<Size> = List.filled_by(gear.hoses.size, index => index)
-  var sweep = Sweep {
-    gear,
-    route,
-    band,
-    boosts,
-    trades: trades(gear),
-    order,
-    patience,
-    stock: Stock(gear),
-  }
-
+  full = Stock(gear)
   source = band.pressures(_ => -route.climb(0))
 
   // The outlook rules out most bands at once, so the loads are only tried for the others.
-  if outlook.coupling(0, source.low, source.high, sweep.stock) is not none
+  if outlook.coupling(0, source.low, source.high, full) is not none
       and not may_have_load(gear, route, band) {
     return none
   }
 
-  // A tie goes to the hose that's listed first. But trades only save time if the long hose is tried
-  // before the short, so a sweep that drags on starts again in that order.
-  backward = sweep.arrive(outlook, edit dead, 0, source) catch _ {
-    sweep.order.sort_by(hose => uses_as_short(sweep.trades, hose))
-    sweep.patience = endless_patience
-    sweep.stock = Stock(gear)
-    sweep.arrive(outlook, edit dead, 0, source) catch _ { panic("it has no limit on its patience") }
+  // A sweep that drags on gives way to a second, which starts with the dead ends that it found.
+  attempts: [(HoseOrder, Patience); 2] = [(:as_listed, patience), (:long_first, endless_patience)]
+  for (hose_order, limit) in attempts {
+    var sweep = Sweep(gear, route, band, full, hose_order, limit)
+    backward = sweep.arrive(outlook, edit dead, 0, source) catch OutOfPatience(_) { continue }
+    return (try backward).reversed()
   }
 
-  (try backward).reversed()
+  panic("the last sweep's patience is endless")
 }
 
 // Goes on from the end of a hose, and returns the rest of the line, starting from the nozzle.
