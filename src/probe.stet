@@ -6,15 +6,13 @@
 // turns out to be a dead end, it keeps the widest span for which it has shown that, so that the
 // same gear in another order is seldom tried again.
 //
-// An early choice can doom millions of lines that start with it. So the probe works in turns, which
-// each start from the source with all that's been learned, and try the steps in two different
-// orders. Between turns, it spends about as long again on forecasts that are slower but sharper.
+// A probe that drags on is stopped and started again, as turns.stet says.
 
 part proofs/probe
 
 import ./band { Band }
 import ./course { Course, Place, in_thrifty_order }
-import ./forecast { Forecast, Tariff, counting_tariffs, plain_tariffs }
+import ./forecast { Forecast, counting_tariffs, plain_tariffs }
 import ./gear { Gear, Pump }
 import ./goal { Goal, is_over }
 import ./line { Leg }
@@ -22,20 +20,9 @@ import ./passage { Span }
 import ./patience { Patience, probe_patience }
 import ./route { Route }
 import ./stock { Item, Stock }
+import ./turns { Budget, Turn }
 
-// A dead end takes about as long as this many of a forecast's needs.
-const needs_per_dead_end = 40
-
-type Probe {
-  stock: Stock,
-  forecasts: List<Forecast>,
-  dead_ends: Map<Place, List<Span>> = Map(),
-  turn: List<(Place, Span)> = [],  // the dead ends of this turn, as they were met
-  patience: Patience,
-  is_thrifty: Bool = false,
-  untried: List<Tariff>,
-  allowance: Int = 0,  // how many needs it may work out for those
-}
+type Probe { stock: Stock, forecasts: List<Forecast>, dead_ends: Map<Place, List<Span>> = Map() }
 
 // The rest of the line, starting from the nozzle, or pressures from which there's no way on, or the
 // end of a turn.
@@ -82,49 +69,19 @@ pub fn probe_line(
 
   tariffs = plain_tariffs(course, band)
   forecasts = tariffs.map(tariff => Forecast(course, tariff, stock))
-  var probe = Probe {
-    stock,
-    forecasts,
-    patience,
-    untried: counting_tariffs(course, tariffs).reversed(),
-  }
-
+  var probe = Probe { stock, forecasts }, turn = Turn.first(patience)
+  var budget = Budget { untried: counting_tariffs(course, tariffs).reversed() }
   source = Span { low: -route.climb(0), high: -route.climb(0) }
   loop {
-    match probe.explore(course, Place {}, source) {
+    match probe.explore(course, edit turn, Place {}, source) {
       :found(backward) => return legs_of(gear, backward.reversed())
       :dead(_) => return none
-      :paused => probe.end_turn(course)
+      :paused => {
+        probe.forecasts.append(budget.spend(course, probe.stock, turn))
+        turn.start_next()
+      }
     }
   }
-}
-
-fn Probe.end_turn(edit self, course: Course) {
-  proved require @is_at(course, 0)
-  claim @is_at(course, 0)
-
-  @allowance += @turn.size * needs_per_dead_end
-  while @untried.last() is some(tariff) and tariff.size(course, @stock) <= @allowance {
-    @allowance -= tariff.size(course, @stock)
-    forecast = Forecast(course, tariff, @stock)
-    _ = @untried.pop()
-    if @is_worth_asking(course, forecast) { @forecasts.push(forecast) }
-  }
-
-  @turn.clear()
-  @is_thrifty = not @is_thrifty
-}
-
-// Each forecast slows every step, so it has to foresee a twentieth of the last turn's dead ends.
-fn Probe.is_worth_asking(self, course: Course, forecast: Forecast) -> Bool {
-  var stock = copy @stock
-  foreseen = @turn.count(((place, span)) => {
-    stock.restore(place.key)
-    prospect = forecast.prospect(course, place, stock) else return true
-    is_over(prospect.loss, course.goal.loss) or span.outside(prospect.window) is not none
-  })
-
-  20 * foreseen >= @turn.size
 }
 
 fn legs_of(gear: Gear, items: [Item]) -> List<Leg> {
@@ -139,7 +96,7 @@ fn legs_of(gear: Gear, items: [Item]) -> List<Leg> {
   legs
 }
 
-fn Probe.explore(edit self, course: Course, place: Place, span: Span) -> Outcome {
+fn Probe.explore(edit self, course: Course, edit turn: Turn, place: Place, span: Span) -> Outcome {
   proved require @is_at(course, place.key)
   claim @is_at(course, place.key)
   claim if result is :dead(dead) {
@@ -148,16 +105,16 @@ fn Probe.explore(edit self, course: Course, place: Place, span: Span) -> Outcome
 
   if @known_dead_end(course, place, span) is some(known) { return :dead(known) }
   if place.at_m >= course.length_m { return :found([]) }
-  if @turn.size >= @patience { return :paused }
+  if turn.is_spent() { return :paused }
 
   var dead = Span.all()
   usual = course.steps[place.at_m]
-  steps = if @is_thrifty { in_thrifty_order(usual, course.goal) } else { usual }
+  steps = if turn.is_thrifty { in_thrifty_order(usual, course.goal) } else { usual }
   for i, step in steps {
     invariant @is_at(course, place.key) and dead.covers(span)
     invariant every done in steps[..i] { is_useless(course, place.progress(), dead, done) }
 
-    match @explore_by(course, place, span, step) {
+    match @explore_by(course, edit turn, place, span, step) {
       :found(items) => return :found(items + [step.item])
       :dead(useless) => dead = dead.overlap(useless)
       :paused => return :paused
@@ -166,12 +123,19 @@ fn Probe.explore(edit self, course: Course, place: Place, span: Span) -> Outcome
 
   proof all_steps_are_tried(course, place.progress(), dead)
   @dead_ends.get_or_insert(place, []).push(dead)
-  @turn.push((place, span))
+  turn.record(place, span)
   :dead(dead)
 }
 
 // Tries one step. A dead span is then one from which there's no way on by that step.
-fn Probe.explore_by(edit self, course: Course, place: Place, span: Span, step: Step) -> Outcome {
+fn Probe.explore_by(
+  edit self,
+  course: Course,
+  edit turn: Turn,
+  place: Place,
+  span: Span,
+  step: Step,
+) -> Outcome {
   proved require @is_at(course, place.key)
   claim @is_at(course, place.key)
   claim if result is :dead(dead) {
@@ -188,7 +152,7 @@ fn Probe.explore_by(edit self, course: Course, place: Place, span: Span, step: S
   proof if step.item is :hose(index) { after_hose(course.gear, place.key, index) }
   @stock.lay(step.item)
   next = place.after(step, @stock.key, course.goal)
-  outcome = @explore(course, next, step.passage.after(span))
+  outcome = @explore(course, edit turn, next, step.passage.after(span))
   @stock.lay(step.item, -1)
   :dead(beyond) = outcome else return outcome
   :dead(step.passage.before(beyond))

@@ -34,7 +34,6 @@ spec fn Probe.is_at(self, course: Course, key: Int) -> Bool {
   @stock.is_of(course.gear)
     and @stock.key == key
     and (every forecast in @forecasts { forecast.is_for(course) })
-    and (every tariff in @untried { tariff.is_for(course) })
     and are_dead(course, @dead_ends)
 }
 
