@@ -29,6 +29,13 @@ fn Tariff.credit(self, course: Course, stock: Stock, pumps: Int) -> Pressure {
   @prices.credit(stock) + if course.goal.pumps is some(most) { @fee * (most - pumps) } else { 0 }
 }
 
+// A tariff that counts has a table of cells, with a row for each number of pumps that may still be
+// laid, and a column for each number of the counted hose that's left. Both start at 0, and the
+// cells are numbered row by row. A tariff that counts nothing has only cell 0.
+fn cells_per_row(course: Course, counted_hose: Size) -> Int {
+  course.gear.hoses[counted_hose].count + 1
+}
+
 // Returns the cell for what's left, once this many pumps have been laid.
 fn Tariff.cell(self, course: Course, stock: Stock, pumps: Int) -> Size {
   claim if @is_for(course) and stock.is_of(course.gear) {
@@ -38,17 +45,18 @@ fn Tariff.cell(self, course: Course, stock: Stock, pumps: Int) -> Size {
   hose = @counted_hose else return 0
   left = stock.pumps_left()
   allowed = if course.goal.pumps is some(most) { min(left, most - pumps) } else { left }
-  allowed * (course.gear.hoses[hose].count + 1) + stock.hoses[hose].left
+  allowed * cells_per_row(course, hose) + stock.hoses[hose].left
 }
 
-// Returns the cell that's left after the item is laid, or none if there's no more of it.
+// Returns the cell that's left after the item is laid, or none if there's no more of it. A pump
+// goes back a row, and the counted hose goes back a column.
 fn Tariff.cell_after(self, course: Course, cell: Size, item: Item) -> Size? {
   hose = @counted_hose else return cell
-  per_pump = course.gear.hoses[hose].count + 1
+  row_size = cells_per_row(course, hose)
   match item {
-    :pump(_) => Size.of(cell - per_pump)
+    :pump(_) => Size.of(cell - row_size)
     :hose(index) if index != hose => cell
-    :hose(_) => if cell % per_pump == 0 { none } else { cell - 1 }
+    :hose(_) => if cell % row_size == 0 { none } else { cell - 1 }
   }
 }
 
@@ -98,15 +106,22 @@ pub fn plain_tariffs(course: Course, band: Band) -> List<Tariff> {
   found
 }
 
-// What's counted needs no price. So these have no fee, and the pumps are only charged for what they
-// add over another pump.
+// Plain prices charge each pump for what it adds over some base pump, which is then free, or else
+// for all that it adds. A pump that's of no use at this flow is free either way.
+fn Tariff.charges_every_pump(self) -> Bool {
+  not @prices.pumps.is_empty() and @prices.pumps.all(price => price > 0)
+}
+
+// Returns a tariff that counts each kind of hose, for each of the plain prices. What's counted
+// needs no price. So that hose is free, there's no fee, and prices that charge every pump are left
+// out.
 pub fn counting_tariffs(course: Course, plain: [Tariff]) -> List<Tariff> {
   proved require every tariff in plain { tariff.is_for(course) }
   claim every tariff in result { tariff.is_for(course) }
 
   var found = List<Tariff>()
   for tariff in plain {
-    if not tariff.prices.pumps.is_empty() and not tariff.prices.pumps.has(0) { continue }
+    if tariff.charges_every_pump() { continue }
     for hose in 0..course.gear.hoses.size {
       var prices = copy tariff.prices
       prices.hoses[hose] = 0
