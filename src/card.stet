@@ -2,20 +2,19 @@
 
 import unicode
 import ./findings
-import ./gauge { Gauge, bursting_mark }
+import ./gauge { Gauge }
 import ./plan { Plan }
 import ./stage { Stage }
 import ./units { distance_text, flow_text, height_text, kpa_text }
 
 pub fn laying_card(plan: Plan, gauge: Gauge? = none) -> Text {
-  foot = findings.bottleneck(plan) + findings.closest_limit(plan) + findings.warnings(plan)
   paragraphs = [
     heading(plan),
     gear_table(plan),
     laying_table(plan),
     if plan.is_set { settings(plan, gauge) } else { "" },
     findings.pressure_table(plan),
-    if gauge is some(marks) { foot + mark_warnings(plan, marks) } else { foot },
+    findings.bottleneck(plan) + findings.closest_limit(plan) + findings.warnings(plan, gauge),
   ]
 
   paragraphs.filter(paragraph => not paragraph.is_empty()).join("\n")
@@ -115,20 +114,6 @@ fn settings(plan: Plan, gauge: Gauge?) -> Text {
 
   if findings.gated_pressure(plan) is some(excess) {
     text.add("Gate the nozzle back by {kpa_text(excess)} kPa.\n")
-  }
-
-  text
-}
-
-// A crew is apt to round up a setting that's between marks.
-fn mark_warnings(plan: Plan, gauge: Gauge) -> Text {
-  var text = ""
-  for i, stage in plan.stages {
-    if stage.leg.pump is none or not gauge.is_between_marks(stage.outlet) { continue }
-    mark = bursting_mark(plan, gauge, i) else continue
-    at = distance_text(stage.start_m)
-    text.add("WARNING: Don't raise the pump at {at} to {kpa_text(mark)} kPa.")
-    text.add(" That would put a hose over its rating.\n")
   }
 
   text

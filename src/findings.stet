@@ -1,6 +1,7 @@
 // The foot of the card: where the pressure goes, the bottleneck, and what to watch out for.
 
 import unicode
+import ./gauge { Gauge, bursting_mark }
 import ./gear { Hose }
 import ./plan { Plan, lay_out }
 import ./stage { Margin, Stage }
@@ -103,7 +104,7 @@ pub fn closest_limit(plan: Plan) -> Text {
   "Closest limit: {place}.\n"
 }
 
-pub fn warnings(plan: Plan) -> Text {
+pub fn warnings(plan: Plan, gauge: Gauge? = none) -> Text {
   var text = ""
   rated = kpa_text(plan.route.nozzle.kpa * one_kpa)
   if is_nozzle_starved(plan) {
@@ -119,6 +120,21 @@ pub fn warnings(plan: Plan) -> Text {
   if room < 0 {
     text.add("WARNING: Shutting the nozzle can burst the line.\n")
     text.add("  With it shut, {place}.\n")
+  }
+
+  if gauge is some(marks) { text.add(mark_warnings(plan, marks)) }
+  text
+}
+
+// A crew is apt to round up a setting that's between marks.
+fn mark_warnings(plan: Plan, gauge: Gauge) -> Text {
+  var text = ""
+  for i, stage in plan.stages {
+    if stage.leg.pump is none or not gauge.is_between_marks(stage.outlet) { continue }
+    mark = bursting_mark(plan, gauge, i) else continue
+    at = distance_text(stage.start_m)
+    text.add("WARNING: Don't raise the pump at {at} to {kpa_text(mark)} kPa.")
+    text.add(" That would put a hose over its rating.\n")
   }
 
   text

@@ -61,16 +61,35 @@ spec fn has_room(plan: Plan, start: Int, extra: Int) -> Bool {
   }
 }
 
-fn can_take(plan: Plan, start: Size, extra: Pressure) -> Bool {
-  claim result == has_room(plan, start, extra)
+// What more pressure from a pump meets first: a hose that it would put over its rating, the leg
+// with the next pump, or the nozzle.
+type Obstacle = weak_hose | pump(Size) | nozzle
+
+fn first_obstacle(plan: Plan, start: Size, extra: Pressure) -> Obstacle {
+  claim match result {
+    :weak_hose => not has_room(plan, start, extra)
+    :pump(i) => i < plan.legs.size
+      and has_room(plan, start, extra) == (extra <= plan.legs[i].boost(plan.flow))
+    :nozzle => has_room(plan, start, extra)
+  }
 
   for i in start..plan.stages.size {
     stage = plan.stages[i]
-    if i > start and stage.leg.pump is not none { return extra <= stage.leg.boost(plan.flow) }
-    if stage.highest.pressure + extra > stage.leg.hose.rating_kpa * one_kpa { return false }
+    if i > start and stage.leg.pump is not none { return :pump(i) }
+    if stage.highest.pressure + extra > stage.leg.hose.rating_kpa * one_kpa { return :weak_hose }
   }
 
-  true
+  :nozzle
+}
+
+fn can_take(plan: Plan, start: Size, extra: Pressure) -> Bool {
+  claim result == has_room(plan, start, extra)
+
+  match first_obstacle(plan, start, extra) {
+    :weak_hose => false
+    :pump(i) => extra <= plan.legs[i].boost(plan.flow)
+    :nozzle => true
+  }
 }
 
 // Returns the next mark for the pump at `start`, if that would put a hose before the next pump over
@@ -78,12 +97,7 @@ fn can_take(plan: Plan, start: Size, extra: Pressure) -> Bool {
 pub fn bursting_mark(plan: Plan, gauge: Gauge, start: Size) -> Pressure? {
   setting = plan.stages[start].outlet
   rise = gauge.rise_to_mark(setting)
-  for i, stage in plan.stages[start..] {
-    if i > 0 and stage.leg.pump is not none { break }
-    if stage.highest.pressure + rise > stage.leg.hose.rating_kpa * one_kpa { return setting + rise }
-  }
-
-  none
+  if first_obstacle(plan, start, rise) is :weak_hose { setting + rise } else { none }
 }
 
 // The same pumps and hoses in the same places, however they're set.
