@@ -71,7 +71,7 @@ pub fn bottleneck(plan: Plan) -> Text {
 }
 
 // Says where a pressure is, and what its limit is.
-pub fn describe(stage: Stage, margin: Margin) -> Text {
+fn describe(stage: Stage, margin: Margin) -> Text {
   (hose, at) = (stage.leg.hose.name, distance_text(margin.reading.at_m))
   (pressure, bound) = (kpa_text(margin.reading.pressure), kpa_text(margin.bound))
   match margin.limit {

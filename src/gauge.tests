@@ -76,7 +76,8 @@ test "a pump doesn't push the next one past its setting" {
     == [(130, 130), (110, 150)]
 }
 
-// Follows the ticket in the model, and returns what became of each pump of the job's best line.
+// Expects each pump of the job's best line to go to its mark just when the model has room for that.
+// Returns what became of each.
 fn compare_with_model(gear: Gear, route: Route, seed: Int, step_kpa: MarkStep) -> List<Text> {
   lpm = working_lpm(route, seed)
   lowest = working_plan(gear, route, lpm) else return []

@@ -10,8 +10,8 @@ import ./plan {
 }
 import ./route { Distance, Route }
 import ./tally {
-  reach, after_hose, after_pump, has_hose, has_pump, head, head_after_hose, head_after_pump,
-  hose_place, hoses_laid, key_count, pump_place, pumps_laid, reach,
+  after_hose, after_pump, has_hose, has_pump, head, head_after_hose, head_after_pump, hose_place,
+  hoses_laid, key_count, pump_place, pumps_laid, reach,
 }
 import ./units { Flow, max_flow }
 

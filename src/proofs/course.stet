@@ -189,12 +189,13 @@ spec fn is_key_of(gear: Gear, key: Int, legs: [Leg]) -> Bool {
     }
 }
 
-// The key once this leg is laid too. The second is the key between its pump and its hose.
+// The key once this leg's pump is laid, if it has one, and before its hose is.
 spec fn pump_key(gear: Gear, key: Int, leg: Leg) -> Int {
   model = leg.pump else return key
   key + pump_place(gear, gear.pumps.find(model) else 0)
 }
 
+// The key once all of this leg is laid.
 spec fn leg_key(gear: Gear, key: Int, leg: Leg) -> Int {
   pump_key(gear, key, leg) + hose_place(gear, gear.hoses.find(leg.hose) else 0)
 }
