@@ -1,8 +1,13 @@
 # Hose Relay Planner
 
-Places portable pumps along a hilly hose lay, to deliver the most water from a dam or a creek to a
-distant nozzle. It chooses which hoses and pumps to use and where each goes, and prints a laying
-card with the gauge readings and the bottleneck.
+This command helps a rural fire brigade plan, before the season, how to get water from a dam or a
+creek to a distant nozzle. You give it your hoses and pumps, and the lie of the ground. It chooses
+which gear to use and where each pump stands, to deliver the most water with the pumps flat out. Then
+it prints a laying card with the gauge readings and the bottleneck.
+
+## Planning a route
+From the top of this project, build the program, and run it on a gear file and a route file. To plan
+a route of your own, copy these two examples and change them, as [The files](#the-files) explains.
 
     stet build -o tmp/hose-relay
     tmp/hose-relay examples/gear.json examples/ridge.json
@@ -43,7 +48,7 @@ WARNING: Shutting the nozzle can burst the line.
 ```
 
 A card warns of a nozzle that's below its rated pressure or more than a quarter above it, and of a
-line that can burst when the nozzle is shut. A warning rejects no plan.
+line that can burst when the nozzle is shut. A warning changes neither the line nor the exit code.
 
 No card lays a hose while one with the same length, bore and friction factor, and a higher rating,
 stays spare. If the strong ones run short, it uses them all. That costs no flow and no pump.
@@ -63,8 +68,19 @@ With --flow 119, the same gear has a plan.
 It exits with 0 if every route has a plan, 1 if one hasn't, 2 for a bad file or command line, and 3
 if it couldn't write its output.
 
+## What a crew should know before it uses a card
+- **`--flow` can sometimes deliver more than a flat-out card does.** Throttling a pump or gating the
+  nozzle can make a better line safe. If you need all the water that you can get, run the route with
+  `--flow 2000` too. If that's out of reach, the answer names the most that you can ask for.
+- **It isn't always safe to swap the bottleneck for a wide spare.** A narrow hose that's named as the
+  bottleneck may be there to hold the flow back, and so keep the hose full at a crest. The card doesn't
+  say when that's so. Lay the line as it's printed.
+- **The choice of line ignores a shut nozzle.** The card may give a line that bursts when the nozzle is
+  shut, even if your gear could make one that doesn't. `--gauge` raises the settings, so it can also
+  turn a line that may be shut into one that may not. Read the warnings on the very card that you use.
+
 ## Planning for a working flow
-That card runs every pump flat out. To deliver just the flow that a crew wants, from the fewest
+With no options, every pump runs flat out. To deliver just the flow that a crew wants, from the fewest
 pumps, add `--flow N` for a whole number of L/min from 1 to 2,000. `--flow rated` takes each route's
 N from its nozzle.
 
@@ -156,19 +172,20 @@ that.
 ## How long it takes
 The search is exact and has no time limit. Most jobs take a fraction of a second, but its time grows
 quickly with the number of *kinds* of gear, and when a route takes nearly all of the hose. These are
-the slowest times on drawn hilly routes, with or without a plan. They vary by half from run to run.
+the slowest times on random hilly routes, with or without a plan. They vary by half from run to run.
 
 | Gear | Routes | Flat out | With `--flow` |
 |-|-|-|-|
 | The example's: 44 hoses of three kinds, 4 pumps | 60 of up to 1.25 km | 0.03 s | 0.06 s |
 | 100 hoses of four kinds, 8 pumps of three models | 60 of up to 2.9 km | 0.4 s | 3 s |
 | 110 hoses of five kinds, and those pumps | 60 of up to 2.9 km | 14 s, and 2 took over 2 s | 12 s, and 10 took over 2 s |
-| Drawn too: up to 200 hoses of three or four kinds, often weak or narrow, and up to 12 pumps | 400 that take 50 to 99 % of the hose | 6 took over 10 s, and one was stopped at 60 s | 9 took over 10 s, and four were stopped at 60 s |
+| Random gear too: up to 200 hoses of three or four kinds, often weak or narrow, and up to 12 pumps | 400 that take 50 to 99 % of the hose | 6 took over 10 s, and one was stopped at 60 s | 9 took over 10 s, and four were stopped at 60 s |
 
 A job that runs for a minute can take a few gigabytes. Flat out, NO PLAN includes a search for the
 greatest working flow, which is most of the time in the slowest of those jobs.
 
-REVIEWS.md has the files for these tight jobs:
+In these tight jobs, the route takes nearly all of the hose. The scripts test/tight_flows.sh and
+test/tight_flat_out.sh have their gear and their routes.
 
 | Job | Answer | Time |
 |-|-|-|
@@ -189,11 +206,29 @@ More kinds can take far longer. So list hoses or pumps that are alike as one kin
 not one by one.
 
 ## What's proved, and what's tested
-**What "safe" means here.** A safe line:
-- has pumps only at couplings on permitted ground, and none past the end of its curve
-- uses no more hoses or pumps than the brigade owns, and reaches the nozzle with its last hose
-- while the water flows, keeps every metre of hose between the minimum pressure and its rating, and
-  every pump's intake at or above its minimum
+A rule that's *proved* has been checked by the compiler for any gear and any route. One that's *tested*
+has held on all of the jobs that were tried.
+
+- **It's proved that every plan is safe while the water flows.** Its pumps stand where you said that
+  they can, it uses only gear that you own, no hose is over its rating, and no crest or intake is below
+  its minimum.
+- **It's proved that the search misses no safe line.** With the pumps flat out, none delivers more than
+  the plan. With `--flow`, none delivers that flow with fewer pumps. You only get NO PLAN if none
+  delivers the flow that you asked for or, flat out, 1 L/min.
+- **Reading your files and printing the card are only tested.** That includes the card's rounding, its
+  bottleneck and its warnings, and the reasons and hints under NO PLAN. So are the fewest changes of
+  hose, the lowest settings and the time that a search takes.
+- **Nothing has been compared with real gauges,** so check each card at a drill. A safe line can still
+  burst from a surge, or when the nozzle is shut.
+
+The rest of this page gives the details.
+
+### What "safe" means
+- A safe line has pumps only at couplings on permitted ground, and none past the end of its curve.
+- It uses no more hoses or pumps than the brigade owns, and ends with the first hose that reaches the
+  nozzle.
+- While the water flows, it keeps every metre of hose between the minimum pressure and its rating, and
+  every pump's intake at or above its minimum.
 
 Without `--flow`, every pump runs flat out. The flow is the one at which they balance the climb, the
 friction and the nozzle, rounded down to 0.01 L/min. The minimums have to hold at 0.01 L/min more,
@@ -205,6 +240,7 @@ curve, and the hose has to bring at least the pressure that the nozzle takes.
 A safe line can still burst when the nozzle is shut. The card warns of that, and the warning is only
 tested.
 
+### What's proved
 **Proved of every plan,** for any gear and any route:
 - The search only proposes a line, and a separate check has to accept it on every run. That check
   accepts every safe line, and no other.
@@ -245,13 +281,14 @@ tested.
 - The search for a plan only refuses gear as "too many kinds" if it has 2⁶³ or more combinations of
   counts.
 
-**Checked on every run:** putting the gear in a tidier order keeps the same hoses and pumps, and the
+### What's checked on every run
+Putting the gear in a tidier order keeps the same hoses and pumps, and the
 same flow. If it didn't, the program would stop with an error and print no card for that route. With
 `--flow`, it would also stop if the line that the search proposed failed the check at its lowest
 settings, or wasn't better than the one before. That's also how a card with `--flow` is kept from
 laying a hose while a stronger one like it stays spare.
 
-**Where the proofs stop.**
+### Where the proofs stop
 - NO PLAN doesn't mean that no crew could get water there. The proofs only cover hose that's laid
   along the route, and never snaked to bring a coupling onto a spot. A route with no plan at one
   flow may have one at a higher flow, which only a run without `--flow` might name.
@@ -262,9 +299,10 @@ laying a hose while a stronger one like it stays spare.
 - They take the formulas for friction, climb and the nozzle as given. Rounding the friction and the
   ground can overstate a pressure by about 0.1 kPa on the longest route.
 
-**Only tested,** mostly on drawn jobs. Some are small enough to list every line, with ordinary gear
-or odd gear, such as counts of 0, any shape of curve, cliffs and hoses of 1 m to 1 km. Others have 30
-to 60 hoses and up to six pumps.
+### What's only tested
+Most of these tests draw their jobs at random. Some jobs are small enough to list every line, with
+ordinary gear or odd gear, such as counts of 0, any shape of curve, cliffs and hoses of 1 m to 1 km.
+Others have 30 to 60 hoses and up to six pumps.
 - The formulas are compared with figures worked out separately, and with a second model in floating
   point. Friction is rounded down to a millipascal a metre, which is at most 0.1 kPa on any route.
   With 100 km of the widest hose and 1 m of fall, that adds 0.7 L/min.
@@ -296,5 +334,5 @@ to 60 hoses and up to six pumps.
 - One tight route with five kinds of hose is planned in under 80 MB. That needs GNU time, and is
   skipped without it.
 
-**Not covered:** pressure surges, losses in couplings and the suction hose, and a shut nozzle, which
-only gets a warning (see NOTES.md). Nothing has been compared with real gauges.
+### What isn't covered
+The program leaves out pressure surges, and the losses in couplings and in the suction hose.
