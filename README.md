@@ -214,7 +214,8 @@ has held on all of the jobs that were tried.
   its minimum.
 - **It's proved that the search misses no safe line.** With the pumps flat out, none delivers more than
   the plan. With `--flow`, none delivers that flow with fewer pumps. You only get NO PLAN if none
-  delivers the flow that you asked for or, flat out, 1 L/min.
+  delivers the flow that you asked for or, flat out, 1 L/min. That leaves out any line whose hose is
+  snaked to bring a coupling onto a spot.
 - **Reading your files and printing the card are only tested.** That includes the card's rounding, its
   bottleneck and its warnings, and the reasons and hints under NO PLAN. So are the fewest changes of
   hose, the lowest settings and the time that a search takes.
